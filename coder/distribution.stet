@@ -1,0 +1,61 @@
+// Learns how likely each of 16 symbols is. The odds fit in one 256-bit vector, so finding a symbol
+// and learning from it each take a few instructions and no branch.
+
+import arrays
+
+pub const symbol_count = 16
+pub const slot_bits = 15
+pub const slot_count = 1 << slot_bits
+
+pub type Symbol = Int where 0 <= it < symbol_count
+pub type Slot = Int where 0 <= it < slot_count
+
+// The slots that stand for one symbol. Its probability is size / slot_count.
+pub data Span { start: u16, size: u16 }
+
+// A distribution moves a quarter of the way toward its first symbols, and later 1/128 of the way.
+const first_weight = 2
+const last_weight = 127
+
+type Weight = u8 where first_weight <= it <= last_weight
+
+pub type Distribution {
+  // Each symbol's first slot. They rise from 0, so every symbol always has at least one slot.
+  starts: [i16; symbol_count] = even_starts,
+  weight: Weight = first_weight,
+}
+
+const even_starts: [i16; symbol_count] = arrays.filled_by(k => i16(k * slot_count / symbol_count))
+
+// For each symbol, the starts that give it every slot that the others can spare.
+const certain_starts: [[i16; symbol_count]; symbol_count] = arrays.filled_by(symbol => {
+  arrays.filled_by(k => i16(if k <= symbol { k } else { slot_count - symbol_count + k }))
+})
+
+pub fn Distribution.new() -> Distribution { Distribution {} }
+
+pub inline fn Distribution.span(self, symbol: Symbol) -> Span {
+  // The last symbol ends at slot_count, which is the first one's start modulo slot_count.
+  start = u16.wrap(@starts[symbol])
+  end = u16.wrap(@starts[(symbol + 1) % symbol_count])
+  Span { start, size: (end -% start) % slot_count }
+}
+
+pub inline fn Distribution.symbol_at(self, slot: Slot) -> Symbol {
+  var later: u32 = 1 << symbol_count
+  for k in 0..symbol_count {
+    later |= if @starts[k] > i16(slot) { u32(1) << k } else { 0 }
+  }
+
+  (later >> 1).trailing_zeros()
+}
+
+pub inline fn Distribution.learn(edit self, symbol: Symbol) {
+  rate = u64(@weight).bit_width()
+  target = certain_starts[symbol]
+  for k in 0..symbol_count {
+    @starts[k] = @starts[k] +% ((target[k] -% @starts[k]) >> rate)
+  }
+
+  @weight = min(@weight + 1, last_weight)
+}
