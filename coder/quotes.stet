@@ -1,0 +1,17 @@
+// What a snapshot holds.
+
+pub type Right = call | put
+
+// An expiry is any number that rises with the date, such as 20270319.
+pub data Contract { expiry: Int, strike: Int, right: Right }
+
+// Contracts are ordered by expiry and then by strike, with a call before its put.
+pub fn Contract.sort_key(self) -> (Int, Int, Int) { (@expiry, @strike, Int(@right)) }
+
+pub fn Contract.is_before(self, other: Contract) -> Bool { @sort_key() < other.sort_key() }
+
+// Prices are in whole steps. Either may be missing, and no value is ruled out.
+pub data Quote { contract: Contract, bid: Int? = none, ask: Int? = none }
+
+// The underlying price needn't be in the same steps as the quotes.
+pub data Snapshot { underlying: Int? = none, quotes: List<Quote> = [] }
