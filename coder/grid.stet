@@ -1,0 +1,36 @@
+// Forecasts each quote, and learns from it. The encoder and the decoder run this same code on the
+// same prices, so they always make the same forecasts.
+
+import ./quotes { Contract }
+import ./residuals { Forecast, Prices }
+
+// What's known about one contract.
+data Track { prices: Prices = Prices {} }
+
+pub type Grid { pub readonly contracts: List<Contract> = [], tracks: List<Track> = [] }
+  where tracks.size == contracts.size
+
+pub fn Grid.new() -> Grid { Grid {} }
+
+// Replaces the list of contracts, which has to be in order. Those that stay keep their tracks.
+pub fn Grid.relist(edit self, take contracts: List<Contract>) {
+  var tracks = List<Track>(), from: Size = 0
+  for contract in contracts {
+    while from < @contracts.size and @contracts[from].is_before(contract) { from += 1 }
+    is_kept = from < @contracts.size and @contracts[from] == contract
+    tracks.push(if is_kept { @tracks[from] } else { Track {} })
+  }
+
+  self = Grid { contracts, tracks }
+}
+
+// Moves on by one snapshot. `observe` gets each contract's position and forecast in turn, and
+// returns its real prices.
+pub inline fn Grid.advance(edit self, observe: fn(Size, Forecast) -> Prices) {
+  for i in 0..@tracks.size {
+    edit track = @tracks[i]
+    last = track.prices
+    forecast = Forecast { last, drift: 0, scale: 0, context: Int(last.sides), is_new: false }
+    track.prices = observe(i, forecast)
+  }
+}

@@ -1,0 +1,126 @@
+fn call(strike: Int, bid: Int?, ask: Int?) -> Quote {
+  Quote { contract: Contract { expiry: 20270319, strike, right: :call }, bid, ask }
+}
+
+fn put(strike: Int, bid: Int?, ask: Int?) -> Quote {
+  Quote { contract: Contract { expiry: 20270319, strike, right: :put }, bid, ask }
+}
+
+fn snapshot_of(underlying: Int?, take given: List<Quote>) -> Snapshot {
+  Snapshot { underlying, quotes: given }
+}
+
+// Returns the snapshots' frames, once it has checked that they decode.
+fn round_trip(snapshots: [Snapshot]) -> List<List<u8>> {
+  var encoder = Encoder(), decoder = Decoder(), frames = List<List<u8>>()
+  for snapshot in snapshots {
+    frame = encoder.encode(snapshot)
+    expect decoder.decode(frame) == snapshot
+    frames.push(frame)
+  }
+
+  frames
+}
+
+// This has a crossed quote, missing sides, a missing underlying, and contracts that come and go.
+fn sample() -> List<Snapshot> {
+  [
+    snapshot_of(5000, [call(50, 210, 214), put(50, 190, 194), call(55, none, 3)]),
+    snapshot_of(5010, [call(50, 215, 220), put(50, 185, 189), call(55, 1, 4)]),
+    snapshot_of(5004, [call(50, 213, 211), put(50, none, none), call(55, 1, 4), put(55, 520, 530)]),
+    snapshot_of(none, [call(45, 560, 570), put(50, 188, 192), put(55, -7, 1 << 60)]),
+    snapshot_of(4990, []),
+  ]
+}
+
+test "a small recording is restored exactly" { _ = round_trip(sample()) }
+
+// With so few contracts, the same ones often come, go and come back.
+type Few = Int where 0 <= it <= 2
+type Step = quote(Few, Few, Right, Int?, Int?) | expire(Few) | send(Int?)
+
+test "any snapshots are restored exactly" (steps: List<Step>) {
+  var listed = Map<Contract, Quote>(), snapshots = List<Snapshot>()
+  for step in steps + [:send(0)] {
+    match step {
+      :quote(expiry, strike, right, bid, ask) => {
+        contract = Contract { expiry, strike, right }
+        listed[contract] = Quote { contract, bid, ask }
+      }
+      :expire(expiry) => listed.retain((contract, _) => contract.expiry != expiry)
+      :send(underlying) => {
+        snapshots.push(
+          snapshot_of(underlying, listed.values().sorted_by(q => q.contract.sort_key()))
+        )
+      }
+    }
+  }
+
+  _ = round_trip(snapshots)
+}
+
+test "a snapshot that's out of order is refused, and the recording carries on" {
+  var encoder = Encoder()
+  for i, frame in round_trip(sample()) {
+    swapped = snapshot_of(1, [put(50, 1, 2), call(50, 1, 2)])
+    repeated = snapshot_of(1, [call(50, 1, 2), put(50, 1, 2), put(50, 3, 4)])
+    expect encoder.encode(swapped) fails OutOfOrder { position: 1 }
+    expect encoder.encode(repeated) fails OutOfOrder { position: 2 }
+    expect encoder.encode(sample()[i]) == frame
+  }
+}
+
+test "a frame that's cut short or has any bit flipped is refused, and does no harm" {
+  var decoder = Decoder()
+  for i, frame in round_trip(sample()) {
+    for size in 0..frame.size { expect decoder.decode(frame[..size]) fails :wrong_size }
+    for bit in 0..8 * frame.size {
+      var damaged = copy frame
+      damaged[bit / 8] ^= u8(1) << (bit % 8)
+      expect decoder.decode(damaged) fails :wrong_size | :needs_key_frame | :wrong_checksum
+    }
+
+    expect decoder.decode(frame) == sample()[i]
+  }
+}
+
+test "a frame that's early or repeated is refused, and does no harm" {
+  frames = round_trip(sample())
+  var decoder = Decoder()
+  expect decoder.decode(frames[1]) fails :needs_key_frame
+  expect decoder.decode(frames[0]) == sample()[0]
+  expect decoder.decode(frames[2]) fails :wrong_checksum
+  expect decoder.decode(frames[1]) == sample()[1]
+  expect decoder.decode(frames[1]) fails :wrong_checksum
+  expect decoder.decode(frames[2]) == sample()[2]
+}
+
+// Anyone can give any bytes a good checksum, so these get past it.
+fn sealed(body: [u8], previous: u32 = 0) -> List<u8> {
+  var frame = List<u8>()
+  _ = framing.write(body, previous, edit frame)
+  frame
+}
+
+test "a malformed frame is refused, and so is the rest until a key frame" {
+  frames = round_trip(sample())
+  var decoder = Decoder()
+  _ = decoder.decode(frames[0])
+
+  // These have an unknown flag, a stream that's too long, and no stream.
+  expect decoder.decode(sealed(each([is_key | 8, 0], [is_key, 0, 0], [is_key]))) fails :malformed
+  expect decoder.decode(frames[1]) fails :needs_key_frame
+  expect decoder.decode(frames[0]) == sample()[0]
+}
+
+test "a forged frame can't crash the decoder" (noise: List<u8>, kept: u8) {
+  frames = round_trip(sample())
+  first = framing.read(frames[0]) else panic("it's a whole frame")
+  second = framing.read(frames[1]) else panic("it's a whole frame")
+  body = concat([second.body.first_items(kept % 8), noise])
+
+  var decoder = Decoder()
+  _ = decoder.decode(frames[0])
+  snapshot = decoder.decode(sealed(body, first.checksum)) catch _ { Snapshot {} }
+  expect snapshot.quotes.size <= 3 + body.size
+}
