@@ -16,6 +16,7 @@ import ./coder/grid { Grid }
 import ./coder/listing
 import ./coder/quotes
 import ./coder/residuals { Odds }
+import ./coder/track { Move, move_between }
 import ./coder/zigzag
 
 pub type Right = quotes.Right
@@ -76,7 +77,8 @@ pub fn Encoder.encode(edit self, snapshot: Snapshot) -> List<u8> fails OutOfOrde
     @history.grid.relist(contracts)
   }
 
-  @history.write_quotes(snapshot.quotes, edit @writer)
+  move = move_between(@history.underlying, snapshot.underlying)
+  @history.write_quotes(snapshot.quotes, move, edit @writer)
   @history.underlying = snapshot.underlying
   @writer.finish(edit body)
 
@@ -89,10 +91,10 @@ fn has_contracts(given: [Quote], contracts: [Contract]) -> Bool {
   given.size == contracts.size and every i in 0..given.size { given[i].contract == contracts[i] }
 }
 
-simd fn History.write_quotes(edit self, given: [Quote], edit writer: entropy.Writer) {
+simd fn History.write_quotes(edit self, given: [Quote], move: Move, edit writer: entropy.Writer) {
   require given.size == @grid.contracts.size
 
-  @grid.advance((i, forecast) => {
+  @grid.advance(move, (i, forecast) => {
     prices = forecast.last.after(given[i])
     @odds.write(edit writer, forecast, prices)
     prices
@@ -130,15 +132,15 @@ fn History.read_body(edit self, body: [u8]) -> Snapshot {
 
   if flags & has_listing != 0 { @grid.relist(listing.read(@grid.contracts, edit input)) }
 
-  restored = @read_quotes(input.rest)
+  restored = @read_quotes(input.rest, move_between(@underlying, underlying))
   @underlying = underlying
   Snapshot { underlying, quotes: restored }
 }
 
-simd fn History.read_quotes(edit self, stream: [u8]) -> List<Quote> {
+simd fn History.read_quotes(edit self, stream: [u8], move: Move) -> List<Quote> {
   var reader = entropy.Reader(stream)
   var restored = @grid.contracts.map(contract => Quote { contract })
-  @grid.advance((i, forecast) => {
+  @grid.advance(move, (i, forecast) => {
     prices = @odds.read(edit reader, forecast)
     restored[i].bid = prices.quoted_bid()
     restored[i].ask = prices.quoted_ask()

@@ -3,9 +3,7 @@
 
 import ./quotes { Contract }
 import ./residuals { Forecast, Prices }
-
-// What's known about one contract.
-data Track { prices: Prices = Prices {} }
+import ./track { Move, Track }
 
 pub type Grid { pub readonly contracts: List<Contract> = [], tracks: List<Track> = [] }
   where tracks.size == contracts.size
@@ -26,11 +24,17 @@ pub fn Grid.relist(edit self, take contracts: List<Contract>) {
 
 // Moves on by one snapshot. `observe` gets each contract's position and forecast in turn, and
 // returns its real prices.
-pub inline fn Grid.advance(edit self, observe: fn(Size, Forecast) -> Prices) {
+pub inline fn Grid.advance(edit self, move: Move, observe: fn(Size, Forecast) -> Prices) {
   for i in 0..@tracks.size {
     edit track = @tracks[i]
+    track.add_move(move)
     last = track.prices
-    forecast = Forecast { last, drift: 0, scale: 0, context: Int(last.sides), is_new: false }
-    track.prices = observe(i, forecast)
+    drift = track.drift()
+    prices = observe(i, Forecast { last, drift, scale: 0, context: Int(last.sides), is_new: false })
+    if prices.sides != last.sides {
+      track.reopen(prices)
+    } else if prices != last {
+      track.learn(prices, track.error(prices, drift))
+    }
   }
 }

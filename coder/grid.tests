@@ -1,0 +1,66 @@
+import ./residuals { one_step }
+
+fn call(strike: Int, expiry: Int = 1) -> Contract { Contract { expiry, strike, right: :call } }
+fn put(strike: Int, expiry: Int = 1) -> Contract { Contract { expiry, strike, right: :put } }
+
+fn grid_of(take contracts: List<Contract>) -> Grid {
+  var grid = Grid()
+  grid.relist(contracts)
+  grid
+}
+
+// Shows the grid these bids, each with an ask two steps higher, and returns its forecasts of them.
+fn Grid.show(edit self, move: Move, bids: [Int?]) -> List<Forecast> {
+  var forecasts = List<Forecast>()
+  @advance(move, (i, forecast) => {
+    forecasts.push(forecast)
+    bid = bids[i] else return Prices { ..forecast.last, sides: :neither }
+    Prices { sides: :both, bid, spread: 2 }
+  })
+
+  forecasts
+}
+
+// The forecast's change, to the nearest step.
+fn steps(forecast: Forecast) -> Int { (forecast.drift + one_step / 2).floor_div(one_step) }
+
+// A call that gains 3 steps for every 4 of the underlying, and a put in another expiry that
+// loses 1. They end where they began.
+fn trained_grid() -> Grid {
+  var grid = grid_of([call(100), put(100, expiry: 2)]), price = 0
+  _ = grid.show(0, [500, 500])
+  for _ in 0..10 {
+    for move in [8, -20, 4, 24, -16] {
+      price += move
+      _ = grid.show(move, [500 + price * 3 / 4, 500 - price / 4])
+    }
+  }
+
+  grid
+}
+
+test "each contract learns its own sensitivity" {
+  var grid = trained_grid()
+  expect grid.show(40, [530, 490]).map(steps) == [30, -10]
+}
+
+test "a quote that was stale or missing catches up with every move since" {
+  var grid = trained_grid()
+  _ = grid.show(12, [500, none])
+  _ = grid.show(20, [500, none])
+  expect grid.show(8, [530, 490]).map(steps) == [30, -10]
+}
+
+test "contracts that stay keep their tracks, whatever comes and goes" (
+  entries: List<(Contract, Track, Bool, Bool)>,
+) {
+  known = Map.of(entries.filter(entry => entry.2), entry => (entry.0, entry.1))
+  before = known.keys().sorted_by(c => c.sort_key())
+  wanted = Set.of(entries.filter(entry => entry.3).map(entry => entry.0))
+  after = wanted.keys().sorted_by(c => c.sort_key())
+
+  var grid = Grid { contracts: before, tracks: before.map(contract => known[contract]) }
+  grid.relist(after)
+  expect grid.contracts == after
+  expect grid.tracks == after.map(contract => known.get(contract) else Track {})
+}

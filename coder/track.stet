@@ -1,0 +1,78 @@
+// What's known about one contract, and how it learns. All of it is integer arithmetic, so every
+// machine makes the same forecasts.
+//
+// The limits here only bound what's learned from a wild price. The price itself is coded exactly.
+
+import ./residuals { Prices, one_step }
+
+const max_move = 1 << 20
+const max_error = 1 << 26
+
+// A sensitivity is in 2^-24ths of a price step for each step of the underlying, so it has this many
+// more fraction bits than a forecast.
+const extra_bits = 16
+const max_sensitivity = 1 << 34
+const max_evidence = 32 * max_move * max_move
+
+// A change in the underlying price, in its own steps.
+pub type Move = Int where -max_move <= it <= max_move
+
+// A difference between a midpoint and its forecast, in 256ths of a step.
+pub type Error = Int where -max_error <= it <= max_error
+
+type Sensitivity = Int where -max_sensitivity <= it <= max_sensitivity
+type Evidence = Int where 0 <= it <= max_evidence
+type Remainder = Int where -one_step <= it <= one_step
+
+pub data Track {
+  prices: Prices = Prices {},
+
+  // How far the underlying has moved since the prices last changed. A quote that's stale or missing
+  // catches up with all of it at once.
+  pending: Move = 0,
+  sensitivity: Sensitivity = 0,
+
+  // A fading sum of the squared moves that the sensitivity was learned from. The less there is, the
+  // faster it learns.
+  evidence: Evidence = 0,
+
+  // The part of a step by which the contract's value seems to be above its rounded midpoint.
+  remainder: Remainder = 0,
+}
+
+// There's no move unless both snapshots have an underlying price.
+pub fn move_between(before: Int?, after: Int?) -> Move {
+  (some(from), some(to)) = (before, after) else return 0
+  Int((i128(to) - from).clamp(-max_move, max_move))
+}
+
+pub inline fn Track.add_move(edit self, move: Move) {
+  @pending = (@pending + move).clamp(-max_move, max_move)
+}
+
+// How far the underlying alone should have moved the midpoint.
+pub inline fn Track.drift(self) -> Int { ((@sensitivity * @pending) >> extra_bits) + @remainder }
+
+// How far the midpoint of these prices is from the one that's `drift` beyond the last.
+pub inline fn Track.error(self, prices: Prices, drift: Int) -> Error {
+  half_steps = 2 *% (prices.bid -% @prices.bid) +% (prices.spread -% @prices.spread)
+  (half_steps *% (one_step / 2) -% drift).clamp(-max_error, max_error)
+}
+
+// Takes in prices that have changed, and whose midpoint missed the forecast by `error`.
+pub inline fn Track.learn(edit self, prices: Prices, error: Error) {
+  // This is least squares that slowly forgets, with a shift in place of its division.
+  @evidence = @evidence - @evidence / 32 + @pending * @pending
+  adjustment = (error * @pending * (1 << extra_bits)) >> u64(@evidence).bit_width()
+  @sensitivity = (@sensitivity + adjustment).clamp(-max_sensitivity, max_sensitivity)
+
+  @remainder = (-error / 2).clamp(-one_step / 4, one_step / 4)
+  @prices = prices
+  @pending = 0
+}
+
+// Takes in prices whose sides have changed. Their midpoint says little, so nothing is learned.
+pub inline fn Track.reopen(edit self, prices: Prices) {
+  @prices = prices
+  if prices.sides != :neither { (@pending, @remainder) = (0, 0) }
+}
