@@ -1,12 +1,16 @@
 // Forecasts each quote, and learns from it. The encoder and the decoder run this same code on the
 // same prices, so they always make the same forecasts.
 
+import ./neighbors { Blend, Trail, clues_from }
 import ./quotes { Contract }
 import ./residuals { Forecast, Prices }
 import ./track { Move, Track }
 
-pub type Grid { pub readonly contracts: List<Contract> = [], tracks: List<Track> = [] }
-  where tracks.size == contracts.size
+pub type Grid {
+  pub readonly contracts: List<Contract> = [],
+  tracks: List<Track> = [],
+  blends: [Blend; 2] = [Blend {}; 2],
+} where tracks.size == contracts.size
 
 pub fn Grid.new() -> Grid { Grid {} }
 
@@ -19,22 +23,32 @@ pub fn Grid.relist(edit self, take contracts: List<Contract>) {
     tracks.push(if is_kept { @tracks[from] } else { Track {} })
   }
 
-  self = Grid { contracts, tracks }
+  self = Grid { contracts, tracks, blends: @blends }
 }
 
 // Moves on by one snapshot. `observe` gets each contract's position and forecast in turn, and
 // returns its real prices.
 pub inline fn Grid.advance(edit self, move: Move, observe: fn(Size, Forecast) -> Prices) {
+  var trails = [Trail {}; 2]
   for i in 0..@tracks.size {
+    if i > 0 and @contracts[i].expiry != @contracts[i - 1].expiry { trails = [Trail {}; 2] }
+    right = Int(@contracts[i].right)
     edit track = @tracks[i]
     track.add_move(move)
     last = track.prices
-    drift = track.drift()
+
+    clues = clues_from(trails[right], trails[1 - right])
+    own_drift = track.drift()
+    drift = own_drift + @blends[right].correction(clues)
     prices = observe(i, Forecast { last, drift, scale: 0, context: Int(last.sides), is_new: false })
     if prices.sides != last.sides {
       track.reopen(prices)
     } else if prices != last {
-      track.learn(prices, track.error(prices, drift))
+      error = track.error(prices, own_drift)
+      miss = track.error(prices, drift)
+      @blends[right].learn(clues, miss)
+      trails[right].add(error)
+      track.learn(prices, error, miss)
     }
   }
 }

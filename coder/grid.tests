@@ -1,3 +1,4 @@
+import random
 import ./residuals { one_step }
 
 fn call(strike: Int, expiry: Int = 1) -> Contract { Contract { expiry, strike, right: :call } }
@@ -63,4 +64,29 @@ test "contracts that stay keep their tracks, whatever comes and goes" (
   grid.relist(after)
   expect grid.contracts == after
   expect grid.tracks == after.map(contract => known.get(contract) else Track {})
+}
+
+test "a jump that neighboring strikes have just made is expected, but only in their expiry" {
+  contracts = List.filled_by(20, k => call(k)) + [call(0, expiry: 2)]
+  var grid = grid_of(contracts)
+  _ = grid.show(0, List.filled(21, 500))
+  for round in 1..=60 { _ = grid.show(0, List.filled(21, 500 + round % 2 * 2)) }
+
+  forecasts = grid.show(0, List.filled(21, 502)).map(steps)
+  expect forecasts[0] == 0 and forecasts[20] == 0
+  expect forecasts[5..20].all(change => change == 2)
+}
+
+test "a put is expected to make the jump that its own call has just made" {
+  // Each strike jumps by its own amount, so the neighbors are no help.
+  var grid = grid_of(List.filled_by(40, i => if i % 2 == 0 { call(i / 2) } else { put(i / 2) }))
+  var rng = random.new(1), jumps = List<Int>(), forecasts = List<Forecast>()
+  var bids: List<Int?> = List.filled(40, 500)
+  for _ in 0..150 {
+    jumps = List.filled_by(20, _ => rng.between(1, 3) * if rng.chance(0.5) { 1 } else { -1 })
+    bids = List.filled_by(40, i => bids[i].map(bid => bid + jumps[i / 2]))
+    forecasts = grid.show(0, bids)
+  }
+
+  expect List.filled_by(20, k => steps(forecasts[2 * k + 1])) == jumps
 }

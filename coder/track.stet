@@ -59,14 +59,16 @@ pub inline fn Track.error(self, prices: Prices, drift: Int) -> Error {
   (half_steps *% (one_step / 2) -% drift).clamp(-max_error, max_error)
 }
 
-// Takes in prices that have changed, and whose midpoint missed the forecast by `error`.
-pub inline fn Track.learn(edit self, prices: Prices, error: Error) {
+// Takes in prices that have changed, whose midpoint was `error` from this track's own drift, and
+// `miss` from the corrected forecast.
+pub inline fn Track.learn(edit self, prices: Prices, error: Error, miss: Error) {
   // This is least squares that slowly forgets, with a shift in place of its division.
   @evidence = @evidence - @evidence / 32 + @pending * @pending
   adjustment = (error * @pending * (1 << extra_bits)) >> u64(@evidence).bit_width()
   @sensitivity = (@sensitivity + adjustment).clamp(-max_sensitivity, max_sensitivity)
 
-  @remainder = (-error / 2).clamp(-one_step / 4, one_step / 4)
+  // A miss of more than a step isn't down to rounding.
+  @remainder = if -one_step <= miss <= one_step { -miss / 2 } else { 0 }
   @prices = prices
   @pending = 0
 }
