@@ -29,7 +29,7 @@ pub fn Grid.relist(edit self, take contracts: List<Contract>) {
 // Moves on by one snapshot. `observe` gets each contract's position and forecast in turn, and
 // returns its real prices.
 pub inline fn Grid.advance(edit self, move: Move, observe: fn(Size, Forecast) -> Prices) {
-  var trails = [Trail {}; 2]
+  var trails = [Trail {}; 2], follows_change = false
   for i in 0..@tracks.size {
     if i > 0 and @contracts[i].expiry != @contracts[i - 1].expiry { trails = [Trail {}; 2] }
     right = Int(@contracts[i].right)
@@ -40,14 +40,17 @@ pub inline fn Grid.advance(edit self, move: Move, observe: fn(Size, Forecast) ->
     clues = clues_from(trails[right], trails[1 - right])
     own_drift = track.drift()
     drift = own_drift + @blends[right].correction(clues)
-    prices = observe(i, Forecast { last, drift, scale: 0, context: Int(last.sides), is_new: false })
+    scale = (track.usual_miss + trails[right].usual_miss) / 2
+    context = track.context(drift, follows_change)
+    prices = observe(i, Forecast { last, drift, scale, context, is_new: false })
+    follows_change = prices != last
     if prices.sides != last.sides {
       track.reopen(prices)
     } else if prices != last {
       error = track.error(prices, own_drift)
       miss = track.error(prices, drift)
       @blends[right].learn(clues, miss)
-      trails[right].add(error)
+      trails[right].add(error, miss)
       track.learn(prices, error, miss)
     }
   }

@@ -90,3 +90,14 @@ test "a put is expected to make the jump that its own call has just made" {
 
   expect List.filled_by(20, k => steps(forecasts[2 * k + 1])) == jumps
 }
+
+test "a jumpy contract gets a wider scale than a steady one, and an idle one another context" {
+  var grid = grid_of([call(1, expiry: 1), call(1, expiry: 2), call(1, expiry: 3)])
+  for round in 0..40 {
+    _ = grid.show(0, [500, 500 + round % 2, 500 + round % 2 * 30])
+  }
+
+  [idle, steady, jumpy] = grid.show(0, [500, 500, 500]) else panic("there are three contracts")
+  expect steady.scale < one_step and jumpy.scale > 10 * one_step
+  expect idle.context != steady.context
+}

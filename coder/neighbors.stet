@@ -1,7 +1,7 @@
 // Corrects a forecast by the errors that were just seen nearby. When volatility shifts, or the
 // underlying price is stale, neighboring strikes and both contracts of a pair miss alike.
 
-import ./track { Error }
+import ./track { Error, ErrorSize }
 
 const weight_bits = 10
 const max_weight = 2 << weight_bits
@@ -9,9 +9,10 @@ const max_weight = 2 << weight_bits
 type Weight = Int where -max_weight <= it <= max_weight
 
 // The errors seen so far in one expiry, for its calls or for its puts.
-pub data Trail { latest: Error = 0, average: Error = 0 }
+pub data Trail { latest: Error = 0, average: Error = 0, usual_miss: ErrorSize = 0 }
 
-pub inline fn Trail.add(edit self, error: Error) {
+pub inline fn Trail.add(edit self, error: Error, miss: Error) {
+  @usual_miss = (3 * @usual_miss + miss.abs()) / 4
   @latest = error
   @average = (3 * @average + error) / 4
 }

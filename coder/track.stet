@@ -3,7 +3,7 @@
 //
 // The limits here only bound what's learned from a wild price. The price itself is coded exactly.
 
-import ./residuals { Prices, one_step }
+import ./residuals { Context, Prices, fraction_bits, one_step }
 
 const max_move = 1 << 20
 const max_error = 1 << 26
@@ -12,7 +12,9 @@ const max_error = 1 << 26
 // more fraction bits than a forecast.
 const extra_bits = 16
 const max_sensitivity = 1 << 34
-const max_evidence = 32 * max_move * max_move
+const max_evidence = 128 * max_move * max_move
+
+const max_excess = 8 * one_step
 
 // A change in the underlying price, in its own steps.
 pub type Move = Int where -max_move <= it <= max_move
@@ -20,8 +22,13 @@ pub type Move = Int where -max_move <= it <= max_move
 // A difference between a midpoint and its forecast, in 256ths of a step.
 pub type Error = Int where -max_error <= it <= max_error
 
+// The usual size of an Error.
+pub type ErrorSize = Int where 0 <= it <= max_error
+
 type Sensitivity = Int where -max_sensitivity <= it <= max_sensitivity
 type Evidence = Int where 0 <= it <= max_evidence
+type Excess = Int where -max_excess <= it <= max_excess
+type Activity = Int where 0 <= it < 256
 type Remainder = Int where -one_step <= it <= one_step
 
 pub data Track {
@@ -38,6 +45,13 @@ pub data Track {
 
   // The part of a step by which the contract's value seems to be above its rounded midpoint.
   remainder: Remainder = 0,
+  usual_miss: ErrorSize = 2 * one_step,
+
+  // How much wider the spread is than it has been lately, in 256ths of a step.
+  excess: Excess = 0,
+
+  // How often the quote has changed lately, out of 256.
+  activity: Activity = 128,
 }
 
 // There's no move unless both snapshots have an underlying price.
@@ -46,7 +60,9 @@ pub fn move_between(before: Int?, after: Int?) -> Move {
   Int((i128(to) - from).clamp(-max_move, max_move))
 }
 
+// Begins a snapshot.
 pub inline fn Track.add_move(edit self, move: Move) {
+  @activity = @activity * 7 / 8
   @pending = (@pending + move).clamp(-max_move, max_move)
 }
 
@@ -59,16 +75,30 @@ pub inline fn Track.error(self, prices: Prices, drift: Int) -> Error {
   (half_steps *% (one_step / 2) -% drift).clamp(-max_error, max_error)
 }
 
+// Sorts the quote by what makes it likely to change: its sides and spread, its own habits, how far
+// it should have moved, and whether the quote before it changed.
+pub inline fn Track.context(self, drift: Int, follows_change: Bool) -> Context {
+  excess = ((@excess + one_step / 4) >> (fraction_bits - 1)).clamp(-2, 2)
+  shape = if @prices.sides == :both { 5 + excess } else { Int(@prices.sides) }
+  pull = min(u64(drift.abs() / (one_step / 4)).bit_width(), 3)
+  ((shape * 4 + @activity / 64) * 4 + pull) * 2 + Int(follows_change)
+}
+
 // Takes in prices that have changed, whose midpoint was `error` from this track's own drift, and
 // `miss` from the corrected forecast.
 pub inline fn Track.learn(edit self, prices: Prices, error: Error, miss: Error) {
-  // This is least squares that slowly forgets, with a shift in place of its division.
-  @evidence = @evidence - @evidence / 32 + @pending * @pending
-  adjustment = (error * @pending * (1 << extra_bits)) >> u64(@evidence).bit_width()
+  // This is least squares that slowly forgets, since a sensitivity changes with the price.
+  @evidence = @evidence - @evidence / 128 + @pending * @pending
+  adjustment = (error * @pending * (1 << extra_bits)) / (@evidence + 1)
   @sensitivity = (@sensitivity + adjustment).clamp(-max_sensitivity, max_sensitivity)
 
   // A miss of more than a step isn't down to rounding.
   @remainder = if -one_step <= miss <= one_step { -miss / 2 } else { 0 }
+  @usual_miss = (7 * @usual_miss + miss.abs()) / 8
+
+  widening = (prices.spread -% @prices.spread).clamp(-max_excess, max_excess) * one_step
+  @excess = ((@excess + widening) * 7 / 8).clamp(-max_excess, max_excess)
+  @activity = min(@activity + 32, 255)
   @prices = prices
   @pending = 0
 }
