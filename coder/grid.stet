@@ -4,7 +4,7 @@
 import ./neighbors { Blend, Trail, clues_from }
 import ./quotes { Contract }
 import ./residuals { Forecast, Prices }
-import ./track { Move, Track }
+import ./track { Move, Track, to_error }
 
 pub type Grid {
   pub readonly contracts: List<Contract> = [],
@@ -38,8 +38,8 @@ pub inline fn Grid.advance(edit self, move: Move, observe: fn(Size, Forecast) ->
     last = track.prices
 
     clues = clues_from(trails[right], trails[1 - right])
-    own_drift = track.drift()
-    drift = own_drift + @blends[right].correction(clues)
+    correction = @blends[right].correction(clues)
+    drift = track.drift() + correction
     scale = (track.usual_miss + trails[right].usual_miss) / 2
     context = track.context(drift, follows_change)
     prices = observe(i, Forecast { last, drift, scale, context, is_new: false })
@@ -47,8 +47,8 @@ pub inline fn Grid.advance(edit self, move: Move, observe: fn(Size, Forecast) ->
     if prices.sides != last.sides {
       track.reopen(prices)
     } else if prices != last {
-      error = track.error(prices, own_drift)
-      miss = track.error(prices, drift)
+      miss = track.miss(prices, drift, scale)
+      error = to_error(miss + correction)
       @blends[right].learn(clues, miss)
       trails[right].add(error, miss)
       track.learn(prices, error, miss)

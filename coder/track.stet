@@ -69,11 +69,15 @@ pub inline fn Track.add_move(edit self, move: Move) {
 // How far the underlying alone should have moved the midpoint.
 pub inline fn Track.drift(self) -> Int { ((@sensitivity * @pending) >> extra_bits) + @remainder }
 
-// How far the midpoint of these prices is from the one that's `drift` beyond the last.
-pub inline fn Track.error(self, prices: Prices, drift: Int) -> Error {
+// How far the midpoint of these prices is from the one that's `drift` beyond the last. A miss far
+// beyond the usual is cut down, so that an absurd quote doesn't spoil later forecasts.
+pub inline fn Track.miss(self, prices: Prices, drift: Int, scale: ErrorSize) -> Error {
   half_steps = 2 *% (prices.bid -% @prices.bid) +% (prices.spread -% @prices.spread)
-  (half_steps *% (one_step / 2) -% drift).clamp(-max_error, max_error)
+  limit = min(4 * scale + (1 + @pending.abs()) * one_step, max_error)
+  (half_steps *% (one_step / 2) -% drift).clamp(-limit, limit)
 }
+
+pub inline fn to_error(difference: Int) -> Error { difference.clamp(-max_error, max_error) }
 
 // Sorts the quote by what makes it likely to change: its sides and spread, its own habits, how far
 // it should have moved, and whether the quote before it changed.

@@ -44,3 +44,17 @@ test "a busy market takes under 2.5 bits a quote, and more without its underlyin
 test "a market that stands still costs little more than its frames" {
   expect settled_cost(recording(Settings { price_shock: 0.0, refresh_chance: 0.0 })) < 0.25
 }
+
+test "absurd quotes cost their own bits, and little more" {
+  var snapshots = recording()
+  clean = settled_cost(snapshots)
+
+  // Each snapshot gets one, so it has to code a jump out and a jump back, of about 50 bits each.
+  for i, edit snapshot in snapshots {
+    edit quote = snapshot.quotes[i * 37 % snapshot.quotes.size]
+    (quote.bid, quote.ask) =
+      (quote.bid.map(bid => bid + 1_000_000_000), quote.ask.map(ask => ask + 1_000_000_000))
+  }
+
+  expect settled_cost(snapshots) < clean + 150.0 / 320.0
+}
