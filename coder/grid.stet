@@ -1,6 +1,7 @@
 // Forecasts each quote, and learns from it. The encoder and the decoder run this same code on the
 // same prices, so they always make the same forecasts.
 
+import ./nearest { Search }
 import ./neighbors { Blend, Trail, clues_from }
 import ./quotes { Contract }
 import ./residuals { Forecast, Prices }
@@ -29,10 +30,11 @@ pub fn Grid.relist(edit self, take contracts: List<Contract>) {
 // Moves on by one snapshot. `observe` gets each contract's position and forecast in turn, and
 // returns its real prices.
 pub inline fn Grid.advance(edit self, move: Move, observe: fn(Size, Forecast) -> Prices) {
-  var trails = [Trail {}; 2], follows_change = false
+  var trails = [Trail {}; 2], follows_change = false, search = Search()
   for i in 0..@tracks.size {
     if i > 0 and @contracts[i].expiry != @contracts[i - 1].expiry { trails = [Trail {}; 2] }
     right = Int(@contracts[i].right)
+    if @tracks[i].is_new { @start_from_nearest(i, move, edit search) }
     edit track = @tracks[i]
     track.add_move(move)
     last = track.prices
@@ -42,7 +44,7 @@ pub inline fn Grid.advance(edit self, move: Move, observe: fn(Size, Forecast) ->
     drift = track.drift() + correction
     scale = (track.usual_miss + trails[right].usual_miss) / 2
     context = track.context(drift, follows_change)
-    prices = observe(i, Forecast { last, drift, scale, context, is_new: false })
+    prices = observe(i, Forecast { last, drift, scale, context, is_new: track.is_new })
     follows_change = prices != last
     if prices.sides != last.sides {
       track.reopen(prices)
@@ -52,6 +54,19 @@ pub inline fn Grid.advance(edit self, move: Move, observe: fn(Size, Forecast) ->
       @blends[right].learn(clues, miss)
       trails[right].add(error, miss)
       track.learn(prices, error, miss)
+    } else {
+      track.rest()
     }
   }
+}
+
+// This is repeated in each snapshot until the contract has a quote of its own.
+fn Grid.start_from_nearest(edit self, at: Size, move: Move, edit search: Search) {
+  require at < @tracks.size
+
+  nearest = search.find(@contracts, at, i => @tracks[i].prices.sides != :neither) else return
+  @tracks[at] = @tracks[nearest].for_new_contract()
+
+  // A lower strike has already taken in this snapshot's move, which is about to be added again.
+  if nearest < at { @tracks[at].add_move(-move) }
 }

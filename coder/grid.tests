@@ -101,3 +101,35 @@ test "a jumpy contract gets a wider scale than a steady one, and an idle one ano
   expect steady.scale < one_step and jumpy.scale > 10 * one_step
   expect idle.context != steady.context
 }
+
+test "a new contract starts from its nearest quoted strike, and from the lower in a tie" {
+  var grid = grid_of([call(90), call(100), put(100), call(110)])
+  _ = grid.show(0, [900, none, 77, 300])
+
+  // A lower strike has this snapshot's price, and a higher one the last's.
+  (strike, start) = each((80, 900), (99, 901), (100, 901), (101, 300), (120, 301))
+  others = [call(90), put(100), call(110)]
+  contracts = (others[..] + [call(strike)]).sorted_by(contract => contract.sort_key())
+  grid.relist(contracts)
+  bids = Map.of_pairs([(call(90), 901), (put(100), 77), (call(110), 301)])
+  forecasts = grid.show(0, contracts.map(contract => bids.get(contract)))
+  forecast = forecasts[contracts.find(call(strike)) else panic("it was listed")]
+  expect forecast.is_new and forecast.last.bid == start
+}
+
+test "a new contract inherits its neighbor's sensitivity, and takes each move once" {
+  var grid = trained_grid()
+  grid.relist([call(95), call(100), put(100, expiry: 2), put(105, expiry: 2)])
+  first = grid.show(40, [600, 530, 490, 700])
+  expect (first[0].last.bid, steps(first[0])) == (500, 30)
+  expect (first[3].last.bid, steps(first[3])) == (490, 0)
+  expect grid.show(-20, [585, 515, 495, 705]).map(steps) == [-15, -15, 5, 5]
+}
+
+test "new contracts and their wild prices don't change the others' forecasts" {
+  var plain = trained_grid(), grown = trained_grid()
+  grown.relist([call(95), call(100), put(90, expiry: 2), put(100, expiry: 2)])
+  expected = plain.show(40, [530, 490])
+  forecasts = grown.show(40, [1 << 50, 530, -9, 490])
+  expect [forecasts[1].drift, forecasts[3].drift] == expected.map(forecast => forecast.drift)
+}

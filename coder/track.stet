@@ -33,6 +33,7 @@ type Remainder = Int where -one_step <= it <= one_step
 
 pub data Track {
   prices: Prices = Prices {},
+  is_new: Bool = true,  // It has never been quoted, so what's here is borrowed from another strike.
 
   // How far the underlying has moved since the prices last changed. A quote that's stale or missing
   // catches up with all of it at once.
@@ -54,15 +55,24 @@ pub data Track {
   activity: Activity = 128,
 }
 
+// A new contract gets this one's prices and habits. It has less evidence, so it soon learns its
+// own.
+pub fn Track.for_new_contract(self) -> Track {
+  Track {
+    ..self,
+    prices: Prices { ..@prices, sides: :neither },
+    is_new: true,
+    evidence: @evidence / 8,
+  }
+}
+
 // There's no move unless both snapshots have an underlying price.
 pub fn move_between(before: Int?, after: Int?) -> Move {
   (some(from), some(to)) = (before, after) else return 0
   Int((i128(to) - from).clamp(-max_move, max_move))
 }
 
-// Begins a snapshot.
 pub inline fn Track.add_move(edit self, move: Move) {
-  @activity = @activity * 7 / 8
   @pending = (@pending + move).clamp(-max_move, max_move)
 }
 
@@ -83,7 +93,14 @@ pub inline fn to_error(difference: Int) -> Error { difference.clamp(-max_error, 
 // it should have moved, and whether the quote before it changed.
 pub inline fn Track.context(self, drift: Int, follows_change: Bool) -> Context {
   excess = ((@excess + one_step / 4) >> (fraction_bits - 1)).clamp(-2, 2)
-  shape = if @prices.sides == :both { 5 + excess } else { Int(@prices.sides) }
+  shape = if @prices.sides == :both {
+    5 + excess
+  } else if @prices.sides != :neither {
+    2
+  } else {
+    Int(@is_new)
+  }
+
   pull = min(u64(drift.abs() / (one_step / 4)).bit_width(), 3)
   ((shape * 4 + @activity / 64) * 4 + pull) * 2 + Int(follows_change)
 }
@@ -102,13 +119,16 @@ pub inline fn Track.learn(edit self, prices: Prices, error: Error, miss: Error) 
 
   widening = (prices.spread -% @prices.spread).clamp(-max_excess, max_excess) * one_step
   @excess = ((@excess + widening) * 7 / 8).clamp(-max_excess, max_excess)
-  @activity = min(@activity + 32, 255)
+  @activity = @activity * 7 / 8 + 32
   @prices = prices
   @pending = 0
 }
 
+// Takes in a quote that hasn't changed.
+pub inline fn Track.rest(edit self) { @activity = @activity * 7 / 8 }
+
 // Takes in prices whose sides have changed. Their midpoint says little, so nothing is learned.
 pub inline fn Track.reopen(edit self, prices: Prices) {
   @prices = prices
-  if prices.sides != :neither { (@pending, @remainder) = (0, 0) }
+  if prices.sides != :neither { (@is_new, @pending, @remainder) = (false, 0, 0) }
 }
