@@ -87,6 +87,10 @@ pub fn Encoder.encode(edit self, snapshot: Snapshot) -> List<u8> fails OutOfOrde
   frame
 }
 
+// Makes the next frame a key frame, where decoding can start. It forgets all that was learned, so
+// that frame and the next few are larger.
+pub fn Encoder.restart(edit self) { self = Encoder() }
+
 fn has_contracts(given: [Quote], contracts: [Contract]) -> Bool {
   given.size == contracts.size and every i in 0..given.size { given[i].contract == contracts[i] }
 }
@@ -109,11 +113,11 @@ pub fn Decoder.new() -> Decoder { Decoder { history: History {}, checksum: none 
 // failure leaves it as it was.
 pub fn Decoder.decode(edit self, bytes: [u8]) -> Snapshot fails BadFrame {
   frame = framing.read(bytes) else fail :wrong_size
-  is_key_frame = frame.body.first() is some(flags) and flags & is_key != 0
-  previous = if is_key_frame { 0 } else { @checksum else fail :needs_key_frame }
+  starts_over = has_key_flag(frame.body)
+  previous = if starts_over { 0 } else { @checksum else fail :needs_key_frame }
   if not frame.follows(previous) { fail :wrong_checksum }
 
-  if is_key_frame { @history = History {} }
+  if starts_over { @history = History {} }
   @checksum = none
   snapshot = @history.read_body(frame.body) catch _ { fail :malformed }
   @checksum = frame.checksum
@@ -150,3 +154,25 @@ simd fn History.read_quotes(edit self, stream: [u8], move: Move) -> List<Quote> 
   if not reader.is_finished() { fail BadFrame.malformed }
   restored
 }
+
+// Returns the size of the frame that a stream's bytes begin with, or none if it hasn't all come.
+pub fn frame_size(bytes: [u8]) -> Size? { framing.first_size(bytes) }
+
+// Splits frames that were stored end to end, without decoding or checking them.
+pub fn split_frames(recording: [u8]) -> List<[u8]> fails BadFrame {
+  var frames = List<[u8]>(), rest = recording
+  while not rest.is_empty() {
+    size = frame_size(rest) else fail :wrong_size
+    frames.push(rest[..size])
+    rest = rest[size..]
+  }
+
+  frames
+}
+
+// Whether the bytes are an undamaged frame that any decoder can start from.
+pub fn is_key_frame(bytes: [u8]) -> Bool {
+  framing.read(bytes) is some(frame) and has_key_flag(frame.body) and frame.follows(0)
+}
+
+fn has_key_flag(body: [u8]) -> Bool { body.first() is some(flags) and flags & is_key != 0 }

@@ -124,3 +124,25 @@ test "a forged frame can't crash the decoder" (noise: List<u8>, kept: u8) {
   snapshot = decoder.decode(sealed(body, first.checksum)) catch _ { Snapshot {} }
   expect snapshot.quotes.size <= 3 + body.size
 }
+
+test "decoding can start at a key frame, whatever the decoder has seen" {
+  var encoder = Encoder(), frames = List<List<u8>>()
+  for i, snapshot in sample() {
+    if i == 2 { encoder.restart() }
+    frames.push(encoder.encode(snapshot))
+  }
+
+  expect frames.map(frame => is_key_frame(frame)) == [true, false, true, false, false]
+  var decoder = Decoder()
+  for frame in frames[..each(0..=5)] { _ = decoder.decode(frame) }
+  for i in 2..5 { expect decoder.decode(frames[i]) == sample()[i] }
+}
+
+test "frames that are stored end to end can be split again" {
+  frames = round_trip(sample())
+  recording = frames.flat_map(frame => frame)
+  expect split_frames(recording).map(frame => copy frame) == frames
+  expect split_frames([]).is_empty()
+  expect split_frames(recording[..recording.size - 1]) fails :wrong_size
+  expect frame_size(recording) == frames[0].size
+}
