@@ -8,6 +8,9 @@
 
 pub module
 
+// No bytes and no prices may crash the caller, here or in the modules that this imports.
+must not panic
+
 import cursor
 import leb128
 import ./coder/entropy
@@ -63,6 +66,8 @@ pub fn Encoder.new() -> Encoder {
 // Returns the snapshot's frame. Its quotes have to be in the order of `Contract.sort_key`, with no
 // contract twice. If they aren't, the encoder is left as it was.
 pub fn Encoder.encode(edit self, snapshot: Snapshot) -> List<u8> fails OutOfOrder {
+  claim if fails { identical(self, old self) }
+
   var body: List<u8> = [if @checksum is none { is_key } else { 0 }]
   if snapshot.underlying is some(price) {
     body[0] |= has_underlying
@@ -112,6 +117,9 @@ pub fn Decoder.new() -> Decoder { Decoder { history: History {}, checksum: none 
 // Returns the frame's snapshot. After a :malformed frame the decoder needs a key frame. Any other
 // failure leaves it as it was.
 pub fn Decoder.decode(edit self, bytes: [u8]) -> Snapshot fails BadFrame {
+  claim if fails :wrong_size | :needs_key_frame | :wrong_checksum { identical(self, old self) }
+  claim if fails :malformed { @checksum is none }
+
   frame = framing.read(bytes) else fail :wrong_size
   starts_over = has_key_flag(frame.body)
   previous = if starts_over { 0 } else { @checksum else fail :needs_key_frame }

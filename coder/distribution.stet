@@ -13,10 +13,13 @@ pub type Slot = Int where 0 <= it < slot_count
 // The slots that stand for one symbol. Its probability is size / slot_count.
 pub data Span { start: u16, size: u16 }
 
+pub spec fn Span.is_valid(self) -> Bool { @size >= 1 and Int(@start) + @size <= slot_count }
+
 // A distribution moves a quarter of the way toward its first symbols, and later 1/128 of the way.
 const first_weight = 2
 const last_weight = 127
 
+type Rate = Int where 2 <= it <= 7
 type Weight = u8 where first_weight <= it <= last_weight
 
 pub type Distribution {
@@ -24,6 +27,7 @@ pub type Distribution {
   starts: [i16; symbol_count] = even_starts,
   weight: Weight = first_weight,
 }
+  claim @starts[0] == 0 and every k in 1..symbol_count { @starts[k - 1] < @starts[k] }
 
 const even_starts: [i16; symbol_count] = arrays.filled_by(k => i16(k * slot_count / symbol_count))
 
@@ -35,6 +39,8 @@ const certain_starts: [[i16; symbol_count]; symbol_count] = arrays.filled_by(sym
 pub fn Distribution.new() -> Distribution { Distribution {} }
 
 pub inline fn Distribution.span(self, symbol: Symbol) -> Span {
+  claim result.is_valid()
+
   // The last symbol ends at slot_count, which is the first one's start modulo slot_count.
   start = u16.wrap(@starts[symbol])
   end = u16.wrap(@starts[(symbol + 1) % symbol_count])
@@ -42,6 +48,8 @@ pub inline fn Distribution.span(self, symbol: Symbol) -> Span {
 }
 
 pub inline fn Distribution.symbol_at(self, slot: Slot) -> Symbol {
+  claim @span(result).start <= slot < Int(@span(result).start) + @span(result).size
+
   var later: u32 = 1 << symbol_count
   for k in 0..symbol_count {
     later |= if @starts[k] > i16(slot) { u32(1) << k } else { 0 }
@@ -53,9 +61,28 @@ pub inline fn Distribution.symbol_at(self, slot: Slot) -> Symbol {
 pub inline fn Distribution.learn(edit self, symbol: Symbol) {
   rate = u64(@weight).bit_width()
   target = certain_starts[symbol]
+  spec before = @starts
+  var starts = @starts
   for k in 0..symbol_count {
-    @starts[k] = @starts[k] +% ((target[k] -% @starts[k]) >> rate)
+    invariant every j in 0..k { starts[j] == toward(before[j], target[j], rate) }
+
+    starts[k] = toward(@starts[k], target[k], rate)
   }
 
+  prove every k in 1..symbol_count { starts[k - 1] < starts[k] } by {
+    keeps_order(before[k - 1], before[k], target[k - 1], target[k], rate)
+  }
+
+  @starts = starts
   @weight = min(@weight + 1, last_weight)
+}
+
+inline fn toward(start: i16, target: i16, rate: Rate) -> i16 {
+  start +% ((target -% start) >> rate)
+}
+
+proof fn keeps_order(low: i16, high: i16, low_target: i16, high_target: i16, rate: Rate) {
+  require 0 <= low < high, 0 <= low_target < high_target
+
+  claim toward(low, low_target, rate) < toward(high, high_target, rate) by { cases rate }
 }

@@ -18,6 +18,7 @@ const width_bits = 6
 
 // rANS reads symbols in the opposite order to writing, so they're held until `finish`.
 pub type Writer { spans: List<Span> = [] }
+  claim every span in @spans { span.is_valid() }
 
 pub fn Writer.new() -> Writer { Writer {} }
 
@@ -61,6 +62,13 @@ pub fn Writer.finish(edit self, edit output: List<u8>) {
 }
 
 fn push_span(state: u64, span: Span) -> u64 {
+  proved require span.is_valid() and state >> (63 - slot_bits) < span.size
+
+  // The reader lands on one of the span's slots, and gets the old state back.
+  claim span.start <= result % slot_count < Int(span.start) + span.size
+  claim pop_span(result, span) == state
+  claim result < 1 << 63
+
   state / span.size * slot_count + state % span.size + span.start
 }
 

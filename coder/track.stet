@@ -3,7 +3,7 @@
 //
 // The limits here only bound what's learned from a wild price. The price itself is coded exactly.
 
-import ./residuals { Context, Prices, fraction_bits, one_step }
+import ./residuals { Context, Drift, Prices, fraction_bits, one_step }
 
 const max_move = 1 << 20
 const max_error = 1 << 26
@@ -91,7 +91,7 @@ pub inline fn to_error(difference: Int) -> Error { difference.clamp(-max_error, 
 
 // Sorts the quote by what makes it likely to change: its sides and spread, its own habits, how far
 // it should have moved, and whether the quote before it changed.
-pub inline fn Track.context(self, drift: Int, follows_change: Bool) -> Context {
+pub inline fn Track.context(self, drift: Drift, follows_change: Bool) -> Context {
   excess = ((@excess + one_step / 4) >> (fraction_bits - 1)).clamp(-2, 2)
   shape = if @prices.sides == :both {
     5 + excess
