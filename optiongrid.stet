@@ -66,6 +66,7 @@ pub fn Encoder.new() -> Encoder {
 // Returns the snapshot's frame. Its quotes have to be in the order of `Contract.sort_key`, with no
 // contract twice. If they aren't, the encoder is left as it was.
 pub fn Encoder.encode(edit self, snapshot: Snapshot) -> List<u8> fails OutOfOrder {
+  claim if quotes.is_ordered(snapshot.quotes.map(quote => quote.contract)) { succeeds }
   claim if fails { identical(self, old self) }
 
   var body: List<u8> = [if @checksum is none { is_key } else { 0 }]
@@ -120,6 +121,11 @@ pub fn Decoder.decode(edit self, bytes: [u8]) -> Snapshot fails BadFrame {
   claim if fails :wrong_size | :needs_key_frame | :wrong_checksum { identical(self, old self) }
   claim if fails :malformed { @checksum is none }
 
+  // A small frame can't make a large grid.
+  claim if succeeds {
+    result.quotes.size <= (old @history.grid.contracts).size + bytes.size
+  }
+
   frame = framing.read(bytes) else fail :wrong_size
   starts_over = has_key_flag(frame.body)
   previous = if starts_over { 0 } else { @checksum else fail :needs_key_frame }
@@ -150,6 +156,8 @@ fn History.read_body(edit self, body: [u8]) -> Snapshot {
 }
 
 simd fn History.read_quotes(edit self, stream: [u8], move: Move) -> List<Quote> {
+  claim if succeeds { result.size == (old @grid.contracts).size }
+
   var reader = entropy.Reader(stream)
   var restored = @grid.contracts.map(contract => Quote { contract })
   @grid.advance(move, (i, forecast) => {

@@ -3,7 +3,7 @@
 
 import ./nearest { Search }
 import ./neighbors { Blend, Trail, clues_from }
-import ./quotes { Contract }
+import ./quotes { Contract, is_ordered }
 import ./residuals { Forecast, Prices }
 import ./track { Move, Track, to_error }
 
@@ -15,11 +15,41 @@ pub type Grid {
 
 pub fn Grid.new() -> Grid { Grid {} }
 
-// Replaces the list of contracts, which has to be in order. Those that stay keep their tracks.
+// Replaces the list of contracts.
 pub fn Grid.relist(edit self, take contracts: List<Contract>) {
+  proved require is_ordered(contracts)
+
+  // A contract that stays keeps its whole track, wherever it now is in the list. The old list is in
+  // order because it came through here too. As a claim on Grid, that would slow the hot loop's
+  // proof.
+  spec was_ordered = is_ordered(old @contracts)
+
+  claim @contracts == old contracts and @blends == old @blends
+  claim every now in 0..@contracts.size {
+    every was in 0..(old @contracts).size {
+      if was_ordered and @contracts[now] == (old @contracts)[was] {
+        @tracks[now] == (old @tracks)[was]
+      }
+    }
+  }
+
   var tracks = List<Track>(), from: Size = 0
-  for contract in contracts {
-    while from < @contracts.size and @contracts[from].is_before(contract) { from += 1 }
+  for at, contract in contracts {
+    invariant tracks.size == at and from <= @contracts.size
+    invariant at == contracts.size
+      or every was in 0..from { @contracts[was].is_before(contracts[at]) }
+    invariant every now in 0..at {
+      every was in 0..@contracts.size {
+        if was_ordered and contracts[now] == @contracts[was] { tracks[now] == @tracks[was] }
+      }
+    }
+
+    while from < @contracts.size and @contracts[from].is_before(contract) {
+      invariant every was in 0..from { @contracts[was].is_before(contract) }
+
+      from += 1
+    }
+
     is_kept = from < @contracts.size and @contracts[from] == contract
     tracks.push(if is_kept { @tracks[from] } else { Track {} })
   }

@@ -9,7 +9,7 @@
 
 import cursor { Cursor }
 import leb128
-import ./quotes { Contract }
+import ./quotes { Contract, is_ordered }
 import ./zigzag
 
 type Action = stop | keep | drop | add
@@ -23,7 +23,11 @@ pub type InvalidListing {}
 
 // Returns the position of the first contract that doesn't come after the one before it.
 pub fn find_disorder(contracts: [Contract]) -> Size? {
+  claim (result is none) == is_ordered(contracts)
+
   for i in 1..contracts.size {
+    invariant is_ordered(contracts[..min(i, contracts.size)])
+
     if not contracts[i - 1].is_before(contracts[i]) { return i }
   }
 
@@ -53,8 +57,14 @@ pub fn write(before: [Contract], after: [Contract], edit output: List<u8>) {
 }
 
 pub fn read(before: [Contract], edit input: Cursor) -> List<Contract> {
+  claim if succeeds { is_ordered(result) }
+  claim if succeeds { result.size <= before.size + (old input.rest).size }
+
   var after = List<Contract>(), rest = before, gap = 0
   loop {
+    invariant after.size + rest.size + input.rest.size <= before.size + (old input.rest).size
+    decreases input.rest.size
+
     code = input.varint()
     count = Int(code / 4)
     match Action.all[Int(code % 4)] {
@@ -107,6 +117,8 @@ fn write_contract(contract: Contract, previous: Contract, edit gap: Int, edit ou
 }
 
 fn read_contract(previous: Contract, edit gap: Int, edit input: Cursor) -> Contract {
+  claim if succeeds { input.rest.size < (old input.rest).size }
+
   flags = input.u8()
   var expiry = previous.expiry
   if flags & has_new_expiry != 0 { expiry = zigzag.from_code(input.varint(), expiry) }

@@ -15,3 +15,9 @@ pub data Quote { contract: Contract, bid: Int? = none, ask: Int? = none }
 
 // The underlying price needn't be in the same steps as the quotes.
 pub data Snapshot { underlying: Int? = none, quotes: List<Quote> = [] }
+
+pub spec fn is_ordered(contracts: [Contract]) -> Bool {
+  every j in 0..contracts.size {
+    every i in 0..j { contracts[i].is_before(contracts[j]) }
+  }
+}
