@@ -1,3 +1,5 @@
+import random
+
 fn call(strike: Int, bid: Int?, ask: Int?) -> Quote {
   Quote { contract: Contract { expiry: 20270319, strike, right: :call }, bid, ask }
 }
@@ -145,4 +147,26 @@ test "frames that are stored end to end can be split again" {
   expect split_frames([]).is_empty()
   expect split_frames(recording[..recording.size - 1]) fails :wrong_size
   expect frame_size(recording) == frames[0].size
+}
+
+// Every detail of the forecasts is part of the format. If this fails, old recordings would decode
+// wrongly, so the change needs a new flag in the frame.
+test "the format hasn't changed" {
+  var rng = random.new(7), price = 10_000, snapshots = List<Snapshot>()
+  for round in 0..200 {
+    price += rng.between(-20, 20)
+    shift = rng.between(-2, 2)
+    var given = List<Quote>()
+    for k in round / 50..12 {
+      value = k * (price - 9000) / 8 + shift + if rng.chance(0.01) { 1 << 40 } else { 0 }
+      if not rng.chance(0.02) { given.push(call(5 * k, value - rng.below(2), value + 2)) }
+      given.push(put(5 * k, if rng.chance(0.1) { none } else { 3000 - value }, 3020 - value))
+    }
+
+    snapshots.push(snapshot_of(if round % 30 == 29 { none } else { price }, given))
+  }
+
+  // The last checksum covers every frame.
+  recording = round_trip(snapshots).flat_map(frame => frame)
+  expect (recording.size, recording.le32(recording.size - 4)) == (4978, 3_510_812_203)
 }
