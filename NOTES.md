@@ -13,3 +13,12 @@
 5. No bytes and no prices crash my program, and a small frame can't fill its memory.
 6. A snapshot that's refused doesn't spoil the recording.
 7. Decoding delivers millions of quotes a second.
+
+## Other rules
+- A key frame is accepted at any time, so frames that were lost just before one aren't noticed.
+- A listed contract with no bid and no ask keeps what was learned about it. One that's left out of a snapshot has expired, and is new if it comes back.
+- A contract that expires in a snapshot isn't a starting point for one that's listed in it.
+- A new contract with no quoted strike in its expiry and right starts from a price of 0.
+- The underlying price may be missing, and may use other steps than the quotes. The move is 0 unless this snapshot and the last both have one.
+- Snapshots have no time. A caller that needs one keeps it beside the frame.
+- Recordings have to stay readable, so any change to the forecasts needs a new flag in the frame. A decoder refuses a flag that it doesn't know.
