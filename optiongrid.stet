@@ -120,6 +120,7 @@ pub fn Decoder.new() -> Decoder { Decoder { history: History {}, checksum: none 
 pub fn Decoder.decode(edit self, bytes: [u8]) -> Snapshot fails BadFrame {
   claim if fails :wrong_size | :needs_key_frame | :wrong_checksum { identical(self, old self) }
   claim if fails :malformed { @checksum is none }
+  claim if succeeds and (old @checksum) is none { is_key_frame(bytes) }
 
   // A small frame can't make a large grid.
   claim if succeeds {

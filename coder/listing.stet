@@ -38,11 +38,17 @@ pub fn find_disorder(contracts: [Contract]) -> Size? {
 pub fn write(before: [Contract], after: [Contract], edit output: List<u8>) {
   var from: Size = 0, to: Size = 0, gap = 0
   while to < after.size {
+    decreases before.size - from + after.size - to
+
     action = next_action(before[from..], after[to..])
     (first, start) = (from, to)
-    while next_action(before[from..], after[to..]) == action {
+    loop {
+      invariant from <= before.size and to < after.size and (action == :add or from < before.size)
+      decreases before.size - from + after.size - to
+
       if action != :add { from += 1 }
       if action != :drop { to += 1 }
+      if next_action(before[from..], after[to..]) != action { break }
     }
 
     leb128.put(edit output, u64(4 * max(from - first, to - start) + Int(action)))
