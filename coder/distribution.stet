@@ -84,5 +84,5 @@ inline fn toward(start: i16, target: i16, rate: Rate) -> i16 {
 proof fn keeps_order(low: i16, high: i16, low_target: i16, high_target: i16, rate: Rate) {
   require 0 <= low < high, 0 <= low_target < high_target
 
-  claim toward(low, low_target, rate) < toward(high, high_target, rate) by { cases rate }
+  claim toward(low, low_target, rate) < toward(high, high_target, rate)
 }

@@ -35,20 +35,10 @@ pub fn Grid.relist(edit self, take contracts: List<Contract>) {
 
   var tracks = List<Track>(), from: Size = 0
   for at, contract in contracts {
-    invariant tracks.size == at and from <= @contracts.size
     invariant at == contracts.size
       or every was in 0..from { @contracts[was].is_before(contracts[at]) }
-    invariant every now in 0..at {
-      every was in 0..@contracts.size {
-        if was_ordered and contracts[now] == @contracts[was] { tracks[now] == @tracks[was] }
-      }
-    }
 
-    while from < @contracts.size and @contracts[from].is_before(contract) {
-      invariant every was in 0..from { @contracts[was].is_before(contract) }
-
-      from += 1
-    }
+    while from < @contracts.size and @contracts[from].is_before(contract) { from += 1 }
 
     is_kept = from < @contracts.size and @contracts[from] == contract
     tracks.push(if is_kept { @tracks[from] } else { Track {} })

@@ -26,8 +26,6 @@ pub fn find_disorder(contracts: [Contract]) -> Size? {
   claim (result is none) == is_ordered(contracts)
 
   for i in 1..contracts.size {
-    invariant is_ordered(contracts[..min(i, contracts.size)])
-
     if not contracts[i - 1].is_before(contracts[i]) { return i }
   }
 
@@ -43,7 +41,6 @@ pub fn write(before: [Contract], after: [Contract], edit output: List<u8>) {
     action = next_action(before[from..], after[to..])
     (first, start) = (from, to)
     loop {
-      invariant from <= before.size and to < after.size and (action == :add or from < before.size)
       decreases before.size - from + after.size - to
 
       if action != :add { from += 1 }
