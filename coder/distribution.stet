@@ -1,8 +1,6 @@
 // Learns how likely each of 16 symbols is. The odds fit in one 256-bit vector, so finding a symbol
 // and learning from it each take a few instructions and no branch.
 
-import arrays
-
 pub const symbol_count = 16
 pub const slot_bits = 15
 pub const slot_count = 1 << slot_bits
@@ -29,12 +27,26 @@ pub type Distribution {
 }
   claim @starts[0] == 0 and every k in 1..symbol_count { @starts[k - 1] < @starts[k] }
 
-const even_starts: [i16; symbol_count] = arrays.filled_by(k => i16(k * slot_count / symbol_count))
+const even_starts = make_even_starts()
+const certain_starts = make_certain_starts()
+
+fn make_even_starts() -> [i16; symbol_count] {
+  var starts = [i16(0); symbol_count]
+  for k in 0..symbol_count { starts[k] = i16(k * slot_count / symbol_count) }
+  starts
+}
 
 // For each symbol, the starts that give it every slot that the others can spare.
-const certain_starts: [[i16; symbol_count]; symbol_count] = arrays.filled_by(symbol => {
-  arrays.filled_by(k => i16(if k <= symbol { k } else { slot_count - symbol_count + k }))
-})
+fn make_certain_starts() -> [[i16; symbol_count]; symbol_count] {
+  var rows = [[i16(0); symbol_count]; symbol_count]
+  for symbol in 0..symbol_count {
+    for k in 0..symbol_count {
+      rows[symbol][k] = i16(if k <= symbol { k } else { slot_count - symbol_count + k })
+    }
+  }
+
+  rows
+}
 
 pub fn Distribution.new() -> Distribution { Distribution {} }
 
