@@ -24,7 +24,7 @@ const strike_gap = 200
 const days_between_expiries = 14
 
 pub type Market {
-  settings: Settings,
+  pub settings: Settings,
   rng: random.Rng,
   count: Int = 0,
   price: F64 = 50_000.0,
