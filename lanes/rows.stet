@@ -1,0 +1,36 @@
+// A row holds one number for each of 32 lanes, which work side by side. A row of 16-bit numbers is
+// one AVX-512 vector.
+
+import masks
+
+pub const lane_count = 32
+
+pub type Lane = masks.Lane32
+pub type LaneCount = Int where 0 <= it <= lane_count
+pub type Row<T> = [T; lane_count]
+
+// Each call becomes a few vector instructions. Keep the numbers in one call to one width, or all of
+// its work is done at the widest.
+pub inline fn row<T: Plain>(item: fn(Lane) -> T) -> Row<T> {
+  var items = [item(0); lane_count]
+  for k in 0..lane_count { items[k] = item(k) }
+  items
+}
+
+// Adds to each lane all the lanes before it, modulo 2^16. The first three steps stay within groups
+// of eight, since a processor is slower to move numbers further than that.
+pub inline fn running_totals(items: Row<u16>) -> Row<u16> {
+  twos = row(k => items[k] +% if k % 8 >= 1 { items[k - 1] } else { 0 })
+  fours = row(k => twos[k] +% if k % 8 >= 2 { twos[k - 2] } else { 0 })
+  eights = row(k => fours[k] +% if k % 8 >= 4 { fours[k - 4] } else { 0 })
+  halves = row(k => eights[k] +% if k % 16 >= 8 { eights[k / 16 * 16 + 7] } else { 0 })
+  row(k => halves[k] +% if k >= 16 { halves[15] } else { 0 })
+}
+
+test "running totals match a plain sum" (items: Row<u16>) {
+  var sum: u16 = 0
+  for k, total in running_totals(items) {
+    sum +%= items[k]
+    expect total == sum
+  }
+}

@@ -1,0 +1,162 @@
+// An entropy coder (rANS) with a 16-bit state in each lane. All the lanes share one stream of bits,
+// which fills each byte from its lowest bit:
+//
+//   0 to 7 zeros and a one   so that the stream ends with a whole byte
+//   16 bits a lane           the states
+//   each row, lane by lane   the bits that refill the lane's state, and then its plain bits
+//
+// A lane that isn't in use has a state of 0. That reads as the first slot, and takes no bits.
+
+import ./rows { LaneCount, Row, lane_count, row, running_totals }
+
+pub const slot_bits = 12
+pub const slot_count = 1 << slot_bits
+
+pub type Slot = u16 where it < slot_count
+pub type BitCount = u16 where it < 16
+
+// Between symbols, a state's top bit is set. The writer starts from the lowest such state.
+const first_state: u16 = 1 << 15
+
+// What one row writes. A lane's symbol has the slots from `start` to `start + spare`, and is
+// followed by `plain_count` bits at even odds.
+pub data Codes { start: Row<Slot>, spare: Row<Slot>, plain: Row<u16>, plain_count: Row<BitCount> }
+
+const max_row_bytes = lane_count * 32 / 8
+
+// The reader takes a row's bits from this many bytes at once.
+const window_size = max_row_bytes + 4
+
+pub type InvalidStream {}
+
+// Appends the stream. rANS reads in the opposite order to writing, so this starts with the last
+// row.
+pub simd fn write(rows: [Codes], lanes: LaneCount, edit output: List<u8>) {
+  var bits = BackwardBits(max_row_bytes * (rows.size + 1))
+  var states = first_states(lanes)
+  for codes in reverse rows {
+    // A state sheds bits until it's from 8 to 16 times its symbol's number of slots.
+    fewest = row(k => if states[k] == 0 { 0 } else { slot_bits - u16(codes.spare[k].bit_width()) })
+    shed = row(k => fewest[k] + u16((states[k] >> fewest[k]) >> 4 > codes.spare[k]))
+    kept = row(k => states[k] >> shed[k])
+    dropped = row(k => low_bits(states[k], shed[k]))
+    sizes = row(k => codes.spare[k] + 1)
+    quotients = row(k => kept[k] / sizes[k])
+    states = row(
+      k => (quotients[k] <<% slot_bits) +% kept[k] -% quotients[k] *% sizes[k] +% codes.start[k]
+    )
+
+    fields = row(k => u32(dropped[k]) | u32(codes.plain[k]) << shed[k])
+    counts = row(k => shed[k] + codes.plain_count[k])
+    for pair in reverse 0..lane_count / 2 {
+      (low, high) = (2 * pair, 2 * pair + 1)
+      bits.prepend(u64(fields[low]) | u64(fields[high]) << counts[low], counts[low] + counts[high])
+    }
+  }
+
+  for k in reverse 0..lanes { bits.prepend(states[k], 16) }
+  bits.prepend(1, 1)
+  output.extend(bits.written())
+}
+
+inline fn first_states(lanes: LaneCount) -> Row<u16> {
+  row(k => if u16(k) < u16(lanes) { first_state } else { 0 })
+}
+
+inline fn low_bits(bits: u16, count: BitCount) -> u16 { bits & ~(u16.max_value() <<% count) }
+
+// Fills a buffer from its end. The `count` lowest bits of `recent` are in the byte before `start`.
+type BackwardBits { bytes: List<u8>, start: Size, recent: u64 = 0, count: Int = 0 }
+  where start <= bytes.size and 0 <= count < 8
+
+inline fn BackwardBits.new(room: Size) -> BackwardBits {
+  BackwardBits { bytes: List.filled(room + 8, u8(0)), start: room + 8 }
+}
+
+inline fn BackwardBits.prepend(edit self, bits: u64, count: Int) {
+  require 0 <= count <= 56, @start >= 8
+
+  total = @count + count
+  @recent = @recent <<% count | bits
+  @bytes.store_le64(@start - 8, @recent <<% 1 <<% (63 - total))
+  @start -= total / 8
+  @count = total % 8
+}
+
+inline fn BackwardBits.written(self) -> [u8] { @bytes[@start - Int(@count > 0)..] }
+
+// Any bytes read as some symbols, so only `finish` tells whether the stream was whole.
+pub type Reader { states: Row<u16>, position: Size }
+
+// Returns the stream with enough zeros after it that any row in it can be read at once.
+pub fn padded(stream: [u8]) -> List<u8> {
+  var bytes = List.filled(stream.size + window_size, u8(0))
+  bytes[..stream.size].copy_from(stream)
+  bytes
+}
+
+pub inline fn Reader.new(bytes: [u8], lanes: LaneCount) -> Reader fails InvalidStream {
+  if bytes.size < window_size or bytes[0] == 0 { fail InvalidStream {} }
+  start = bytes[0].trailing_zeros() + 1
+  states = row(k => u16.wrap(bytes.load_le32(2 * k) >> start))
+  Reader { states: row(k => if k < lanes { states[k] } else { 0 }), position: start + 16 * lanes }
+}
+
+// The slot that each lane has landed on, in the top 12 bits.
+pub inline fn Reader.slots(self) -> Row<u16> { row(k => @states[k] <<% (16 - slot_bits)) }
+
+// Passes each lane's symbol, given its number of slots and which of those the lane is on. Returns
+// the plain bits that follow it.
+pub inline fn Reader.advance(
+  edit self,
+  bytes: [u8],
+  sizes: Row<Slot>,
+  offsets: Row<Slot>,
+  plain_counts: Row<BitCount>,
+) -> Row<u16> fails InvalidStream {
+  at = @position / 8
+  if at > bytes.size - window_size { fail InvalidStream {} }
+  window = bytes[at..at + window_size]
+
+  kept = row(k => (@states[k] >> slot_bits) * sizes[k] + offsets[k])
+  refills = row(k => u16(kept[k].leading_zeros()) % 16)
+  counts = row(k => refills[k] + plain_counts[k])
+  ends = running_totals(counts)
+  skipped = u16(@position % 8)
+  starts = row(k => ends[k] +% (skipped -% counts[k]))
+  @position += ends[lane_count - 1]
+
+  // A lane's bits lie within three 16-bit words.
+  indexes = row(k => starts[k] / 16)
+  first = words_at(window, 0, indexes)
+  second = words_at(window, 2, indexes)
+  third = words_at(window, 4, indexes)
+  low = row(k => bits_from(first[k], second[k], starts[k] % 16))
+  high = row(k => bits_from(second[k], third[k], starts[k] % 16))
+
+  @states = row(k => kept[k] <<% refills[k] | low_bits(low[k], refills[k]))
+  row(k => low_bits(bits_from(low[k], high[k], refills[k]), plain_counts[k]))
+}
+
+inline fn words_at(window: [u8], start: Size, indexes: Row<u16>) -> Row<u16> {
+  require start + max_row_bytes <= window.size
+
+  var words = [u16(0); 2 * lane_count]
+  for i in 0..2 * lane_count { words[i] = window.load_le16(start + 2 * i) }
+  row(k => words[indexes[k] % (2 * lane_count)])
+}
+
+inline fn bits_from(low: u16, high: u16, start: BitCount) -> u16 {
+  low >> start | high <<% 1 <<% (15 - start)
+}
+
+// Returns what follows the stream in the bytes that were padded. It fails unless the reader is back
+// where the writer began.
+pub inline fn Reader.finish(self, unpadded: [u8], lanes: LaneCount) -> [u8] fails InvalidStream {
+  end = @position / 8
+  if @states != first_states(lanes) or @position % 8 != 0 or end > unpadded.size {
+    fail InvalidStream {}
+  }
+
+  unpadded[end..]
+}
