@@ -63,7 +63,7 @@ inline fn first_states(lanes: LaneCount) -> Row<u16> {
   row(k => if u16(k) < u16(lanes) { first_state } else { 0 })
 }
 
-inline fn low_bits(bits: u16, count: BitCount) -> u16 { bits & ~(u16.max_value() <<% count) }
+pub inline fn low_bits(bits: u16, count: BitCount) -> u16 { bits & ~(u16.max_value() <<% count) }
 
 // Fills a buffer from its end. The `count` lowest bits of `recent` are in the byte before `start`.
 type BackwardBits { bytes: List<u8>, start: Size, recent: u64 = 0, count: Int = 0 }
