@@ -1,0 +1,109 @@
+import random
+import ./changes { Changes }
+
+// One lane's contracts. The other lanes get the same changes.
+type Run { tracks: List<Tracks>, blends: [Blend; 2] = [Blend {}; 2] }
+
+fn run_of(count: Size) -> Run {
+  var tracks = Tracks()
+  for k in 0..lane_count { tracks.set(k, Track {}) }
+  Run { tracks: List.filled(count, tracks) }
+}
+
+// Moves each bid and ask by these steps, and returns what was forecast, to the nearest step.
+fn Run.show(edit self, move: Int, steps: [Int]) -> List<Int> {
+  var trail = Trail {}, forecasts = List<Int>()
+  for i, edit tracks in @tracks {
+    outlook = tracks.outlook(i16(move), trail, @blends[i % 2])
+    forecasts.push(outlook.forecasts.steps[0] + Int(outlook.fractions[0] >= one_step / 2))
+    change = [i16(steps[i]); lane_count]
+    (outcomes, _, _) = outlook.forecasts.to_codes(Changes { bid: change, ask: change })
+    tracks.learn(outlook, outcomes, edit trail, edit @blends[i % 2])
+  }
+
+  forecasts
+}
+
+// A call that gains 3 steps for every 4 of the underlying, and a put that loses 1.
+fn trained_run() -> Run {
+  var run = run_of(2)
+  for _ in 0..10 {
+    for move in [8, -20, 4, 24, -16] { _ = run.show(move, [move * 3 / 4, -move / 4]) }
+  }
+
+  run
+}
+
+test "each contract learns its own sensitivity" {
+  var run = trained_run()
+  expect run.show(40, [30, -10]) == [30, -10]
+}
+
+test "a quote that was stale catches up with every move since" {
+  var run = trained_run()
+  _ = run.show(12, [0, 0])
+  _ = run.show(20, [0, 0])
+  expect (run.tracks[0].get(0).drift() + one_step / 2) >> fraction_bits == 24
+  expect run.show(8, [30, -10]) == [30, -10]
+}
+
+test "an absurd change doesn't spoil the next forecast" {
+  var run = trained_run()
+  _ = run.show(0, [20_000, 0])
+  _ = run.show(0, [-20_000, 0])
+  expect run.show(40, [30, -10]) == [30, -10]
+}
+
+test "a jump that neighboring strikes have just made is expected" {
+  var run = run_of(40)
+  for round in 0..60 {
+    _ = run.show(0, List.filled(40, if round % 2 == 0 { 2 } else { -2 }))
+  }
+
+  forecasts = run.show(0, List.filled(40, 2))
+  expect forecasts[0] == 0
+  expect forecasts[10..].all(change => change == 2)
+}
+
+test "a put is expected to make the jump that its own call has just made" {
+  // Each strike jumps by its own amount, so the neighbors are no help.
+  var run = run_of(40), rng = random.new(1), jumps = List<Int>(), forecasts = List<Int>()
+  for _ in 0..60 {
+    jumps = List.filled_by(20, _ => rng.between(4, 12) * if rng.chance(0.5) { 1 } else { -1 })
+    forecasts = run.show(0, List.filled_by(40, i => jumps[i / 2]))
+  }
+
+  // Each of the two may have been rounded, so their remainders can add up to most of a step.
+  for k in 0..20 { expect (forecasts[2 * k + 1] - jumps[k]).abs() <= 1 }
+}
+
+test "a jumpy contract gets wider cells than a steady one, and another context" {
+  var steady = run_of(1), jumpy = run_of(1)
+  for round in 0..60 {
+    sign = 1 - round % 2 * 2
+    _ = steady.show(4 * sign, [sign])
+    _ = jumpy.show(0, [30 * sign])
+  }
+
+  calm = steady.tracks[0].outlook(0, Trail {}, Blend {})
+  wild = jumpy.tracks[0].outlook(0, Trail {}, Blend {})
+  expect (calm.forecasts.error_bits[0], wild.forecasts.error_bits[0]) == (0, 5)
+  expect calm.contexts[0] != wild.contexts[0]
+}
+
+test "a track comes back from its lane, and leaves the others alone" (track: Track, k: Lane) {
+  var tracks = Tracks()
+  tracks.set(k, track)
+  for other in 0..lane_count {
+    expect tracks.get(other) == if other == k { track } else { Tracks().get(0) }
+  }
+}
+
+test move_between {
+  100, 97                          => -3
+  none, 97                         => 0
+  100, none                        => 0
+  0, 100_000                       => 32_767
+  1 << 30, 1025 << 20              => 1024
+  Int.min_value(), Int.max_value() => 32_767
+}
