@@ -5,8 +5,10 @@
 //   16 bits a lane           the states
 //   each row, lane by lane   the bits that refill the lane's state, and then its plain bits
 //
-// A lane that isn't in use has a state of 0. That reads as the first slot, and takes no bits.
+// The reader gives a lane that isn't in use a state of 0. That reads as the first slot, and takes
+// no bits.
 
+import masks
 import ./rows { LaneCount, Row, lane_count, row, running_totals }
 
 pub const slot_bits = 12
@@ -20,7 +22,13 @@ const first_state: u16 = 1 << 15
 
 // What one row writes. A lane's symbol has the slots from `start` to `start + spare`, and is
 // followed by `plain_count` bits at even odds.
-pub data Codes { start: Row<Slot>, spare: Row<Slot>, plain: Row<u16>, plain_count: Row<BitCount> }
+pub data Codes {
+  lanes: LaneCount,  // The rest have no plain bits. A row can't use more lanes than the last did.
+  start: Row<Slot>,
+  spare: Row<Slot>,
+  plain: Row<u16>,
+  plain_count: Row<BitCount>,
+}
 
 const max_row_bytes = lane_count * 32 / 8
 
@@ -31,20 +39,28 @@ pub type InvalidStream {}
 
 // Appends the stream. rANS reads in the opposite order to writing, so this starts with the last
 // row.
-pub simd fn write(rows: [Codes], lanes: LaneCount, edit output: List<u8>) {
+pub simd fn write(rows: [Codes], edit output: List<u8>) {
   var bits = BackwardBits(max_row_bytes * (rows.size + 1))
-  var states = first_states(lanes)
+  var states = [first_state; lane_count], lanes: LaneCount = 0
   for codes in reverse rows {
+    lanes = codes.lanes
+
     // A state sheds bits until it's from 8 to 16 times its symbol's number of slots.
-    fewest = row(k => if states[k] == 0 { 0 } else { slot_bits - u16(codes.spare[k].bit_width()) })
-    shed = row(k => fewest[k] + u16((states[k] >> fewest[k]) >> 4 > codes.spare[k]))
+    fewest = row(k => slot_bits - u16(codes.spare[k].bit_width()))
+    shed = row(k => {
+      count = fewest[k] + u16((states[k] >> fewest[k]) >> 4 > codes.spare[k])
+      if u16(k) < u16(lanes) { count } else { 0 }
+    })
+
     kept = row(k => states[k] >> shed[k])
     dropped = row(k => low_bits(states[k], shed[k]))
     sizes = row(k => codes.spare[k] + 1)
     quotients = row(k => kept[k] / sizes[k])
-    states = row(
-      k => (quotients[k] <<% slot_bits) +% kept[k] -% quotients[k] *% sizes[k] +% codes.start[k]
-    )
+    states = row(k => {
+      offset = kept[k] -% quotients[k] *% sizes[k]
+      state = (quotients[k] <<% slot_bits) +% codes.start[k] +% offset
+      if u16(k) < u16(lanes) { state } else { first_state }
+    })
 
     fields = row(k => u32(dropped[k]) | u32(codes.plain[k]) << shed[k])
     counts = row(k => shed[k] + codes.plain_count[k])
@@ -57,10 +73,6 @@ pub simd fn write(rows: [Codes], lanes: LaneCount, edit output: List<u8>) {
   for k in reverse 0..lanes { bits.prepend(states[k], 16) }
   bits.prepend(1, 1)
   output.extend(bits.written())
-}
-
-inline fn first_states(lanes: LaneCount) -> Row<u16> {
-  row(k => if u16(k) < u16(lanes) { first_state } else { 0 })
 }
 
 pub inline fn low_bits(bits: u16, count: BitCount) -> u16 { bits & ~(u16.max_value() <<% count) }
@@ -86,7 +98,7 @@ inline fn BackwardBits.prepend(edit self, bits: u64, count: Int) {
 inline fn BackwardBits.written(self) -> [u8] { @bytes[@start - Int(@count > 0)..] }
 
 // Any bytes read as some symbols, so only `finish` tells whether the stream was whole.
-pub type Reader { states: Row<u16>, position: Size }
+pub type Reader { states: Row<u16>, position: Size, pub readonly lanes: LaneCount }
 
 // Returns the stream with enough zeros after it that any row in it can be read at once.
 pub fn padded(stream: [u8]) -> List<u8> {
@@ -99,7 +111,20 @@ pub inline fn Reader.new(bytes: [u8], lanes: LaneCount) -> Reader fails InvalidS
   if bytes.size < window_size or bytes[0] == 0 { fail InvalidStream {} }
   start = bytes[0].trailing_zeros() + 1
   states = row(k => u16.wrap(bytes.load_le32(2 * k) >> start))
-  Reader { states: row(k => if k < lanes { states[k] } else { 0 }), position: start + 16 * lanes }
+  Reader {
+    states: row(k => if k < lanes { states[k] } else { 0 }),
+    position: start + 16 * lanes,
+    lanes,
+  }
+}
+
+// Stops using all but the first lanes. It fails unless the others are back where the writer began.
+pub inline fn Reader.narrow(edit self, lanes: LaneCount) fails InvalidStream {
+  ended = row(k => if u16(lanes) <= u16(k) < u16(@lanes) { first_state } else { 0 })
+  unfinished = masks.bitmask_x32(k => (ended[k] != 0) & (@states[k] != first_state))
+  if unfinished != 0 { fail InvalidStream {} }
+  @states = row(k => @states[k] ^ ended[k])
+  @lanes = lanes
 }
 
 // The slot that each lane has landed on, in the top 12 bits.
@@ -150,13 +175,10 @@ inline fn bits_from(low: u16, high: u16, start: BitCount) -> u16 {
   low >> start | high <<% 1 <<% (15 - start)
 }
 
-// Returns what follows the stream in the bytes that were padded. It fails unless the reader is back
-// where the writer began.
-pub inline fn Reader.finish(self, unpadded: [u8], lanes: LaneCount) -> [u8] fails InvalidStream {
+// Returns what follows the stream in the bytes that were padded.
+pub inline fn Reader.finish(edit self, unpadded: [u8]) -> [u8] fails InvalidStream {
+  @narrow(0)
   end = @position / 8
-  if @states != first_states(lanes) or @position % 8 != 0 or end > unpadded.size {
-    fail InvalidStream {}
-  }
-
+  if @position % 8 != 0 or end > unpadded.size { fail InvalidStream {} }
   unpadded[end..]
 }
