@@ -1,0 +1,115 @@
+// Deals a list of contracts out to the lanes. The first lane has the first `depth` of them, the
+// next lane has the next, and so on. So a contract's neighbors and its pair are in the rows just
+// before.
+
+import masks
+import ../coder/quotes { Quote }
+import ./changes { Changes, out_of_range }
+import ./rows { Lane, LaneCount, lane_count }
+
+// Each lane adds two bytes to a frame, so a small grid uses fewer of them.
+const contracts_per_lane = 64
+
+// Quotes are visited lane by lane, within bands of rows that fit in the fastest cache.
+const band_depth = 128
+
+// The depth is even, so that where contracts come in pairs, a row is all calls or all puts.
+pub fn depth_for(count: Size) -> Size {
+  lanes = count.ceil_div(contracts_per_lane).clamp(1, lane_count)
+  count.ceil_div(lanes).round_up(2)
+}
+
+// How many lanes have a contract in this row.
+pub fn lanes_in(row: Size, depth: Size, count: Size) -> LaneCount {
+  require row < depth
+
+  (count - row).ceil_div(depth).clamp(0, lane_count)
+}
+
+// Returns how each quote has changed, or none unless both lists have the same contracts.
+pub simd fn changes_between(before: [Quote], after: [Quote], depth: Size) -> List<Changes>? {
+  if before.size != after.size { return none }
+
+  var changes = List.filled(depth, Changes {})
+  for top in 0..depth by band_depth {
+    edit band = changes[top..min(top + band_depth, depth)]
+    for k in 0..lane_count {
+      (start, end) = part_of_lane(k, top, band.size, depth, before.size)
+      (was, now) = (before[start..end], after[start..end])
+      for i in 0..was.size {
+        if was[i].contract != now[i].contract { return none }
+        (band[i].bid[k], band[i].ask[k]) = change_between(was[i], now[i])
+      }
+    }
+  }
+
+  changes
+}
+
+// The positions of a lane's contracts in `size` rows from `top`.
+inline fn part_of_lane(k: Lane, top: Size, size: Size, depth: Size, count: Size) -> (Size, Size) {
+  start = min(k * depth + top, count)
+  (start, min(start + size, count))
+}
+
+// A missing side moves with the other one. Differences wrap, so any two prices have one.
+inline fn change_between(before: Quote, after: Quote) -> (i16, i16) {
+  (bid, ask) = match (before.bid, before.ask, after.bid, after.ask) {
+    (some(a), some(b), some(c), some(d)) => (c -% a, d -% b)
+    (none, some(b), none, some(d)) => (d -% b, d -% b)
+    (some(a), none, some(c), none) => (c -% a, c -% a)
+    (none, none, none, none) => (0, 0)
+    else => return (out_of_range, 0)
+  }
+
+  if u64.wrap((bid +% 0x8000) | (ask +% 0x8000)) > 0xffff { return (out_of_range, 0) }
+  (i16.wrap(bid), i16.wrap(ask))
+}
+
+// Adds the changes to every quote, which is the faster way if a third or more have changed.
+pub simd fn apply_to_all(changes: [Changes], edit quotes: [Quote]) {
+  for top in 0..changes.size by band_depth {
+    band = changes[top..min(top + band_depth, changes.size)]
+    for k in 0..lane_count {
+      (start, end) = part_of_lane(k, top, band.size, changes.size, quotes.size)
+      edit part = quotes[start..end]
+      var i: Size = 0
+      while i + 4 <= part.size {
+        apply(band[i], k, edit part[i])
+        apply(band[i + 1], k, edit part[i + 1])
+        apply(band[i + 2], k, edit part[i + 2])
+        apply(band[i + 3], k, edit part[i + 3])
+        i += 4
+      }
+
+      for rest in i..part.size { apply(band[rest], k, edit part[rest]) }
+    }
+  }
+}
+
+// Does the same, but only visits the quotes that have changed.
+pub simd fn apply_to_changed(changes: [Changes], edit quotes: [Quote]) {
+  // Each mask's end is a branch that can't be predicted, so a mask covers two rows.
+  for top in 0..changes.size by 2 {
+    pair = changes[top..min(top + 2, changes.size)]
+    var left: u64 = 0
+    for i, row in pair {
+      left |= u64(masks.bitmask_x32(k => row.bid[k] | row.ask[k] != 0)) << (lane_count * i)
+    }
+
+    while left != 0 {
+      bit = masks.first_set_bit(left)
+      left = masks.clear_first_set_bit(left)
+      (i, k) = (bit / lane_count, bit % lane_count)
+      if edit quotes.get(k * changes.size + top + i) is some(quote) {
+        apply(pair[i], k, edit quote)
+      }
+    }
+  }
+}
+
+inline fn apply(changes: Changes, k: Lane, edit quote: Quote) {
+  (bid_change, ask_change) = (changes.bid[k], changes.ask[k])
+  if edit quote.bid is some(bid) { bid +%= Int(bid_change) }
+  if edit quote.ask is some(ask) { ask +%= Int(ask_change) }
+}
