@@ -1,0 +1,133 @@
+// The listed contracts, with their latest quotes and all that has been learned about each.
+
+import ../coder/nearest { Search }
+import ../coder/quotes { Contract, Quote }
+import ../coder/residuals { Forecast, Prices }
+import ./changes { Changes }
+import ./layout
+import ./rows { Lane, lane_count }
+import ./tracks { Track, Tracks }
+
+// What a quote doesn't say. Only an escape changes a quote's sides, so only an escape updates this.
+data Anchor {
+  prices: Prices = Prices {},  // It has the prices of the sides that are missing.
+  is_new: Bool = true,         // The contract has never been quoted.
+}
+
+pub type Book {
+  pub readonly contracts: List<Contract> = [],
+  pub readonly quotes: List<Quote> = [],
+  anchors: List<Anchor> = [],
+  pub tracks: List<Tracks> = [],
+} where quotes.size == contracts.size and anchors.size == contracts.size
+
+pub fn Book.new() -> Book { Book {} }
+
+// Replaces the list of contracts. Both lists have to be in order. A contract that stays keeps its
+// quote and its track, wherever it now is in the list, and a new one has no quote.
+pub fn Book.relist(edit self, take contracts: List<Contract>) {
+  var quotes = List<Quote>(), anchors = List<Anchor>()
+  quotes.reserve_exact(contracts.size)
+  anchors.reserve_exact(contracts.size)
+  var tracks = List.filled(layout.depth_for(contracts.size), Tracks())
+
+  var from: Size = 0
+  while quotes.size < contracts.size {
+    to = quotes.size
+    while from < @contracts.size and @contracts[from].is_before(contracts[to]) { from += 1 }
+
+    kept = common_size(@contracts[from..], contracts[to..])
+    if kept == 0 {
+      quotes.push(Quote { contract: contracts[to] })
+      anchors.push(Anchor {})
+      set_track(edit tracks, to, Track {})
+    } else {
+      quotes.extend(@quotes[from..from + kept])
+      anchors.extend(@anchors[from..from + kept])
+      copy_tracks(@tracks, from, edit tracks, to, kept)
+      from += kept
+    }
+  }
+
+  self = Book { contracts, quotes, anchors, tracks }
+}
+
+// How many contracts both lists begin with.
+fn common_size(first: [Contract], second: [Contract]) -> Size {
+  size = min(first.size, second.size)
+  for i in 0..size {
+    if first[i] != second[i] { return i }
+  }
+
+  size
+}
+
+fn copy_tracks(source: [Tracks], from: Size, edit target: [Tracks], to: Size, count: Size) {
+  var done: Size = 0
+  while done < count {
+    (from_row, from_lane) = place_of(from + done, source.size)
+    (to_row, to_lane) = place_of(to + done, target.size)
+    size = min(count - done, min(source.size - from_row, target.size - to_row))
+    for i in 0..size {
+      target[to_row + i].set(to_lane, source[from_row + i].get(from_lane))
+    }
+
+    done += size
+  }
+}
+
+inline fn place_of(position: Size, depth: Size) -> (Size, Lane) {
+  require position < depth * lane_count
+
+  (position % depth, position / depth)
+}
+
+fn track_at(tracks: [Tracks], position: Size) -> Track {
+  (row, lane) = place_of(position, tracks.size)
+  tracks[row].get(lane)
+}
+
+fn set_track(edit tracks: [Tracks], position: Size, track: Track) {
+  (row, lane) = place_of(position, tracks.size)
+  tracks[row].set(lane, track)
+}
+
+pub fn Book.apply(edit self, changes: [Changes], is_sparse: Bool) {
+  if is_sparse {
+    layout.apply_to_changed(changes, edit @quotes)
+  } else {
+    layout.apply_to_all(changes, edit @quotes)
+  }
+}
+
+// Takes in the quotes that escaped, once the others have been applied. Their positions have to
+// rise. `observe` gets each one's position and forecast, and returns its real prices.
+pub inline fn Book.settle(edit self, escapes: [Size], observe: fn(Size, Forecast) -> Prices) {
+  var search = Search()
+  for at in escapes {
+    is_new = @anchors[at].is_new
+    (last, track) = if is_new {
+      @start_for(at, edit search)
+    } else {
+      (@prices_at(at), track_at(@tracks, at))
+    }
+
+    drift = track.drift() * (residuals.one_step >> tracks.fraction_bits)
+    context = 2 * Int(last.sides) + Int(is_new)
+    prices = observe(at, Forecast { last, drift, scale: track.usual_miss, context, is_new })
+
+    (@quotes[at].bid, @quotes[at].ask) = (prices.quoted_bid(), prices.quoted_ask())
+    is_quoted = prices.sides != :neither
+    @anchors[at] = Anchor { prices, is_new: is_new and not is_quoted }
+    if is_quoted { set_track(edit @tracks, at, track.caught_up()) }
+  }
+}
+
+fn Book.prices_at(self, at: Size) -> Prices { @anchors[at].prices.after(@quotes[at]) }
+
+// A new contract starts from the prices and the track of its nearest quoted strike.
+fn Book.start_for(self, at: Size, edit search: Search) -> (Prices, Track) {
+  nearest = search.find(@contracts, at, i => @anchors[i].prices.sides != :neither)
+    else return (Prices {}, Track {})
+  (Prices { ..@prices_at(nearest), sides: :neither }, track_at(@tracks, nearest).for_new_contract())
+}
