@@ -19,11 +19,10 @@ pub fn depth_for(count: Size) -> Size {
   count.ceil_div(lanes).round_up(2)
 }
 
-// How many lanes have a contract in this row.
-pub fn lanes_in(row: Size, depth: Size, count: Size) -> LaneCount {
-  require row < depth
-
-  (count - row).ceil_div(depth).clamp(0, lane_count)
+// Returns how many lanes have contracts, and how many rows the last of them fills.
+pub fn shape(depth: Size, count: Size) -> (LaneCount, Size) {
+  if depth == 0 or count == 0 { return (0, depth) }
+  (count.ceil_div(depth), (count - 1) % depth + 1)
 }
 
 // Returns how each quote has changed, or none unless both lists have the same contracts.
@@ -66,6 +65,16 @@ inline fn change_between(before: Quote, after: Quote) -> (i16, i16) {
   (i16.wrap(bid), i16.wrap(ask))
 }
 
+pub simd fn changed_count(changes: [Changes]) -> Int {
+  var count = 0
+  for row in changes { count += changed_lanes(row).count_ones() }
+  count
+}
+
+inline fn changed_lanes(changes: Changes) -> u64 {
+  masks.bitmask_x32(k => changes.bid[k] | changes.ask[k] != 0)
+}
+
 // Adds the changes to every quote, which is the faster way if a third or more have changed.
 pub simd fn apply_to_all(changes: [Changes], edit quotes: [Quote]) {
   for top in 0..changes.size by band_depth {
@@ -93,9 +102,7 @@ pub simd fn apply_to_changed(changes: [Changes], edit quotes: [Quote]) {
   for top in 0..changes.size by 2 {
     pair = changes[top..min(top + 2, changes.size)]
     var left: u64 = 0
-    for i, row in pair {
-      left |= u64(masks.bitmask_x32(k => row.bid[k] | row.ask[k] != 0)) << (lane_count * i)
-    }
+    for i, row in pair { left |= changed_lanes(row) << (lane_count * i) }
 
     while left != 0 {
       bit = masks.first_set_bit(left)

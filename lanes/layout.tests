@@ -15,7 +15,8 @@ test depth_for {
 
 test "every contract has a row and a lane" (count: u16) {
   depth = depth_for(count)
-  expect List.filled_by(depth, row => lanes_in(row, depth, count)).sum() == count
+  (lanes, last_size) = shape(depth, count)
+  expect last_size <= depth and max(lanes - 1, 0) * depth + last_size == count
 }
 
 test change_between {
@@ -44,6 +45,7 @@ test "applying the changes between two lists turns one into the other" {
 
   changes =
     changes_between(before, after, depth_for(count)) else panic("the contracts are the same")
+  expect changed_count(changes) == List.filled_by(count, i => Int(before[i] != after[i])).sum()
   var all = copy before, changed = copy before
   apply_to_all(changes, edit all)
   apply_to_changed(changes, edit changed)

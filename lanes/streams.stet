@@ -35,7 +35,7 @@ const max_row_bytes = lane_count * 32 / 8
 // The reader takes a row's bits from this many bytes at once.
 const window_size = max_row_bytes + 4
 
-pub type InvalidStream {}
+pub data InvalidStream {}
 
 // Appends the stream. rANS reads in the opposite order to writing, so this starts with the last
 // row.

@@ -1,0 +1,195 @@
+// Codes a snapshot's quotes, a row at a time. The encoder and the decoder make the same forecasts
+// from the same prices, and learn the same things. Unless no quote has changed, the bytes are:
+//
+//   a symbol for each contract, row by row (lanes/changes.stet and lanes/streams.stet)
+//   each quote that escaped, in the contracts' order, if any did (coder/residuals.stet)
+
+import masks
+import ../coder/entropy
+import ../coder/quotes { Contract, Quote }
+import ../coder/residuals
+import ./book { Book }
+import ./changes { Changes, escape }
+import ./layout
+import ./odds { Odds }
+import ./rows { Row, lane_count, row }
+import ./streams { Codes, InvalidStream }
+import ./tracks { Blend, Trail }
+
+// How many of a snapshot's quotes have changed. Each pace has its own odds, so that a market can
+// turn busy or quiet without the coder having to learn it again.
+pub table Pace | is_sparse: Bool {
+  busy         | false
+  brisk        | false
+  slow         | true
+  quiet        | true
+  still        | true
+}
+
+const moving_paces = 4
+
+fn pace_of(changes: [Changes], count: Size) -> Pace {
+  changed = layout.changed_count(changes)
+  if changed == 0 {
+    :still
+  } else if changed <= count / 6 {
+    :quiet
+  } else if changed <= count / 3 {
+    :slow
+  } else if changed <= count / 5 * 3 {
+    :brisk
+  } else {
+    :busy
+  }
+}
+
+pub type Chain {
+  pub readonly book: Book = Book(),
+  odds: [Odds; moving_paces] = [Odds(); moving_paces],
+  blends: [Blend; 2] = [Blend {}; 2],  // For even rows, and then odd ones.
+  escape_odds: residuals.Odds = residuals.Odds(),
+  held_move: i16 = 0,  // The underlying's move over the snapshots in which no quote has changed.
+}
+
+pub fn Chain.new() -> Chain { Chain {} }
+
+pub fn Chain.relist(edit self, take contracts: List<Contract>) { @book.relist(contracts) }
+
+// Returns none unless the quotes are for just the contracts that are listed.
+pub fn Chain.changes_to(self, given: [Quote]) -> List<Changes>? {
+  layout.changes_between(@book.quotes, given, @book.tracks.size)
+}
+
+// Appends the quotes' bytes, and returns the pace that reading them needs.
+pub fn Chain.write(
+  edit self,
+  given: [Quote],
+  take changes: List<Changes>,
+  move: i16,
+  edit output: List<u8>,
+) -> Pace {
+  require given.size == @book.quotes.size, changes.size == @book.tracks.size
+
+  pace = pace_of(changes, given.size)
+  @held_move = @held_move.saturating_add(move)
+  if pace == :still { return pace }
+
+  var escapes = List<Size>()
+  streams.write(@to_codes(edit changes, Int(pace), edit escapes), edit output)
+  @book.apply(changes, pace.is_sparse)
+  if not escapes.is_empty() {
+    var writer = entropy.Writer()
+    escapes.sort_by_int(at => at)
+    @book.settle(escapes, (at, forecast) => {
+      prices = forecast.last.after(given[at])
+      @escape_odds.write(edit writer, forecast, prices)
+      prices
+    })
+
+    writer.finish(edit output)
+  }
+
+  pace
+}
+
+// This clears the changes that escape, and lists their positions.
+simd fn Chain.to_codes(
+  edit self,
+  edit changes: [Changes],
+  pace: Int,
+  edit escapes: List<Size>,
+) -> List<Codes> {
+  require changes.size == @book.tracks.size, 0 <= pace < moving_paces
+
+  (depth, count) = (changes.size, @book.quotes.size)
+  (lanes, full_depth) = layout.shape(depth, count)
+  move = replace(edit @held_move, 0)
+  edit odds = @odds[pace]
+  var trail = Trail {}, codes = List<Codes>()
+  codes.reserve_exact(depth)
+  for r, edit tracks in @book.tracks {
+    outlook = tracks.outlook(move, trail, @blends[r % 2])
+    (outcomes, widths, plain) = outlook.forecasts.to_codes(changes[r])
+    (start, spare) = odds.spans(outlook.contexts, outcomes.symbols)
+    used = if r < full_depth { lanes } else { lanes - 1 }
+    codes.push(Codes { lanes: used, start, spare, plain, plain_count: widths.totals() })
+    tracks.learn(outlook, outcomes, edit trail, edit @blends[r % 2])
+    odds.learn(outlook.contexts, outcomes.symbols, used)
+
+    escaped = escaped_lanes(outcomes.symbols)
+    if escaped != 0 {
+      list_escapes(escaped, r, depth, edit escapes)
+      changes[r] = Changes {
+        bid: row(k => if outcomes.has_moved(k) { changes[r].bid[k] } else { 0 }),
+        ask: row(k => if outcomes.has_moved(k) { changes[r].ask[k] } else { 0 }),
+      }
+    }
+  }
+
+  codes
+}
+
+// Brings the book's quotes up to date.
+pub fn Chain.read(edit self, stream: [u8], pace: Pace, move: i16) {
+  @held_move = @held_move.saturating_add(move)
+  var rest = stream
+  if pace != :still {
+    var changes = List<Changes>(), escapes = List<Size>()
+    rest = @from_codes(stream, Int(pace), edit changes, edit escapes)
+    @book.apply(changes, pace.is_sparse)
+    if not escapes.is_empty() {
+      var reader = entropy.Reader(rest)
+      escapes.sort_by_int(at => at)
+      @book.settle(escapes, (_, forecast) => @escape_odds.read(edit reader, forecast))
+      if not reader.is_finished() { fail InvalidStream {} }
+      return
+    }
+  }
+
+  if not rest.is_empty() { fail InvalidStream {} }
+}
+
+// Returns the bytes after the symbols.
+simd fn Chain.from_codes(
+  edit self,
+  stream: [u8],
+  pace: Int,
+  edit changes: List<Changes>,
+  edit escapes: List<Size>,
+) -> [u8] {
+  require 0 <= pace < moving_paces
+
+  (depth, count) = (@book.tracks.size, @book.quotes.size)
+  (lanes, full_depth) = layout.shape(depth, count)
+  move = replace(edit @held_move, 0)
+  edit odds = @odds[pace]
+  bytes = streams.padded(stream)
+  var trail = Trail {}, reader = streams.Reader(bytes, lanes)
+  changes.reserve_exact(depth)
+  for r, edit tracks in @book.tracks {
+    if r == full_depth { reader.narrow(lanes - 1) }
+    outlook = tracks.outlook(move, trail, @blends[r % 2])
+    found = odds.find(outlook.contexts, reader.slots())
+    widths = outlook.forecasts.widths(found.symbols)
+    plain = reader.advance(bytes, found.sizes, found.offsets, widths.totals())
+    (outcomes, restored) = outlook.forecasts.from_codes(found.symbols, widths, plain)
+    changes.push(restored)
+    tracks.learn(outlook, outcomes, edit trail, edit @blends[r % 2])
+    odds.learn(outlook.contexts, found.symbols, reader.lanes)
+
+    escaped = escaped_lanes(found.symbols)
+    if escaped != 0 { list_escapes(escaped, r, depth, edit escapes) }
+  }
+
+  reader.finish(stream)
+}
+
+inline fn escaped_lanes(symbols: Row<u16>) -> u64 { masks.bitmask_x32(k => symbols[k] == escape) }
+
+inline fn list_escapes(lanes: u64, row: Size, depth: Size, edit escapes: List<Size>) {
+  var left = lanes
+  while left != 0 {
+    escapes.push(masks.first_set_bit(left) * depth + row)
+    left = masks.clear_first_set_bit(left)
+  }
+}
