@@ -4,7 +4,9 @@
 //   1 byte    the flags below
 //   varint    the zigzag code of the underlying price against the last one or 0, if it has one
 //   edits     to the list of contracts, if that has changed (coder/listing.stet)
-//   the rest  each contract's quote against its forecast (coder/residuals.stet)
+//   the rest  each contract's quote against its forecast (lanes/chain.stet)
+//
+// A frame without `in_lanes` is in the first format, whose quotes coder/serial.stet reads.
 
 pub module
 
@@ -13,14 +15,14 @@ must not panic
 
 import cursor
 import leb128
-import ./coder/entropy
 import ./coder/framing
-import ./coder/grid { Grid }
 import ./coder/listing
 import ./coder/quotes
-import ./coder/residuals { Odds }
-import ./coder/track { Move, move_between }
+import ./coder/serial { Serial }
+import ./coder/track
 import ./coder/zigzag
+import ./lanes/chain { Chain, Pace }
+import ./lanes/tracks
 
 pub type Right = quotes.Right
 pub type Contract = quotes.Contract
@@ -30,7 +32,9 @@ pub type Snapshot = quotes.Snapshot
 const is_key: u8 = 1  // The frame builds on no other.
 const has_underlying: u8 = 2
 const has_listing: u8 = 4
-const known_flags = is_key | has_underlying | has_listing
+const in_lanes: u8 = 16  // The top three bits then hold the snapshot's Pace.
+const pace_shift = 5
+const shared_flags = is_key | has_underlying | has_listing
 
 // The quote at this position repeats a contract, or belongs earlier.
 pub data OutOfOrder { position: Size }
@@ -54,39 +58,35 @@ BadFrame is Shown {
   }
 }
 
-// What both ends know after a frame.
-type History { grid: Grid = Grid(), odds: Odds = Odds(), underlying: Int? = none }
+pub type Encoder { chain: Chain, underlying: Int?, checksum: u32? }
 
-pub type Encoder { history: History, checksum: u32?, writer: entropy.Writer }
-
-pub fn Encoder.new() -> Encoder {
-  Encoder { history: History {}, checksum: none, writer: entropy.Writer() }
-}
+pub fn Encoder.new() -> Encoder { Encoder { chain: Chain(), underlying: none, checksum: none } }
 
 // Returns the snapshot's frame. Its quotes have to be in the order of `Contract.sort_key`, with no
 // contract twice. If they aren't, the encoder is left as it was.
 pub fn Encoder.encode(edit self, snapshot: Snapshot) -> List<u8> fails OutOfOrder {
-  claim if quotes.is_ordered(snapshot.quotes.map(quote => quote.contract)) { succeeds }
-  claim if fails { identical(self, old self) }
+  tested claim if quotes.is_ordered(snapshot.quotes.map(quote => quote.contract)) { succeeds }
+  tested claim if fails { identical(self, old self) }
 
-  var body: List<u8> = [if @checksum is none { is_key } else { 0 }]
+  var body: List<u8> = [if @checksum is none { in_lanes | is_key } else { in_lanes }]
   if snapshot.underlying is some(price) {
     body[0] |= has_underlying
-    leb128.put(edit body, zigzag.to_code(price, @history.underlying else 0))
+    leb128.put(edit body, zigzag.to_code(price, @underlying else 0))
   }
 
-  if not has_contracts(snapshot.quotes, @history.grid.contracts) {
+  changes = @chain.changes_to(snapshot.quotes) else {
     contracts = snapshot.quotes.map(quote => quote.contract)
     if listing.find_disorder(contracts) is some(position) { fail OutOfOrder { position } }
     body[0] |= has_listing
-    listing.write(@history.grid.contracts, contracts, edit body)
-    @history.grid.relist(contracts)
+    listing.write(@chain.book.contracts, contracts, edit body)
+    @chain.relist(contracts)
+    @chain.changes_to(snapshot.quotes) else panic("its contracts were just listed")
   }
 
-  move = move_between(@history.underlying, snapshot.underlying)
-  @history.write_quotes(snapshot.quotes, move, edit @writer)
-  @history.underlying = snapshot.underlying
-  @writer.finish(edit body)
+  move = tracks.move_between(@underlying, snapshot.underlying)
+  pace = @chain.write(snapshot.quotes, changes, move, edit body)
+  body[0] |= u8(Int(pace)) << pace_shift
+  @underlying = snapshot.underlying
 
   var frame = List<u8>()
   @checksum = framing.write(body, @checksum else 0, edit frame)
@@ -97,19 +97,18 @@ pub fn Encoder.encode(edit self, snapshot: Snapshot) -> List<u8> fails OutOfOrde
 // that frame and the next few are larger.
 pub fn Encoder.restart(edit self) { self = Encoder() }
 
-fn has_contracts(given: [Quote], contracts: [Contract]) -> Bool {
-  given.size == contracts.size and every i in 0..given.size { given[i].contract == contracts[i] }
+// What a decoder has learned since the last key frame, in that frame's format.
+type Model = empty | serial(Serial) | lanes(Chain)
+
+spec fn Model.contract_count(self) -> Size {
+  match self {
+    :empty => 0
+    :serial(model) => model.grid.contracts.size
+    :lanes(model) => model.book.contracts.size
+  }
 }
 
-simd fn History.write_quotes(edit self, given: [Quote], move: Move, edit writer: entropy.Writer) {
-  require given.size == @grid.contracts.size
-
-  @grid.advance(move, (i, forecast) => {
-    prices = forecast.last.after(given[i])
-    @odds.write(edit writer, forecast, prices)
-    prices
-  })
-}
+type History { model: Model = :empty, underlying: Int? = none }
 
 pub type Decoder { history: History, checksum: u32? }
 
@@ -118,13 +117,16 @@ pub fn Decoder.new() -> Decoder { Decoder { history: History {}, checksum: none 
 // Returns the frame's snapshot. After a :malformed frame the decoder needs a key frame. Any other
 // failure leaves it as it was.
 pub fn Decoder.decode(edit self, bytes: [u8]) -> Snapshot fails BadFrame {
-  claim if fails :wrong_size | :needs_key_frame | :wrong_checksum { identical(self, old self) }
-  claim if fails :malformed { @checksum is none }
-  claim if succeeds and (old @checksum) is none { is_key_frame(bytes) }
+  tested claim if fails :wrong_size | :needs_key_frame | :wrong_checksum {
+    identical(self, old self)
+  }
+
+  tested claim if fails :malformed { @checksum is none }
+  tested claim if succeeds and (old @checksum) is none { is_key_frame(bytes) }
 
   // A small frame can't make a large grid.
-  claim if succeeds {
-    result.quotes.size <= (old @history.grid.contracts).size + bytes.size
+  tested claim if succeeds {
+    result.quotes.size <= (old @history.model).contract_count() + bytes.size
   }
 
   frame = framing.read(bytes) else fail :wrong_size
@@ -142,34 +144,39 @@ pub fn Decoder.decode(edit self, bytes: [u8]) -> Snapshot fails BadFrame {
 fn History.read_body(edit self, body: [u8]) -> Snapshot {
   var input = cursor.new(body)
   flags = input.u8()
-  if flags & ~known_flags != 0 { fail BadFrame.malformed }
-
   var underlying: Int? = none
   if flags & has_underlying != 0 {
     underlying = zigzag.from_code(input.varint(), @underlying else 0)
   }
 
-  if flags & has_listing != 0 { @grid.relist(listing.read(@grid.contracts, edit input)) }
+  before = replace(edit @underlying, underlying)
+  if @model is :empty {
+    @model = if flags & in_lanes != 0 { :lanes(Chain()) } else { :serial(Serial {}) }
+  }
 
-  restored = @read_quotes(input.rest, move_between(@underlying, underlying))
-  @underlying = underlying
-  Snapshot { underlying, quotes: restored }
+  if edit @model is :lanes(model) {
+    pace = pace_in(flags) else fail BadFrame.malformed
+    if flags & has_listing != 0 { model.relist(listing.read(model.book.contracts, edit input)) }
+    model.read(input.rest, pace, tracks.move_between(before, underlying))
+    return Snapshot { underlying, quotes: model.book.quotes }
+  }
+
+  if edit @model is :serial(model) and flags & ~shared_flags == 0 {
+    if flags & has_listing != 0 {
+      model.grid.relist(listing.read(model.grid.contracts, edit input))
+    }
+
+    restored = model.read_quotes(input.rest, track.move_between(before, underlying))
+    return Snapshot { underlying, quotes: restored }
+  }
+
+  fail BadFrame.malformed
 }
 
-simd fn History.read_quotes(edit self, stream: [u8], move: Move) -> List<Quote> {
-  claim if succeeds { result.size == (old @grid.contracts).size }
-
-  var reader = entropy.Reader(stream)
-  var restored = @grid.contracts.map(contract => Quote { contract })
-  @grid.advance(move, (i, forecast) => {
-    prices = @odds.read(edit reader, forecast)
-    restored[i].bid = prices.quoted_bid()
-    restored[i].ask = prices.quoted_ask()
-    prices
-  })
-
-  if not reader.is_finished() { fail BadFrame.malformed }
-  restored
+// Returns none unless the flags are those of a frame in lanes.
+fn pace_in(flags: u8) -> Pace? {
+  if (flags % (1 << pace_shift)) & ~shared_flags != in_lanes { return none }
+  try Pace.all.get(flags >> pace_shift)
 }
 
 // Returns the size of the frame that a stream's bytes begin with, or none if it hasn't all come.

@@ -1,4 +1,5 @@
 import random
+import ./coder/entropy
 
 fn call(strike: Int, bid: Int?, ask: Int?) -> Quote {
   Quote { contract: Contract { expiry: 20270319, strike, right: :call }, bid, ask }
@@ -12,16 +13,58 @@ fn snapshot_of(underlying: Int?, take given: List<Quote>) -> Snapshot {
   Snapshot { underlying, quotes: given }
 }
 
-// Returns the snapshots' frames, once it has checked that they decode.
+// The plain version is the encoder of the first format, which codes one quote at a time.
+type SerialEncoder { model: Serial = Serial {}, underlying: Int? = none, checksum: u32? = none }
+
+fn SerialEncoder.encode(edit self, snapshot: Snapshot) -> List<u8> fails OutOfOrder {
+  var body: List<u8> = [if @checksum is none { is_key } else { 0 }]
+  if snapshot.underlying is some(price) {
+    body[0] |= has_underlying
+    leb128.put(edit body, zigzag.to_code(price, @underlying else 0))
+  }
+
+  contracts = snapshot.quotes.map(quote => quote.contract)
+  if contracts != @model.grid.contracts {
+    if listing.find_disorder(contracts) is some(position) { fail OutOfOrder { position } }
+    body[0] |= has_listing
+    listing.write(@model.grid.contracts, contracts, edit body)
+    @model.grid.relist(contracts)
+  }
+
+  var writer = entropy.Writer()
+  @model.grid.advance(track.move_between(@underlying, snapshot.underlying), (i, forecast) => {
+    prices = forecast.last.after(snapshot.quotes[i])
+    @model.odds.write(edit writer, forecast, prices)
+    prices
+  })
+
+  @underlying = snapshot.underlying
+  writer.finish(edit body)
+
+  var frame = List<u8>()
+  @checksum = framing.write(body, @checksum else 0, edit frame)
+  frame
+}
+
+fn serial_frames(snapshots: [Snapshot]) -> List<List<u8>> {
+  var encoder = SerialEncoder {}
+  snapshots.map(snapshot => encoder.encode(snapshot))
+}
+
+// Returns the snapshots' frames, once it has checked that they decode, as the plain version's do.
 fn round_trip(snapshots: [Snapshot]) -> List<List<u8>> {
-  var encoder = Encoder(), decoder = Decoder(), frames = List<List<u8>>()
-  for snapshot in snapshots {
-    frame = encoder.encode(snapshot)
-    expect decoder.decode(frame) == snapshot
-    frames.push(frame)
+  var encoder = Encoder(), decoder = Decoder()
+  frames = snapshots.map(snapshot => encoder.encode(snapshot))
+  for recording in [frames, serial_frames(snapshots)] {
+    expect recording.map(frame => decoder.decode(frame)) == snapshots
   }
 
   frames
+}
+
+// Tests of the decoder run on both formats.
+fn sample_frames() -> List<List<u8>> {
+  if each(false, true) { serial_frames(sample()) } else { round_trip(sample()) }
 }
 
 // This has a crossed quote, missing sides, a missing underlying, and contracts that come and go.
@@ -61,6 +104,19 @@ test "any snapshots are restored exactly" (steps: List<Step>) {
   _ = round_trip(snapshots)
 }
 
+test "the encoder refuses just what the plain version does" (given: List<(Few, Few, Right)>) {
+  listed =
+    given.map(((expiry, strike, right)) => Quote { contract: Contract { expiry, strike, right } })
+  snapshot = snapshot_of(1, listed.first_items(each(2, 3, 9)))
+  var fast = Encoder(), plain = SerialEncoder {}
+  _ = plain.encode(snapshot) catch e {
+    expect (fast.encode(snapshot).size catch refusal { -1 - refusal.position }) == -1 - e.position
+    return
+  }
+
+  _ = fast.encode(snapshot)
+}
+
 test "a snapshot that's out of order is refused, and the recording carries on" {
   var encoder = Encoder()
   for i, frame in round_trip(sample()) {
@@ -74,7 +130,7 @@ test "a snapshot that's out of order is refused, and the recording carries on" {
 
 test "a frame that's cut short or has any bit flipped is refused, and does no harm" {
   var decoder = Decoder()
-  for i, frame in round_trip(sample()) {
+  for i, frame in sample_frames() {
     for size in 0..frame.size { expect decoder.decode(frame[..size]) fails :wrong_size }
     for bit in 0..8 * frame.size {
       var damaged = copy frame
@@ -87,7 +143,7 @@ test "a frame that's cut short or has any bit flipped is refused, and does no ha
 }
 
 test "a frame that's early or repeated is refused, and does no harm" {
-  frames = round_trip(sample())
+  frames = sample_frames()
   var decoder = Decoder()
   expect decoder.decode(frames[1]) fails :needs_key_frame
   expect decoder.decode(frames[0]) == sample()[0]
@@ -105,7 +161,7 @@ fn sealed(body: [u8], previous: u32 = 0) -> List<u8> {
 }
 
 test "a malformed frame is refused, and so is the rest until a key frame" {
-  frames = round_trip(sample())
+  frames = sample_frames()
   var decoder = Decoder()
   _ = decoder.decode(frames[0])
 
@@ -115,8 +171,27 @@ test "a malformed frame is refused, and so is the rest until a key frame" {
   expect decoder.decode(frames[0]) == sample()[0]
 }
 
+test "a frame in lanes is malformed with an unknown flag or pace, or the wrong bytes" {
+  start = is_key | in_lanes
+  still = start | u8(Int(Pace.still)) << pace_shift
+  var decoder = Decoder()
+  expect decoder.decode(sealed([still])) == Snapshot {}
+  body: [u8] = each([still | 8], [start | 5 << pace_shift], [still, 0], [start], [start, 0x80, 0])
+  expect decoder.decode(sealed(body)) fails :malformed
+}
+
+test "the format can only change at a key frame" {
+  (old_frames, new_frames) = (serial_frames(sample()), round_trip(sample()))
+  (first, second) = each((old_frames[0], new_frames[1]), (new_frames[0], old_frames[1]))
+  key = framing.read(first) else panic("it's a whole frame")
+  next = framing.read(second) else panic("it's a whole frame")
+  var decoder = Decoder()
+  _ = decoder.decode(first)
+  expect decoder.decode(sealed(next.body, key.checksum)) fails :malformed
+}
+
 test "a forged frame can't crash the decoder" (noise: List<u8>, kept: u8) {
-  frames = round_trip(sample())
+  frames = sample_frames()
   first = framing.read(frames[0]) else panic("it's a whole frame")
   second = framing.read(frames[1]) else panic("it's a whole frame")
   body = concat([second.body.first_items(kept % 8), noise])
@@ -141,7 +216,7 @@ test "decoding can start at a key frame, whatever the decoder has seen" {
 }
 
 test "frames that are stored end to end can be split again" {
-  frames = round_trip(sample())
+  frames = sample_frames()
   recording = frames.flat_map(frame => frame)
   expect split_frames(recording).map(frame => copy frame) == frames
   expect split_frames([]).is_empty()
@@ -149,9 +224,7 @@ test "frames that are stored end to end can be split again" {
   expect frame_size(recording) == frames[0].size
 }
 
-// Every detail of the forecasts is part of the format. If this fails, old recordings would decode
-// wrongly, so the change needs a new flag in the frame.
-test "the format hasn't changed" {
+fn pinned_snapshots() -> List<Snapshot> {
   var rng = random.new(7), price = 10_000, snapshots = List<Snapshot>()
   for round in 0..200 {
     price += rng.between(-20, 20)
@@ -166,7 +239,18 @@ test "the format hasn't changed" {
     snapshots.push(snapshot_of(if round % 30 == 29 { none } else { price }, given))
   }
 
-  // The last checksum covers every frame.
-  recording = round_trip(snapshots).flat_map(frame => frame)
-  expect (recording.size, recording.le32(recording.size - 4)) == (4978, 3_510_812_203)
+  snapshots
+}
+
+// The last checksum covers every frame.
+fn fingerprint(frames: [List<u8>]) -> (Int, u32?) {
+  recording = frames.flat_map(frame => frame)
+  (recording.size, recording.le32(recording.size - 4))
+}
+
+// Every detail of the forecasts is part of the format. If one of these fails, old recordings would
+// decode wrongly, so the change needs a new flag in the frame.
+test "the first format hasn't changed, and is still read" {
+  expect fingerprint(serial_frames(pinned_snapshots())) == (4978, 3_510_812_203)
+  _ = round_trip(pinned_snapshots())
 }
