@@ -92,12 +92,22 @@ fn set_track(edit tracks: [Tracks], position: Size, track: Track) {
   tracks[row].set(lane, track)
 }
 
-pub fn Book.apply(edit self, changes: [Changes], is_sparse: Bool) {
-  if is_sparse {
-    layout.apply_to_changed(changes, edit @quotes)
-  } else {
-    layout.apply_to_all(changes, edit @quotes)
+// Adds a row's changes to the quotes in a quarter of its lanes.
+pub inline fn Book.apply(edit self, changes: Changes, quarter: layout.Quarter, row: Size) {
+  layout.apply_quarter(changes, quarter, row, @tracks.size, edit @quotes)
+}
+
+// Takes in all the given quotes but those that escaped, whose positions have to rise.
+pub fn Book.copy_all_but(edit self, escapes: [Size], given: [Quote]) {
+  require given.size == @quotes.size
+
+  var start: Size = 0
+  for at in escapes {
+    @quotes[start..at].copy_from(given[start..at])
+    start = at + 1
   }
+
+  @quotes[start..].copy_from(given[start..])
 }
 
 // Takes in the quotes that escaped, once the others have been applied. Their positions have to

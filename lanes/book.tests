@@ -106,10 +106,7 @@ test "a new contract inherits its neighbor's sensitivity and pending move" {
 test "a contract with no quote keeps its last prices and its pending move" {
   var book = book_of([call(100)])
   _ = book.show(call(100), 500)
-  book.apply(
-    [Changes { bid: [7; lane_count], ask: [8; lane_count] }, Changes {}],
-    each(false, true),
-  )
+  book.apply(Changes { bid: [7; lane_count], ask: [8; lane_count] }, 0, 0)
   set_track(edit book.tracks, 0, Track { pending: 4, sensitivity: 1 << 16 })
   _ = book.show(call(100), none)
 

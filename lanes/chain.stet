@@ -18,13 +18,7 @@ import ./tracks { Blend, Trail }
 
 // How many of a snapshot's quotes have changed. Each pace has its own odds, so that a market can
 // turn busy or quiet without the coder having to learn it again.
-pub table Pace | is_sparse: Bool {
-  busy         | false
-  brisk        | false
-  slow         | true
-  quiet        | true
-  still        | true
-}
+pub type Pace = busy | brisk | slow | quiet | still
 
 const moving_paces = 4
 
@@ -64,7 +58,7 @@ pub fn Chain.changes_to(self, given: [Quote]) -> List<Changes>? {
 pub fn Chain.write(
   edit self,
   given: [Quote],
-  take changes: List<Changes>,
+  changes: [Changes],
   move: i16,
   edit output: List<u8>,
 ) -> Pace {
@@ -75,11 +69,11 @@ pub fn Chain.write(
   if pace == :still { return pace }
 
   var escapes = List<Size>()
-  streams.write(@to_codes(edit changes, Int(pace), edit escapes), edit output)
-  @book.apply(changes, pace.is_sparse)
+  streams.write(@to_codes(changes, Int(pace), edit escapes), edit output)
+  escapes.sort_by_int(at => at)
+  @book.copy_all_but(escapes, given)
   if not escapes.is_empty() {
     var writer = entropy.Writer()
-    escapes.sort_by_int(at => at)
     @book.settle(escapes, (at, forecast) => {
       prices = forecast.last.after(given[at])
       @escape_odds.write(edit writer, forecast, prices)
@@ -92,10 +86,10 @@ pub fn Chain.write(
   pace
 }
 
-// This clears the changes that escape, and lists their positions.
+// This also lists the positions of the quotes that escape.
 simd fn Chain.to_codes(
   edit self,
-  edit changes: [Changes],
+  changes: [Changes],
   pace: Int,
   edit escapes: List<Size>,
 ) -> List<Codes> {
@@ -117,13 +111,7 @@ simd fn Chain.to_codes(
     odds.learn(outlook.contexts, outcomes.symbols, used)
 
     escaped = escaped_lanes(outcomes.symbols)
-    if escaped != 0 {
-      list_escapes(escaped, r, depth, edit escapes)
-      changes[r] = Changes {
-        bid: row(k => if outcomes.has_moved(k) { changes[r].bid[k] } else { 0 }),
-        ask: row(k => if outcomes.has_moved(k) { changes[r].ask[k] } else { 0 }),
-      }
-    }
+    if escaped != 0 { list_escapes(escaped, r, depth, edit escapes) }
   }
 
   codes
@@ -134,9 +122,8 @@ pub fn Chain.read(edit self, stream: [u8], pace: Pace, move: i16) {
   @held_move = @held_move.saturating_add(move)
   var rest = stream
   if pace != :still {
-    var changes = List<Changes>(), escapes = List<Size>()
-    rest = @from_codes(stream, Int(pace), edit changes, edit escapes)
-    @book.apply(changes, pace.is_sparse)
+    var escapes = List<Size>()
+    rest = @from_codes(stream, Int(pace), edit escapes)
     if not escapes.is_empty() {
       var reader = entropy.Reader(rest)
       escapes.sort_by_int(at => at)
@@ -149,14 +136,8 @@ pub fn Chain.read(edit self, stream: [u8], pace: Pace, move: i16) {
   if not rest.is_empty() { fail InvalidStream {} }
 }
 
-// Returns the bytes after the symbols.
-simd fn Chain.from_codes(
-  edit self,
-  stream: [u8],
-  pace: Int,
-  edit changes: List<Changes>,
-  edit escapes: List<Size>,
-) -> [u8] {
+// Applies the changes that have symbols, lists the escapes, and returns the bytes that are left.
+simd fn Chain.from_codes(edit self, stream: [u8], pace: Int, edit escapes: List<Size>) -> [u8] {
   require 0 <= pace < moving_paces
 
   (depth, count) = (@book.tracks.size, @book.quotes.size)
@@ -165,22 +146,30 @@ simd fn Chain.from_codes(
   edit odds = @odds[pace]
   bytes = streams.padded(stream)
   var trail = Trail {}, reader = streams.Reader(bytes, lanes)
-  changes.reserve_exact(depth)
-  for r, edit tracks in @book.tracks {
+
+  // Each step of a row waits for the one before, which leaves the processor mostly idle. So the
+  // last row's changes are applied in between, where they cost almost nothing.
+  var last = Changes {}, last_row: Size = 0
+  for r in 0..depth {
     if r == full_depth { reader.narrow(lanes - 1) }
-    outlook = tracks.outlook(move, trail, @blends[r % 2])
+    outlook = @book.tracks[r].outlook(move, trail, @blends[r % 2])
+    @book.apply(last, 0, last_row)
     found = odds.find(outlook.contexts, reader.slots())
     widths = outlook.forecasts.widths(found.symbols)
+    @book.apply(last, 1, last_row)
+    @book.apply(last, 2, last_row)
     plain = reader.advance(bytes, found.sizes, found.offsets, widths.totals())
-    (outcomes, restored) = outlook.forecasts.from_codes(found.symbols, widths, plain)
-    changes.push(restored)
-    tracks.learn(outlook, outcomes, edit trail, edit @blends[r % 2])
+    (outcomes, changes) = outlook.forecasts.from_codes(found.symbols, widths, plain)
+    @book.apply(last, 3, last_row)
+    @book.tracks[r].learn(outlook, outcomes, edit trail, edit @blends[r % 2])
+    (last, last_row) = (changes, r)
     odds.learn(outlook.contexts, found.symbols, reader.lanes)
 
     escaped = escaped_lanes(found.symbols)
     if escaped != 0 { list_escapes(escaped, r, depth, edit escapes) }
   }
 
+  for quarter in 0..4 { @book.apply(last, quarter, last_row) }
   reader.finish(stream)
 }
 

@@ -7,6 +7,8 @@ import ../coder/quotes { Quote }
 import ./changes { Changes, out_of_range }
 import ./rows { Lane, LaneCount, lane_count }
 
+pub type Quarter = Int where 0 <= it < 4
+
 // Each lane adds two bytes to a frame, so a small grid uses fewer of them.
 const contracts_per_lane = 64
 
@@ -75,44 +77,33 @@ inline fn changed_lanes(changes: Changes) -> u64 {
   masks.bitmask_x32(k => changes.bid[k] | changes.ask[k] != 0)
 }
 
-// Adds the changes to every quote, which is the faster way if a third or more have changed.
-pub simd fn apply_to_all(changes: [Changes], edit quotes: [Quote]) {
-  for top in 0..changes.size by band_depth {
-    band = changes[top..min(top + band_depth, changes.size)]
-    for k in 0..lane_count {
-      (start, end) = part_of_lane(k, top, band.size, changes.size, quotes.size)
-      edit part = quotes[start..end]
-      var i: Size = 0
-      while i + 4 <= part.size {
-        apply(band[i], k, edit part[i])
-        apply(band[i + 1], k, edit part[i + 1])
-        apply(band[i + 2], k, edit part[i + 2])
-        apply(band[i + 3], k, edit part[i + 3])
-        i += 4
-      }
-
-      for rest in i..part.size { apply(band[rest], k, edit part[rest]) }
+// Adds a row's changes to the quotes in a quarter of its lanes.
+pub inline fn apply_quarter(
+  changes: Changes,
+  quarter: Quarter,
+  row: Size,
+  depth: Size,
+  edit quotes: [Quote],
+) {
+  first = 8 * quarter
+  start = first * depth + row
+  if start + 7 * depth >= quotes.size {
+    for i in 0..8 {
+      if edit quotes.get(start + i * depth) is some(quote) { apply(changes, first + i, edit quote) }
     }
-  }
-}
 
-// Does the same, but only visits the quotes that have changed.
-pub simd fn apply_to_changed(changes: [Changes], edit quotes: [Quote]) {
-  // Each mask's end is a branch that can't be predicted, so a mask covers two rows.
-  for top in 0..changes.size by 2 {
-    pair = changes[top..min(top + 2, changes.size)]
-    var left: u64 = 0
-    for i, row in pair { left |= changed_lanes(row) << (lane_count * i) }
-
-    while left != 0 {
-      bit = masks.first_set_bit(left)
-      left = masks.clear_first_set_bit(left)
-      (i, k) = (bit / lane_count, bit % lane_count)
-      if edit quotes.get(k * changes.size + top + i) is some(quote) {
-        apply(pair[i], k, edit quote)
-      }
-    }
+    return
   }
+
+  // The compiler wouldn't unroll a loop of these.
+  apply(changes, first, edit quotes[start])
+  apply(changes, first + 1, edit quotes[start + depth])
+  apply(changes, first + 2, edit quotes[start + 2 * depth])
+  apply(changes, first + 3, edit quotes[start + 3 * depth])
+  apply(changes, first + 4, edit quotes[start + 4 * depth])
+  apply(changes, first + 5, edit quotes[start + 5 * depth])
+  apply(changes, first + 6, edit quotes[start + 6 * depth])
+  apply(changes, first + 7, edit quotes[start + 7 * depth])
 }
 
 inline fn apply(changes: Changes, k: Lane, edit quote: Quote) {

@@ -46,10 +46,14 @@ test "applying the changes between two lists turns one into the other" {
   changes =
     changes_between(before, after, depth_for(count)) else panic("the contracts are the same")
   expect changed_count(changes) == List.filled_by(count, i => Int(before[i] != after[i])).sum()
-  var all = copy before, changed = copy before
-  apply_to_all(changes, edit all)
-  apply_to_changed(changes, edit changed)
-  expect all == after and changed == after
+  var applied = copy before
+  for row, changed in changes {
+    for quarter in 0..4 {
+      apply_quarter(changed, quarter, row, changes.size, edit applied)
+    }
+  }
+
+  expect applied == after
 }
 
 test "lists with other contracts have no changes between them" {

@@ -48,15 +48,18 @@ pub inline fn Odds.find(self, contexts: Row<Context>, slots: Row<u16>) -> Found 
   // The distance past each bound wraps around. So it's least for the lane's own symbol, which is
   // left in its low bits, and greatest for the next symbol.
   keys = row(k => slots[k] | 15)
-  var least = row(k => keys[k] - 15)
-  var greatest = copy least
-  for symbol in 1..symbol_count {
+  var lows = [keys; 4], highs = [keys; 4]
+  for symbol in 0..symbol_count {
     bounds = @bounds[symbol]
-    distances = row(k => keys[k] -% bounds[contexts[k]])
-    least = row(k => min(least[k], distances[k]))
-    greatest = row(k => max(greatest[k], distances[k]))
+    distances = row(k => keys[k] -% if symbol == 0 { 15 } else { bounds[contexts[k]] })
+    part = symbol % 4
+    lows[part] = row(k => if symbol < 4 { distances[k] } else { min(lows[part][k], distances[k]) })
+    highs[part] =
+      row(k => if symbol < 4 { distances[k] } else { max(highs[part][k], distances[k]) })
   }
 
+  least = row(k => min(min(lows[2][k], lows[3][k]), min(lows[0][k], lows[1][k])))
+  greatest = row(k => max(max(highs[2][k], highs[3][k]), max(highs[0][k], highs[1][k])))
   Found {
     symbols: row(k => least[k] % 16),
     sizes: row(k => ((least[k] | 15) -% greatest[k]) / 16),

@@ -23,8 +23,12 @@ pub inline fn running_totals(items: Row<u16>) -> Row<u16> {
   twos = row(k => items[k] +% if k % 8 >= 1 { items[k - 1] } else { 0 })
   fours = row(k => twos[k] +% if k % 8 >= 2 { twos[k - 2] } else { 0 })
   eights = row(k => fours[k] +% if k % 8 >= 4 { fours[k - 4] } else { 0 })
-  halves = row(k => eights[k] +% if k % 16 >= 8 { eights[k / 16 * 16 + 7] } else { 0 })
-  row(k => halves[k] +% if k >= 16 { halves[15] } else { 0 })
+  totals = row(k => eights[k / 8 * 8 + 7])
+  nearer = row(k => eights[k] +% if k >= 8 { totals[k - 8] } else { 0 })
+  row(
+    k => nearer[k]
+      +% ((if k >= 16 { totals[k - 16] } else { 0 }) +% if k >= 24 { totals[k - 24] } else { 0 })
+  )
 }
 
 test "running totals match a plain sum" (items: Row<u16>) {

@@ -144,7 +144,7 @@ pub inline fn Reader.advance(
   window = bytes[at..at + window_size]
 
   kept = row(k => (@states[k] >> slot_bits) * sizes[k] + offsets[k])
-  refills = row(k => u16(kept[k].leading_zeros()) % 16)
+  refills = row(k => u16((u32(kept[k]) << 16).leading_zeros() % 16))
   counts = row(k => refills[k] + plain_counts[k])
   ends = running_totals(counts)
   skipped = u16(@position % 8)
