@@ -14,6 +14,8 @@ data Anchor {
   is_new: Bool = true,         // The contract has never been quoted.
 }
 
+type Slot = (Size, Lane)  // A track's row and lane.
+
 pub type Book {
   pub readonly contracts: List<Contract> = [],
   pub readonly quotes: List<Quote> = [],
@@ -29,7 +31,7 @@ pub fn Book.relist(edit self, take contracts: List<Contract>) {
   var quotes = List<Quote>(), anchors = List<Anchor>()
   quotes.reserve_exact(contracts.size)
   anchors.reserve_exact(contracts.size)
-  var tracks = List.filled(layout.depth_for(contracts.size), Tracks())
+  var sources = List<Slot?>.filled(contracts.size, none)
 
   var from: Size = 0
   while quotes.size < contracts.size {
@@ -40,16 +42,15 @@ pub fn Book.relist(edit self, take contracts: List<Contract>) {
     if kept == 0 {
       quotes.push(Quote { contract: contracts[to] })
       anchors.push(Anchor {})
-      set_track(edit tracks, to, Track {})
     } else {
       quotes.extend(@quotes[from..from + kept])
       anchors.extend(@anchors[from..from + kept])
-      copy_tracks(@tracks, from, edit tracks, to, kept)
+      find_slots(from, @tracks.size, edit sources[to..to + kept])
       from += kept
     }
   }
 
-  self = Book { contracts, quotes, anchors, tracks }
+  self = Book { contracts, quotes, anchors, tracks: gathered(@tracks, sources) }
 }
 
 // How many contracts both lists begin with.
@@ -62,21 +63,31 @@ fn common_size(first: [Contract], second: [Contract]) -> Size {
   size
 }
 
-fn copy_tracks(source: [Tracks], from: Size, edit target: [Tracks], to: Size, count: Size) {
-  var done: Size = 0
-  while done < count {
-    (from_row, from_lane) = place_of(from + done, source.size)
-    (to_row, to_lane) = place_of(to + done, target.size)
-    size = min(count - done, min(source.size - from_row, target.size - to_row))
-    for i in 0..size {
-      target[to_row + i].set(to_lane, source[from_row + i].get(from_lane))
-    }
-
-    done += size
+// Fills in the rows and lanes of the positions from `first` on.
+fn find_slots(first: Size, depth: Size, edit slots: [Slot?]) {
+  var (row, lane) = place_of(first, depth)
+  for edit slot in slots {
+    slot = (row, lane)
+    row += 1
+    if row == depth { (row, lane) = (0, (lane + 1) % lane_count) }
   }
 }
 
-inline fn place_of(position: Size, depth: Size) -> (Size, Lane) {
+// This goes row by row, since a lane's tracks are far apart in memory.
+simd fn gathered(before: [Tracks], sources: [Slot?]) -> List<Tracks> {
+  depth = layout.depth_for(sources.size)
+  var after = List.filled(depth, Tracks())
+  for row, edit tracks in after {
+    for k in 0..lane_count {
+      source = sources.get(k * depth + row) else break
+      tracks.set(k, if source is some((from, lane)) { before[from].get(lane) } else { Track {} })
+    }
+  }
+
+  after
+}
+
+inline fn place_of(position: Size, depth: Size) -> Slot {
   require position < depth * lane_count
 
   (position % depth, position / depth)

@@ -55,14 +55,24 @@ inline fn part_of_lane(k: Lane, top: Size, size: Size, depth: Size, count: Size)
 
 // A missing side moves with the other one. Differences wrap, so any two prices have one.
 inline fn change_between(before: Quote, after: Quote) -> (i16, i16) {
-  (bid, ask) = match (before.bid, before.ask, after.bid, after.ask) {
-    (some(a), some(b), some(c), some(d)) => (c -% a, d -% b)
-    (none, some(b), none, some(d)) => (d -% b, d -% b)
-    (some(a), none, some(c), none) => (c -% a, c -% a)
-    (none, none, none, none) => (0, 0)
-    else => return (out_of_range, 0)
+  if before.ask is some(was_ask) and after.ask is some(ask) {
+    if before.bid is some(was_bid) and after.bid is some(bid) {
+      return narrowed(bid -% was_bid, ask -% was_ask)
+    }
+
+    if before.bid is none and after.bid is none { return narrowed(ask -% was_ask, ask -% was_ask) }
+  } else if before.ask is none and after.ask is none {
+    if before.bid is some(was_bid) and after.bid is some(bid) {
+      return narrowed(bid -% was_bid, bid -% was_bid)
+    }
+
+    if before.bid is none and after.bid is none { return (0, 0) }
   }
 
+  (out_of_range, 0)
+}
+
+inline fn narrowed(bid: Int, ask: Int) -> (i16, i16) {
   if u64.wrap((bid +% 0x8000) | (ask +% 0x8000)) > 0xffff { return (out_of_range, 0) }
   (i16.wrap(bid), i16.wrap(ask))
 }

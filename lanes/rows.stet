@@ -5,6 +5,10 @@ import masks
 
 pub const lane_count = 32
 
+// Lanes come in groups of eight. A processor is slower to move numbers between groups.
+pub const group_count = 4
+
+pub type Group = Int where 0 <= it < group_count
 pub type Lane = masks.Lane32
 pub type LaneCount = Int where 0 <= it <= lane_count
 pub type Row<T> = [T; lane_count]
@@ -17,12 +21,16 @@ pub inline fn row<T: Plain>(item: fn(Lane) -> T) -> Row<T> {
   items
 }
 
-// Adds to each lane all the lanes before it, modulo 2^16. The first three steps stay within groups
-// of eight, since a processor is slower to move numbers further than that.
-pub inline fn running_totals(items: Row<u16>) -> Row<u16> {
+// Adds to each lane the lanes before it in its group, modulo 2^16.
+pub inline fn group_totals(items: Row<u16>) -> Row<u16> {
   twos = row(k => items[k] +% if k % 8 >= 1 { items[k - 1] } else { 0 })
   fours = row(k => twos[k] +% if k % 8 >= 2 { twos[k - 2] } else { 0 })
-  eights = row(k => fours[k] +% if k % 8 >= 4 { fours[k - 4] } else { 0 })
+  row(k => fours[k] +% if k % 8 >= 4 { fours[k - 4] } else { 0 })
+}
+
+// Adds to each lane all the lanes before it, modulo 2^16.
+pub inline fn running_totals(items: Row<u16>) -> Row<u16> {
+  eights = group_totals(items)
   totals = row(k => eights[k / 8 * 8 + 7])
   nearer = row(k => eights[k] +% if k >= 8 { totals[k - 8] } else { 0 })
   row(

@@ -9,7 +9,7 @@
 // no bits.
 
 import masks
-import ./rows { LaneCount, Row, lane_count, row, running_totals }
+import ./rows { LaneCount, Row, group_count, group_totals, lane_count, row, running_totals }
 
 pub const slot_bits = 12
 pub const slot_count = 1 << slot_bits
@@ -46,7 +46,7 @@ pub simd fn write(rows: [Codes], edit output: List<u8>) {
     lanes = codes.lanes
 
     // A state sheds bits until it's from 8 to 16 times its symbol's number of slots.
-    fewest = row(k => slot_bits - u16(codes.spare[k].bit_width()))
+    fewest = row(k => u16((u32(codes.spare[k]) << 20 | 1 << 19).leading_zeros()))
     shed = row(k => {
       count = fewest[k] + u16((states[k] >> fewest[k]) >> 4 > codes.spare[k])
       if u16(k) < u16(lanes) { count } else { 0 }
@@ -54,20 +54,12 @@ pub simd fn write(rows: [Codes], edit output: List<u8>) {
 
     kept = row(k => states[k] >> shed[k])
     dropped = row(k => low_bits(states[k], shed[k]))
-    sizes = row(k => codes.spare[k] + 1)
-    quotients = row(k => kept[k] / sizes[k])
-    states = row(k => {
-      offset = kept[k] -% quotients[k] *% sizes[k]
-      state = (quotients[k] <<% slot_bits) +% codes.start[k] +% offset
-      if u16(k) < u16(lanes) { state } else { first_state }
-    })
-
-    fields = row(k => u32(dropped[k]) | u32(codes.plain[k]) << shed[k])
-    counts = row(k => shed[k] + codes.plain_count[k])
-    for pair in reverse 0..lane_count / 2 {
-      (low, high) = (2 * pair, 2 * pair + 1)
-      bits.prepend(u64(fields[low]) | u64(fields[high]) << counts[low], counts[low] + counts[high])
-    }
+    pushed = row(k => pushed_state(kept[k], codes.start[k], codes.spare[k] + 1))
+    states = row(k => if u16(k) < u16(lanes) { pushed[k] } else { first_state })
+    bits.prepend_row(
+      row(k => u32(dropped[k]) | u32(codes.plain[k]) << shed[k]),
+      row(k => shed[k] + codes.plain_count[k]),
+    )
   }
 
   for k in reverse 0..lanes { bits.prepend(states[k], 16) }
@@ -75,23 +67,54 @@ pub simd fn write(rows: [Codes], edit output: List<u8>) {
   output.extend(bits.written())
 }
 
+// This is `kept / size * slot_count + kept % size + start`. The quotient is from 8 to 15, so three
+// steps of long division find it.
+inline fn pushed_state(kept: u16, start: Slot, size: u16) -> u16 {
+  rest8 = kept -% 8 *% size
+  rest4 = min(rest8, rest8 -% 4 *% size)
+  rest2 = min(rest4, rest4 -% 2 *% size)
+  rest = min(rest2, rest2 -% size)
+  var base = 8 * slot_count + start
+  if rest4 != rest8 { base +%= 4 * slot_count }
+  if rest2 != rest4 { base +%= 2 * slot_count }
+  if rest != rest2 { base +%= slot_count }
+  base +% rest
+}
+
 pub inline fn low_bits(bits: u16, count: BitCount) -> u16 { bits & ~(u16.max_value() <<% count) }
 
 // Fills a buffer from its end. The `count` lowest bits of `recent` are in the byte before `start`.
-type BackwardBits { bytes: List<u8>, start: Size, recent: u64 = 0, count: Int = 0 }
-  where start <= bytes.size and 0 <= count < 8
+type BackwardBits { bytes: List<u8>, start: Size, recent: u64 = 0, count: u64 = 0 }
+  where start <= bytes.size and count < 8
+
+const max_prepended = 56
 
 inline fn BackwardBits.new(room: Size) -> BackwardBits {
   BackwardBits { bytes: List.filled(room + 8, u8(0)), start: room + 8 }
 }
 
-inline fn BackwardBits.prepend(edit self, bits: u64, count: Int) {
-  require 0 <= count <= 56, @start >= 8
+inline fn BackwardBits.prepend_row(edit self, fields: Row<u32>, counts: Row<u16>) {
+  ends = group_totals(counts)
+  starts = row(k => (ends[k] -% counts[k]) % 64)
+  for group in reverse 0..group_count {
+    first = 8 * group
+    if ends[first + 7] <= max_prepended {
+      var joined: u64 = 0
+      for i in 0..8 { joined |= u64(fields[first + i]) <<% starts[first + i] }
+      @prepend(joined, ends[first + 7])
+    } else {
+      for i in reverse 0..8 { @prepend(fields[first + i], counts[first + i]) }
+    }
+  }
+}
+
+inline fn BackwardBits.prepend(edit self, bits: u64, count: u64) {
+  require count <= max_prepended, @start >= 8
 
   total = @count + count
-  @recent = @recent <<% count | bits
-  @bytes.store_le64(@start - 8, @recent <<% 1 <<% (63 - total))
-  @start -= total / 8
+  @recent = @recent <<% Int(count) | bits
+  @bytes.store_le64(@start - 8, @recent <<% 1 <<% Int(total ^ 63))
+  @start -= Int(total / 8)
   @count = total % 8
 }
 
