@@ -16,6 +16,7 @@ pub data Frame { body: [u8], checksum: u32 }
 // Appends a frame, and returns its checksum. `previous` is 0 for a frame that builds on no other.
 pub fn write(body: [u8], previous: u32, edit output: List<u8>) -> u32 {
   checksum = crc.crc32c(previous, body)
+  output.reserve_exact(leb128.max_size + body.size + checksum_size)
   leb128.put(edit output, u64(body.size))
   output.extend(body)
   output.put_le32(checksum)

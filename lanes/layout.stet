@@ -9,7 +9,8 @@ import ./rows { Lane, LaneCount, lane_count }
 
 pub type Quarter = Int where 0 <= it < 4
 
-// Each lane adds two bytes to a frame, so a small grid uses fewer of them.
+// Each lane adds two bytes to a frame, so a small grid uses fewer of them. But a row takes as long
+// however few it has, so their number falls more slowly for the smallest.
 const contracts_per_lane = 64
 
 // Quotes are visited lane by lane, within bands of rows that fit in the fastest cache.
@@ -17,7 +18,7 @@ const band_depth = 128
 
 // The depth is even, so that where contracts come in pairs, a row is all calls or all puts.
 pub fn depth_for(count: Size) -> Size {
-  lanes = count.ceil_div(contracts_per_lane).clamp(1, lane_count)
+  lanes = max(count.ceil_div(contracts_per_lane), (count / 6).isqrt()).clamp(1, lane_count)
   count.ceil_div(lanes).round_up(2)
 }
 

@@ -8,8 +8,9 @@ fn quote(strike: Int, bid: Int?, ask: Int?) -> Quote {
 test depth_for {
   0    => 0
   1    => 2
-  64   => 64
-  65   => 34
+  23   => 24
+  40   => 20
+  640  => 64
   4000 => 126
 }
 

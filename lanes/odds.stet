@@ -11,8 +11,8 @@ pub type Context = u16 where it < context_count
 
 // Counting a row costs about as much as decoding it. So once this many symbols have been counted,
 // ever more rows are passed over. The period is odd, so that calls and puts take turns.
-const counted_per_period = 4096
-const max_period = 15
+const counted_per_period = 1024
+const max_period = 63
 
 // The slots are shared out again each time the count has grown by an eighth, or by this many.
 const max_batch = 2048

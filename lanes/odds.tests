@@ -49,7 +49,7 @@ test "old counts fade, and never come near overflowing" {
   var odds = Odds()
   for symbol in [u16(2), 5] {
     for _ in 0..400 {
-      odds.show(0, symbol, 50)
+      odds.show(0, symbol, 200)
       expect totals_of(odds.counts)[0] < 5000
     }
   }

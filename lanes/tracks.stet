@@ -187,9 +187,9 @@ pub inline fn Tracks.learn(
 ) {
   // A miss far beyond the usual is cut down, so that an odd quote doesn't spoil later forecasts.
   misses = row(k => {
-    half_steps = outcomes.errors[k] *% 2 +% i16(outcomes.symbols[k] % 2)
+    half_steps = (outcomes.errors[k] <<% 1) +% i16(outcomes.symbols[k] % 2)
     limit = i16(min(@usual_miss[k] / 2 + 4 * one_step, max_miss))
-    miss = (half_steps *% (one_step / 2) -% outlook.fractions[k]).clamp(-limit, limit)
+    miss = ((half_steps <<% (fraction_bits - 1)) -% outlook.fractions[k]).clamp(-limit, limit)
     if outcomes.has_moved(k) { miss } else { 0 }
   })
 
@@ -239,10 +239,10 @@ inline fn Tracks.learn_sensitivity(edit self, moves: Row<i16>, errors: Row<i16>)
     @evidence[k] = evidence
 
     // The move's square is part of the evidence, so this has at most 16 bits.
-    zeros = evidence.leading_zeros()
-    scaled = move <<% (zeros / 2)
+    zeros = u32(evidence.leading_zeros())
+    scaled = move <<% (zeros >> 1)
     doubled =
-      (scaled *% wide_errors[k]) >> (30 - sensitivity_bits + fraction_bits - zeros + zeros / 2)
+      (scaled *% wide_errors[k]) >> (30 - sensitivity_bits + fraction_bits + (zeros >> 1) - zeros)
     @sensitivity[k] +%= doubled - (doubled >> 1)
   }
 }
@@ -251,12 +251,12 @@ inline fn Tracks.learn_spread(edit self, forecasts: Forecasts, outcomes: Outcome
   @spread_miss = row(k => {
     surprise = outcomes.widening[k] -% forecasts.widening[k]
     miss = u16.wrap(max(surprise -% 1, 0 -% surprise))
-    faded = @spread_miss[k] - @spread_miss[k] / 16 +% miss *% 16
+    faded = @spread_miss[k] - @spread_miss[k] / 16 +% (miss <<% 4)
     if outcomes.has_moved(k) { faded } else { @spread_miss[k] }
   })
 
   @excess = row(k => {
-    excess = @excess[k].saturating_add(outcomes.widening[k].clamp(-127, 127) * 256)
+    excess = @excess[k].saturating_add(outcomes.widening[k].clamp(-127, 127) << 8)
     if outcomes.has_moved(k) { excess - (excess >> 3) } else { @excess[k] }
   })
 }
