@@ -65,8 +65,8 @@ pub fn Encoder.new() -> Encoder { Encoder { chain: Chain(), underlying: none, ch
 // Returns the snapshot's frame. Its quotes have to be in the order of `Contract.sort_key`, with no
 // contract twice. If they aren't, the encoder is left as it was.
 pub fn Encoder.encode(edit self, snapshot: Snapshot) -> List<u8> fails OutOfOrder {
-  tested claim if quotes.is_ordered(snapshot.quotes.map(quote => quote.contract)) { succeeds }
-  tested claim if fails { identical(self, old self) }
+  claim if quotes.is_ordered(snapshot.quotes.map(quote => quote.contract)) { succeeds }
+  claim if fails { identical(self, old self) }
 
   var body: List<u8> = [if @checksum is none { in_lanes | is_key } else { in_lanes }]
   if snapshot.underlying is some(price) {
@@ -80,7 +80,7 @@ pub fn Encoder.encode(edit self, snapshot: Snapshot) -> List<u8> fails OutOfOrde
     body[0] |= has_listing
     listing.write(@chain.book.contracts, contracts, edit body)
     @chain.relist(contracts)
-    @chain.changes_to(snapshot.quotes) else panic("its contracts were just listed")
+    @chain.changes_to(snapshot.quotes) else never
   }
 
   move = tracks.move_between(@underlying, snapshot.underlying)
@@ -117,15 +117,13 @@ pub fn Decoder.new() -> Decoder { Decoder { history: History {}, checksum: none 
 // Returns the frame's snapshot. After a :malformed frame the decoder needs a key frame. Any other
 // failure leaves it as it was.
 pub fn Decoder.decode(edit self, bytes: [u8]) -> Snapshot fails BadFrame {
-  tested claim if fails :wrong_size | :needs_key_frame | :wrong_checksum {
-    identical(self, old self)
-  }
+  claim if fails :wrong_size | :needs_key_frame | :wrong_checksum { identical(self, old self) }
 
-  tested claim if fails :malformed { @checksum is none }
-  tested claim if succeeds and (old @checksum) is none { is_key_frame(bytes) }
+  claim if fails :malformed { @checksum is none }
+  claim if succeeds and (old @checksum) is none { is_key_frame(bytes) }
 
   // A small frame can't make a large grid.
-  tested claim if succeeds {
+  claim if succeeds {
     result.quotes.size <= (old @history.model).contract_count() + bytes.size
   }
 

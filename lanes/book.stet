@@ -1,7 +1,7 @@
 // The listed contracts, with their latest quotes and all that has been learned about each.
 
 import ../coder/nearest { Search }
-import ../coder/quotes { Contract, Quote }
+import ../coder/quotes { Contract, Quote, is_ordered }
 import ../coder/residuals { Forecast, Prices }
 import ./changes { Changes }
 import ./layout
@@ -21,24 +21,46 @@ pub type Book {
   pub readonly quotes: List<Quote> = [],
   anchors: List<Anchor> = [],
   pub tracks: List<Tracks> = [],
-} where quotes.size == contracts.size and anchors.size == contracts.size
+}
+  where quotes.size == contracts.size
+    and anchors.size == contracts.size
+    and contracts.size <= lane_count * tracks.size
 
 pub fn Book.new() -> Book { Book {} }
 
-// Replaces the list of contracts. Both lists have to be in order. A contract that stays keeps its
-// quote and its track, wherever it now is in the list, and a new one has no quote.
+spec fn Book.entry(self, at: Size) -> (Quote, Anchor, Track) {
+  (@quotes[at], @anchors[at], track_at(@tracks, at))
+}
+
+// Replaces the list of contracts. Both lists have to be in order. A new contract has no quote.
 pub fn Book.relist(edit self, take contracts: List<Contract>) {
+  claim @contracts == old contracts
+  claim every i in 0..@quotes.size { @quotes[i].contract == @contracts[i] }
+
+  // A contract that stays keeps its quote and all that was learned, wherever it now is in the list.
+  tested claim if is_ordered(@contracts)
+      and is_ordered((old @quotes).map(quote => quote.contract)) {
+    every now in 0..@contracts.size {
+      every was in 0..(old @quotes).size {
+        if @contracts[now] == (old @quotes)[was].contract { @entry(now) == (old self).entry(was) }
+      }
+    }
+  }
+
   var quotes = List<Quote>(), anchors = List<Anchor>()
   quotes.reserve_exact(contracts.size)
   anchors.reserve_exact(contracts.size)
-  var sources = List<Slot?>.filled(contracts.size, none)
+  var sources = List<Slot>.filled(contracts.size, (@tracks.size, 0))
 
   var from: Size = 0
   while quotes.size < contracts.size {
-    to = quotes.size
-    while from < @contracts.size and @contracts[from].is_before(contracts[to]) { from += 1 }
+    invariant every i in 0..quotes.size { quotes[i].contract == contracts[i] }
+    decreases contracts.size - quotes.size
 
-    kept = common_size(@contracts[from..], contracts[to..])
+    to = quotes.size
+    while from < @quotes.size and @quotes[from].contract.is_before(contracts[to]) { from += 1 }
+
+    kept = common_size(@quotes[from..], contracts[to..])
     if kept == 0 {
       quotes.push(Quote { contract: contracts[to] })
       anchors.push(Anchor {})
@@ -53,34 +75,41 @@ pub fn Book.relist(edit self, take contracts: List<Contract>) {
   self = Book { contracts, quotes, anchors, tracks: gathered(@tracks, sources) }
 }
 
-// How many contracts both lists begin with.
-fn common_size(first: [Contract], second: [Contract]) -> Size {
+// How many of the first quotes are for the first contracts.
+fn common_size(first: [Quote], second: [Contract]) -> Size {
+  claim result <= first.size and result <= second.size
+  claim every i in 0..result { first[i].contract == second[i] }
+
   size = min(first.size, second.size)
   for i in 0..size {
-    if first[i] != second[i] { return i }
+    if first[i].contract != second[i] { return i }
   }
 
   size
 }
 
 // Fills in the rows and lanes of the positions from `first` on.
-fn find_slots(first: Size, depth: Size, edit slots: [Slot?]) {
+fn find_slots(first: Size, depth: Size, edit slots: [Slot]) {
+  require first < lane_count * depth
+
   var (row, lane) = place_of(first, depth)
   for edit slot in slots {
     slot = (row, lane)
-    row += 1
-    if row == depth { (row, lane) = (0, (lane + 1) % lane_count) }
+    (row, lane) = if row + 1 < depth { (row + 1, lane) } else { (0, (lane + 1) % lane_count) }
   }
 }
 
-// This goes row by row, since a lane's tracks are far apart in memory.
-simd fn gathered(before: [Tracks], sources: [Slot?]) -> List<Tracks> {
+// Returns the tracks from these slots, and a new one for a slot beyond the last row. It goes row by
+// row, since a lane's tracks are far apart in memory.
+simd fn gathered(before: [Tracks], sources: [Slot]) -> List<Tracks> {
+  claim sources.size <= lane_count * result.size
+
   depth = layout.depth_for(sources.size)
   var after = List.filled(depth, Tracks())
   for row, edit tracks in after {
     for k in 0..lane_count {
-      source = sources.get(k * depth + row) else break
-      tracks.set(k, if source is some((from, lane)) { before[from].get(lane) } else { Track {} })
+      (from, lane) = sources.get(k * depth + row) else break
+      tracks.set(k, if from < before.size { before[from].get(lane) } else { Track {} })
     }
   }
 
@@ -94,11 +123,15 @@ inline fn place_of(position: Size, depth: Size) -> Slot {
 }
 
 fn track_at(tracks: [Tracks], position: Size) -> Track {
+  require position < lane_count * tracks.size
+
   (row, lane) = place_of(position, tracks.size)
   tracks[row].get(lane)
 }
 
 fn set_track(edit tracks: [Tracks], position: Size, track: Track) {
+  require position < lane_count * tracks.size
+
   (row, lane) = place_of(position, tracks.size)
   tracks[row].set(lane, track)
 }
@@ -108,22 +141,20 @@ pub inline fn Book.apply(edit self, changes: Changes, quarter: layout.Quarter, r
   layout.apply_quarter(changes, quarter, row, @tracks.size, edit @quotes)
 }
 
-// Takes in all the given quotes but those that escaped, whose positions have to rise.
+// Takes in all the given quotes but those that escaped.
 pub fn Book.copy_all_but(edit self, escapes: [Size], given: [Quote]) {
-  require given.size == @quotes.size
+  require given.size == @quotes.size, escapes.all(at => at < given.size)
 
-  var start: Size = 0
-  for at in escapes {
-    @quotes[start..at].copy_from(given[start..at])
-    start = at + 1
-  }
-
-  @quotes[start..].copy_from(given[start..])
+  escaped = escapes.map(at => @quotes[at])
+  @quotes.copy_from(given)
+  for i, at in escapes { @quotes[at] = escaped[i] }
 }
 
 // Takes in the quotes that escaped, once the others have been applied. Their positions have to
 // rise. `observe` gets each one's position and forecast, and returns its real prices.
 pub inline fn Book.settle(edit self, escapes: [Size], observe: fn(Size, Forecast) -> Prices) {
+  require escapes.all(at => at < @quotes.size)
+
   var search = Search()
   for at in escapes {
     is_new = @anchors[at].is_new
@@ -144,10 +175,16 @@ pub inline fn Book.settle(edit self, escapes: [Size], observe: fn(Size, Forecast
   }
 }
 
-fn Book.prices_at(self, at: Size) -> Prices { @anchors[at].prices.after(@quotes[at]) }
+fn Book.prices_at(self, at: Size) -> Prices {
+  require at < @quotes.size
+
+  @anchors[at].prices.after(@quotes[at])
+}
 
 // A new contract starts from the prices and the track of its nearest quoted strike.
 fn Book.start_for(self, at: Size, edit search: Search) -> (Prices, Track) {
+  require at < @quotes.size
+
   nearest = search.find(@contracts, at, i => @anchors[i].prices.sides != :neither)
     else return (Prices {}, Track {})
   (Prices { ..@prices_at(nearest), sides: :neither }, track_at(@tracks, nearest).for_new_contract())

@@ -4,15 +4,14 @@
 //   a symbol for each contract, row by row (lanes/changes.stet and lanes/streams.stet)
 //   each quote that escaped, in the contracts' order, if any did (coder/residuals.stet)
 
-import masks
 import ../coder/entropy
 import ../coder/quotes { Contract, Quote }
-import ../coder/residuals
+import ../coder/residuals { Forecast, Prices }
 import ./book { Book }
-import ./changes { Changes, escape }
+import ./changes { Changes }
+import ./escapes { Escapes }
 import ./layout
 import ./odds { Odds }
-import ./rows { Row, lane_count, row }
 import ./streams { Codes, InvalidStream }
 import ./tracks { Blend, Trail }
 
@@ -68,16 +67,14 @@ pub fn Chain.write(
   @held_move = @held_move.saturating_add(move)
   if pace == :still { return pace }
 
-  var escapes = List<Size>()
+  var escapes = Escapes(changes.size)
   streams.write(@to_codes(changes, Int(pace), edit escapes), edit output)
-  escapes.sort_by_int(at => at)
-  @book.copy_all_but(escapes, given)
-  if not escapes.is_empty() {
+  positions = escapes.positions(given.size)
+  @book.copy_all_but(positions, given)
+  if not positions.is_empty() {
     var writer = entropy.Writer()
-    @book.settle(escapes, (at, forecast) => {
-      prices = forecast.last.after(given[at])
-      @escape_odds.write(edit writer, forecast, prices)
-      prices
+    @book.settle(positions, (at, forecast) => {
+      write_escape(edit @escape_odds, edit writer, forecast, given[at])
     })
 
     writer.finish(edit output)
@@ -86,14 +83,24 @@ pub fn Chain.write(
   pace
 }
 
-// This also lists the positions of the quotes that escape.
+simd fn write_escape(
+  edit odds: residuals.Odds,
+  edit writer: entropy.Writer,
+  forecast: Forecast,
+  quote: Quote,
+) -> Prices {
+  prices = forecast.last.after(quote)
+  odds.write(edit writer, forecast, prices)
+  prices
+}
+
 simd fn Chain.to_codes(
   edit self,
   changes: [Changes],
   pace: Int,
-  edit escapes: List<Size>,
+  edit escapes: Escapes,
 ) -> List<Codes> {
-  require changes.size == @book.tracks.size, 0 <= pace < moving_paces
+  require changes.size == @book.tracks.size, escapes.depth == changes.size, 0 <= pace < moving_paces
 
   (depth, count) = (changes.size, @book.quotes.size)
   (lanes, full_depth) = layout.shape(depth, count)
@@ -109,9 +116,7 @@ simd fn Chain.to_codes(
     codes.push(Codes { lanes: used, start, spare, plain, plain_count: widths.totals() })
     tracks.learn(outlook, outcomes, edit trail, edit @blends[r % 2])
     odds.learn(outlook.contexts, outcomes.symbols, used)
-
-    escaped = escaped_lanes(outcomes.symbols)
-    if escaped != 0 { list_escapes(escaped, r, depth, edit escapes) }
+    escapes.add_row(r, outcomes.symbols)
   }
 
   codes
@@ -122,12 +127,12 @@ pub fn Chain.read(edit self, stream: [u8], pace: Pace, move: i16) {
   @held_move = @held_move.saturating_add(move)
   var rest = stream
   if pace != :still {
-    var escapes = List<Size>()
+    var escapes = Escapes(@book.tracks.size)
     rest = @from_codes(stream, Int(pace), edit escapes)
-    if not escapes.is_empty() {
+    positions = escapes.positions(@book.quotes.size)
+    if not positions.is_empty() {
       var reader = entropy.Reader(rest)
-      escapes.sort_by_int(at => at)
-      @book.settle(escapes, (_, forecast) => @escape_odds.read(edit reader, forecast))
+      @book.settle(positions, (_, forecast) => @escape_odds.read(edit reader, forecast))
       if not reader.is_finished() { fail InvalidStream {} }
       return
     }
@@ -136,9 +141,9 @@ pub fn Chain.read(edit self, stream: [u8], pace: Pace, move: i16) {
   if not rest.is_empty() { fail InvalidStream {} }
 }
 
-// Applies the changes that have symbols, lists the escapes, and returns the bytes that are left.
-simd fn Chain.from_codes(edit self, stream: [u8], pace: Int, edit escapes: List<Size>) -> [u8] {
-  require 0 <= pace < moving_paces
+// Applies the changes that have symbols, notes the escapes, and returns the bytes that are left.
+simd fn Chain.from_codes(edit self, stream: [u8], pace: Int, edit escapes: Escapes) -> [u8] {
+  require escapes.depth == @book.tracks.size, 0 <= pace < moving_paces
 
   (depth, count) = (@book.tracks.size, @book.quotes.size)
   (lanes, full_depth) = layout.shape(depth, count)
@@ -164,21 +169,9 @@ simd fn Chain.from_codes(edit self, stream: [u8], pace: Int, edit escapes: List<
     @book.tracks[r].learn(outlook, outcomes, edit trail, edit @blends[r % 2])
     (last, last_row) = (changes, r)
     odds.learn(outlook.contexts, found.symbols, reader.lanes)
-
-    escaped = escaped_lanes(found.symbols)
-    if escaped != 0 { list_escapes(escaped, r, depth, edit escapes) }
+    escapes.add_row(r, found.symbols)
   }
 
   for quarter in 0..4 { @book.apply(last, quarter, last_row) }
   reader.finish(stream)
-}
-
-inline fn escaped_lanes(symbols: Row<u16>) -> u64 { masks.bitmask_x32(k => symbols[k] == escape) }
-
-inline fn list_escapes(lanes: u64, row: Size, depth: Size, edit escapes: List<Size>) {
-  var left = lanes
-  while left != 0 {
-    escapes.push(masks.first_set_bit(left) * depth + row)
-    left = masks.clear_first_set_bit(left)
-  }
 }

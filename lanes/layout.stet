@@ -18,18 +18,30 @@ const band_depth = 128
 
 // The depth is even, so that where contracts come in pairs, a row is all calls or all puts.
 pub fn depth_for(count: Size) -> Size {
+  claim count <= lane_count * result
+
   lanes = max(count.ceil_div(contracts_per_lane), (count / 6).isqrt()).clamp(1, lane_count)
   count.ceil_div(lanes).round_up(2)
 }
 
 // Returns how many lanes have contracts, and how many rows the last of them fills.
 pub fn shape(depth: Size, count: Size) -> (LaneCount, Size) {
-  if depth == 0 or count == 0 { return (0, depth) }
+  require count <= lane_count * depth
+
+  if count == 0 { return (0, depth) }
   (count.ceil_div(depth), (count - 1) % depth + 1)
+}
+
+spec fn has_same_contracts(before: [Quote], after: [Quote]) -> Bool {
+  before.size == after.size
+    and every i in 0..before.size { before[i].contract == after[i].contract }
 }
 
 // Returns how each quote has changed, or none unless both lists have the same contracts.
 pub simd fn changes_between(before: [Quote], after: [Quote], depth: Size) -> List<Changes>? {
+  claim if has_same_contracts(before, after) { result is not none }
+  claim if result is some(changes) { changes.size == depth and before.size == after.size }
+
   if before.size != after.size { return none }
 
   var changes = List.filled(depth, Changes {})

@@ -42,7 +42,9 @@ pub data InvalidStream {}
 pub simd fn write(rows: [Codes], edit output: List<u8>) {
   var bits = BackwardBits(max_row_bytes * (rows.size + 1))
   var states = [first_state; lane_count], lanes: LaneCount = 0
-  for codes in reverse rows {
+  for i, codes in reverse rows {
+    invariant bits.start >= max_row_bytes * (i + 1) + 8
+
     lanes = codes.lanes
 
     // A state sheds bits until it's from 8 to 16 times its symbol's number of slots.
@@ -62,7 +64,12 @@ pub simd fn write(rows: [Codes], edit output: List<u8>) {
     )
   }
 
-  for k in reverse 0..lanes { bits.prepend(states[k], 16) }
+  for k in reverse 0..lanes {
+    invariant bits.start >= 2 * k + 16
+
+    bits.prepend(states[k], 16)
+  }
+
   bits.prepend(1, 1)
   output.extend(bits.written())
 }
@@ -89,21 +96,34 @@ type BackwardBits { bytes: List<u8>, start: Size, recent: u64 = 0, count: u64 = 
 
 const max_prepended = 56
 
+type FieldSize = u16 where it < 32
+
 inline fn BackwardBits.new(room: Size) -> BackwardBits {
   BackwardBits { bytes: List.filled(room + 8, u8(0)), start: room + 8 }
 }
 
-inline fn BackwardBits.prepend_row(edit self, fields: Row<u32>, counts: Row<u16>) {
-  ends = group_totals(counts)
+inline fn BackwardBits.prepend_row(edit self, fields: Row<u32>, counts: Row<FieldSize>) {
+  require @start >= max_row_bytes + 8
+
+  claim @start >= old @start - max_row_bytes
+
+  ends = group_totals(row(k => counts[k]))
   starts = row(k => (ends[k] -% counts[k]) % 64)
   for group in reverse 0..group_count {
+    invariant @start >= old @start - 32 * (group_count - group)
+
     first = 8 * group
     if ends[first + 7] <= max_prepended {
       var joined: u64 = 0
       for i in 0..8 { joined |= u64(fields[first + i]) <<% starts[first + i] }
       @prepend(joined, ends[first + 7])
     } else {
-      for i in reverse 0..8 { @prepend(fields[first + i], counts[first + i]) }
+      spec before = @start
+      for i in reverse 0..8 {
+        invariant @start >= before - 4 * (8 - i)
+
+        @prepend(fields[first + i], counts[first + i])
+      }
     }
   }
 }
