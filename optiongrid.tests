@@ -1,5 +1,6 @@
 import random
 import ./coder/entropy
+import ./demo/market { Market, Settings }
 
 fn call(strike: Int, bid: Int?, ask: Int?) -> Quote {
   Quote { contract: Contract { expiry: 20270319, strike, right: :call }, bid, ask }
@@ -153,6 +154,14 @@ test "a frame that's early or repeated is refused, and does no harm" {
   expect decoder.decode(frames[2]) == sample()[2]
 }
 
+test "a market takes about as many bytes as in the plain version" {
+  settings = Settings { expiries: 5, strikes: 60, roll_period: 40, refresh_chance: each(1.0, 0.6) }
+  var market = Market(settings)
+  snapshots = market.snapshots(60)
+  plain_size = serial_frames(snapshots).sum(frame => frame.size)
+  expect round_trip(snapshots).sum(frame => frame.size) < plain_size * 115 / 100
+}
+
 // Anyone can give any bytes a good checksum, so these get past it.
 fn sealed(body: [u8], previous: u32 = 0) -> List<u8> {
   var frame = List<u8>()
@@ -253,4 +262,25 @@ fn fingerprint(frames: [List<u8>]) -> (Int, u32?) {
 test "the first format hasn't changed, and is still read" {
   expect fingerprint(serial_frames(pinned_snapshots())) == (4978, 3_510_812_203)
   _ = round_trip(pinned_snapshots())
+}
+
+test "the format in lanes hasn't changed" {
+  expect fingerprint(round_trip(pinned_snapshots())) == (5272, 2_205_122_247)
+
+  // This fills every lane, has every pace, and runs until the odds only count some rows.
+  var rng = random.new(8), price = 5_000_000, listed = List<Quote>(), snapshots = List<Snapshot>()
+  for k in 0..1040 { listed += [call(k, none, none), put(k, none, none)] }
+  for round in 0..20 {
+    price += rng.between(-3000, 3000)
+    for i, edit quote in listed {
+      if rng.chance([1.0, 0.5, 0.25, 0.1, 0.0][round % 5]) {
+        value = (i - 1000) * (price - 4_000_000) / 100_000 + rng.below(1 + i % 3 * i / 100)
+        (quote.bid, quote.ask) = (if value < -9000 { none } else { value }, value + rng.below(3))
+      }
+    }
+
+    snapshots.push(snapshot_of(price, listed[round / 8 * 3..]))
+  }
+
+  expect fingerprint(round_trip(snapshots)) == (20_765, 1_945_793_124)
 }

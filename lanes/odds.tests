@@ -57,3 +57,10 @@ test "old counts fade, and never come near overflowing" {
   (start, end) = odds.span(0, 5)
   expect end - start > 4060
 }
+
+// The package's own pinned recordings are too short to reach the longest period.
+test "which rows are counted hasn't changed, since it's part of the format" {
+  var odds = Odds()
+  for i in 0..80_000 { odds.show(0, u16(i * i % 101 % symbol_count), 1) }
+  expect odds.span(0, 5) == (1431, 1759)
+}
