@@ -5,7 +5,7 @@ import ../coder/quotes { Contract, Quote, is_ordered }
 import ../coder/residuals { Forecast, Prices }
 import ./changes { Changes }
 import ./layout
-import ./rows { Lane, lane_count }
+import ./rows { Group, Lane, lane_count }
 import ./tracks { Track, Tracks }
 
 // What a quote doesn't say. Only an escape changes a quote's sides, so only an escape updates this.
@@ -136,9 +136,9 @@ fn set_track(edit tracks: [Tracks], position: Size, track: Track) {
   tracks[row].set(lane, track)
 }
 
-// Adds a row's changes to the quotes in a quarter of its lanes.
-pub inline fn Book.apply(edit self, changes: Changes, quarter: layout.Quarter, row: Size) {
-  layout.apply_quarter(changes, quarter, row, @tracks.size, edit @quotes)
+// Adds a row's changes to the quotes in one group of its lanes.
+pub inline fn Book.apply(edit self, changes: Changes, group: Group, row: Size) {
+  layout.apply_group(changes, group, row, @tracks.size, edit @quotes)
 }
 
 // Takes in all the given quotes but those that escaped.

@@ -12,6 +12,7 @@ import ./changes { Changes }
 import ./escapes { Escapes }
 import ./layout
 import ./odds { Odds }
+import ./rows { group_count }
 import ./streams { Codes, InvalidStream }
 import ./tracks { Blend, Trail }
 
@@ -53,7 +54,8 @@ pub fn Chain.changes_to(self, given: [Quote]) -> List<Changes>? {
   layout.changes_between(@book.quotes, given, @book.tracks.size)
 }
 
-// Appends the quotes' bytes, and returns the pace that reading them needs.
+// Appends the quotes' bytes, and returns the pace that reading them needs. The changes are those
+// that `changes_to` gave.
 pub fn Chain.write(
   edit self,
   given: [Quote],
@@ -153,7 +155,8 @@ simd fn Chain.from_codes(edit self, stream: [u8], pace: Int, edit escapes: Escap
   var trail = Trail {}, reader = streams.Reader(bytes, lanes)
 
   // Each step of a row waits for the one before, which leaves the processor mostly idle. So the
-  // last row's changes are applied in between, where they cost almost nothing.
+  // last row's changes are applied in between, where they cost little. Their places were found by
+  // timing.
   var last = Changes {}, last_row: Size = 0
   for r in 0..depth {
     if r == full_depth { reader.narrow(lanes - 1) }
@@ -172,6 +175,6 @@ simd fn Chain.from_codes(edit self, stream: [u8], pace: Int, edit escapes: Escap
     escapes.add_row(r, found.symbols)
   }
 
-  for quarter in 0..4 { @book.apply(last, quarter, last_row) }
+  for group in 0..group_count { @book.apply(last, group, last_row) }
   reader.finish(stream)
 }

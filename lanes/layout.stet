@@ -5,15 +5,13 @@
 import masks
 import ../coder/quotes { Quote }
 import ./changes { Changes, out_of_range }
-import ./rows { Lane, LaneCount, lane_count }
-
-pub type Quarter = Int where 0 <= it < 4
+import ./rows { Group, Lane, LaneCount, lane_count }
 
 // Each lane adds two bytes to a frame, so a small grid uses fewer of them. But a row takes as long
 // however few it has, so their number falls more slowly for the smallest.
 const contracts_per_lane = 64
 
-// Quotes are visited lane by lane, within bands of rows that fit in the fastest cache.
+// Quotes are compared lane by lane, within bands of rows that fit in the fastest cache.
 const band_depth = 128
 
 // The depth is even, so that where contracts come in pairs, a row is all calls or all puts.
@@ -66,7 +64,8 @@ inline fn part_of_lane(k: Lane, top: Size, size: Size, depth: Size, count: Size)
   (start, min(start + size, count))
 }
 
-// A missing side moves with the other one. Differences wrap, so any two prices have one.
+// A missing side moves with the other one, and a side that comes or goes has to escape. Differences
+// wrap, so any two prices have one.
 inline fn change_between(before: Quote, after: Quote) -> (i16, i16) {
   if before.ask is some(was_ask) and after.ask is some(ask) {
     if before.bid is some(was_bid) and after.bid is some(bid) {
@@ -100,15 +99,15 @@ inline fn changed_lanes(changes: Changes) -> u64 {
   masks.bitmask_x32(k => changes.bid[k] | changes.ask[k] != 0)
 }
 
-// Adds a row's changes to the quotes in a quarter of its lanes.
-pub inline fn apply_quarter(
+// Adds a row's changes to the quotes in one group of its lanes.
+pub inline fn apply_group(
   changes: Changes,
-  quarter: Quarter,
+  group: Group,
   row: Size,
   depth: Size,
   edit quotes: [Quote],
 ) {
-  first = 8 * quarter
+  first = 8 * group
   start = first * depth + row
   if start + 7 * depth >= quotes.size {
     for i in 0..8 {

@@ -49,9 +49,7 @@ test "applying the changes between two lists turns one into the other" {
   expect changed_count(changes) == List.filled_by(count, i => Int(before[i] != after[i])).sum()
   var applied = copy before
   for row, changed in changes {
-    for quarter in 0..4 {
-      apply_quarter(changed, quarter, row, changes.size, edit applied)
-    }
+    for group in 0..4 { apply_group(changed, group, row, changes.size, edit applied) }
   }
 
   expect applied == after

@@ -48,6 +48,8 @@ pub inline fn Odds.find(self, contexts: Row<Context>, slots: Row<u16>) -> Found 
   // The distance past each bound wraps around. So it's least for the lane's own symbol, which is
   // left in its low bits, and greatest for the next symbol.
   keys = row(k => slots[k] | 15)
+
+  // Four searches run side by side, so that each step waits for fewer others.
   var lows = [keys; 4], highs = [keys; 4]
   for symbol in 0..symbol_count {
     bounds = @bounds[symbol]
@@ -121,7 +123,7 @@ inline fn totals_of(counts: [Row<u16>; symbol_count]) -> Row<u16> {
   totals
 }
 
-// Gives each symbol one slot, and shares the rest by weight.
+// Gives each symbol one slot, and shares the rest by weight. The shares are in 2^-16ths of a slot.
 inline fn bounds_for(counts: [Row<u16>; symbol_count]) -> [Row<u16>; symbol_count] {
   totals = totals_of(counts)
   shares =

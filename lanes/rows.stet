@@ -33,10 +33,11 @@ pub inline fn running_totals(items: Row<u16>) -> Row<u16> {
   eights = group_totals(items)
   totals = row(k => eights[k / 8 * 8 + 7])
   nearer = row(k => eights[k] +% if k >= 8 { totals[k - 8] } else { 0 })
-  row(
-    k => nearer[k]
-      +% ((if k >= 16 { totals[k - 16] } else { 0 }) +% if k >= 24 { totals[k - 24] } else { 0 })
-  )
+  further = row(k => {
+    (if k >= 16 { totals[k - 16] } else { 0 }) +% if k >= 24 { totals[k - 24] } else { 0 }
+  })
+
+  row(k => nearer[k] +% further[k])
 }
 
 test "running totals match a plain sum" (items: Row<u16>) {

@@ -47,7 +47,8 @@ pub simd fn write(rows: [Codes], edit output: List<u8>) {
 
     lanes = codes.lanes
 
-    // A state sheds bits until it's from 8 to 16 times its symbol's number of slots.
+    // A state sheds bits until it's from 8 to 16 times its symbol's number of slots. The fewest
+    // that could do is 12 less the width of `spare`, which is quicker to count in 32 bits.
     fewest = row(k => u16((u32(codes.spare[k]) << 20 | 1 << 19).leading_zeros()))
     shed = row(k => {
       count = fewest[k] + u16((states[k] >> fewest[k]) >> 4 > codes.spare[k])
@@ -102,6 +103,7 @@ inline fn BackwardBits.new(room: Size) -> BackwardBits {
   BackwardBits { bytes: List.filled(room + 8, u8(0)), start: room + 8 }
 }
 
+// A group's fields nearly always fit in one word.
 inline fn BackwardBits.prepend_row(edit self, fields: Row<u32>, counts: Row<FieldSize>) {
   require @start >= max_row_bytes + 8
 
@@ -187,6 +189,8 @@ pub inline fn Reader.advance(
   window = bytes[at..at + window_size]
 
   kept = row(k => (@states[k] >> slot_bits) * sizes[k] + offsets[k])
+
+  // Zeros are quicker to count in 32 bits. A state of 0 has 32 of them, and so gets no refill.
   refills = row(k => u16((u32(kept[k]) << 16).leading_zeros() % 16))
   counts = row(k => refills[k] + plain_counts[k])
   ends = running_totals(counts)
