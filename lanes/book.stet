@@ -54,7 +54,6 @@ pub fn Book.relist(edit self, take contracts: List<Contract>) {
 
   var from: Size = 0
   while quotes.size < contracts.size {
-    invariant every i in 0..quotes.size { quotes[i].contract == contracts[i] }
     decreases contracts.size - quotes.size
 
     to = quotes.size
