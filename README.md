@@ -1,5 +1,5 @@
 # optiongrid
-A lossless coder for snapshots of option prices. It turns each snapshot into a small frame, and replays frames at tens of millions of quotes a second. Every quote comes back exactly, even if it's missing, crossed or absurd.
+A lossless coder for snapshots of option prices. It turns each snapshot into a small frame, and replays frames at hundreds of millions of quotes a second. Every quote comes back exactly, even if it's missing, crossed or absurd.
 
 Add it to a program with `stet add DIR market/optiongrid`, where DIR is this folder.
 
@@ -42,33 +42,45 @@ A snapshot has a quote for every listed contract. To list or expire a contract, 
 demo/main.stet records a made-up market and replays it from the middle. To build and run it: `stet build demo/main.stet -o tmp/demo && tmp/demo`.
 
 ## How it works
-1. A frame begins with the underlying's move. Each contract multiplies that by the sensitivity that it has learned (coder/track.stet).
-2. That forecast is corrected by the errors just seen at lower strikes and in the paired contract (coder/neighbors.stet).
-3. A new contract starts from the prices and sensitivity of its nearest quoted strike (coder/nearest.stet).
-4. The difference from the forecast is entropy coded, with odds that adapt (coder/residuals.stet).
+1. A frame begins with the underlying's move. Each contract multiplies that by the sensitivity that it has learned (lanes/tracks.stet).
+2. That forecast is corrected by the errors just seen at lower strikes and in the paired contract.
+3. The difference from the forecast becomes one symbol (lanes/changes.stet), which is entropy coded with odds that adapt (lanes/odds.stet and lanes/streams.stet).
+4. A change that has no symbol, such as a side that comes or goes or an absurd price, escapes. It's coded by itself afterward (coder/residuals.stet).
+5. A new contract starts from the prices and sensitivity of its nearest quoted strike (lanes/book.stet and coder/nearest.stet).
 
-The coder uses no floats. The frame's layout is at the top of optiongrid.stet and coder/framing.stet.
+For speed, the list of contracts is cut into as many as 32 runs, which go through the first three steps side by side, one in each lane of a vector (lanes/layout.stet). The coder uses no floats and one core, and writes the same bytes on any processor. The frame's layout is at the top of optiongrid.stet, lanes/chain.stet and coder/framing.stet.
+
+The package's first format coded one quote after another. Its recordings are still read, at their old speed (coder/serial.stet), but nothing writes it now. A program that was built before the lanes refuses the new frames as `:malformed`, so update readers before writers.
 
 ## Size and speed
-These are from demo/bench.stet, on one core of an AMD EPYC server. A quote is a bid and an ask. The markets are simulated, and the coder hasn't been tried on an exchange's data.
+These are from demo/bench.stet, on one core of an AMD EPYC server with AVX-512. A quote is a bid and an ask, and the first format's figures are in parentheses. The markets are simulated, and the coder hasn't been tried on an exchange's data.
 
 | Market | Contracts | Bits a quote | Million quotes encoded a second | Decoded |
 |-|-:|-:|-:|-:|
-| Every quote is refreshed each time | 4,000 | 1.8 | 20 | 20 |
-| A tenth are | 4,000 | 0.7 | 38 | 47 |
-| Large moves and noisy quotes | 4,000 | 4.0 | 17 | 17 |
-| Just the first ten snapshots | 1,000,000 | 4.1 | 14 | 14 |
+| Every quote is refreshed each time | 4,000 | 1.8 (1.8) | 187 (20) | 327 (20) |
+| Six in ten are | 4,000 | 2.1 (2.4) | 191 (24) | 347 (23) |
+| A tenth are | 4,000 | 0.8 (0.7) | 187 (40) | 355 (48) |
+| Large moves and noisy quotes | 4,000 | 4.2 (4.0) | 139 (18) | 221 (18) |
+| Just the first ten snapshots | 1,000,000 | 5.1 (4.1) | 29 (15) | 42 (14) |
+| A small grid | 40 | 4.1 (4.0) | 24 (19) | 31 (18) |
+| One pair | 2 | 41 (40) | 7 (13) | 8 (14) |
+
+With only AVX2, the first market decodes at 130 million a second, and the small grid at 10 million. Markets whose spreads are noisy, or whose prices move by hundreds of steps at a time, took 9% to 21% more bytes than in the first format.
+
+demo/load.stet records 10,000 snapshots of 4,000 contracts in 0.2 s, and replays them five times in 0.7 s, reading every price. It peaks at 10 MB, of which the recording is 8.3 MB.
 
 ## What's proved
 - No bytes and no prices make the package panic, short of running out of memory.
 - A frame adds at most one contract to the grid for each of its bytes.
 - The encoder accepts every snapshot that's in order, and one that it refuses leaves it as it was.
 - A frame that's refused leaves the decoder as it was, unless it's `:malformed`. Then the decoder waits for a key frame.
-- When one ordered list of contracts replaces another, each contract that stays keeps its prices and all that was learned about it.
-- Three pieces of the round trip: a difference's code gives the number back, the prices that are kept give the quote back, and one step of the entropy decoder undoes the encoder's.
+- In the first format alone: when one ordered list of contracts replaces another, each contract that stays keeps its prices and all that was learned about it.
+- For escapes and the first format alone, three pieces of the round trip: a difference's code gives the number back, the prices that are kept give the quote back, and one step of the entropy decoder undoes the encoder's.
 
 ## What's only tested
-- The whole round trip, on generated snapshots, extreme prices, simulated markets and grids of a million contracts.
-- The choice of the nearest strike, and the learning of odds, against plain versions.
+- The whole round trip in both formats, on generated snapshots, extreme prices and simulated markets, and in lanes on grids of a million contracts. Nothing is proved about what the lanes' symbols and bits decode to.
+- That in lanes, a contract that stays through a change of listing keeps its prices and all that was learned about it.
+- The choice of the nearest strike, the lanes' entropy coder, and the learning of odds for escapes, against plain versions.
+- That neither format's bytes have changed, on recordings that the tests pin.
 - That snapshots out of order, and damaged or misplaced frames, are refused. Frames have a 32-bit checksum, which misses about one random change in four billion, and doesn't stop forgery.
 - That the move, the neighbors and the pair each improve the forecast, and that an absurd quote costs little more than its own bits.

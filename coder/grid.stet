@@ -1,5 +1,5 @@
-// Forecasts each quote, and learns from it. The encoder and the decoder run this same code on the
-// same prices, so they always make the same forecasts.
+// Forecasts each quote in the first format, and learns from it. That format's encoder ran this same
+// code on the same prices, so it can't change while its recordings have to be read.
 
 import ./nearest { Search }
 import ./neighbors { Blend, Trail, clues_from }

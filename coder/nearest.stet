@@ -48,7 +48,7 @@ fn in_expiry(contracts: [Contract], position: Size?, expiry: Int) -> Size? {
   if at < contracts.size and contracts[at].expiry == expiry { at } else { none }
 }
 
-// A tie goes to the lower strike, since its prices are from this snapshot and not the last.
+// A tie goes to the lower strike, since its prices are always from this snapshot.
 fn prefers_lower(low: Int, strike: Int, high: Int) -> Bool {
   i128(strike) - low <= i128(high) - strike
 }

@@ -1,4 +1,5 @@
-// Codes one quote against its forecast. The first symbol says what kind of change it is:
+// Codes one quote against its forecast, for an escape from the lanes and for the whole of the first
+// format. The first symbol says what kind of change it is:
 //
 //   0        none, and nothing follows
 //   1        a side came or went, so the new sides follow, and then the spread and bid as numbers
