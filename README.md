@@ -65,7 +65,7 @@ These are from demo/bench.stet, on one core of an AMD EPYC server with AVX-512. 
 | A small grid | 40 | 4.1 (4.0) | 24 (19) | 31 (18) |
 | One pair | 2 | 41 (40) | 7 (13) | 8 (14) |
 
-With only AVX2, the first market decodes at 130 million a second, and the small grid at 10 million. Markets whose spreads are noisy, or whose prices move by hundreds of steps at a time, took 9% to 21% more bytes than in the first format.
+With only AVX2, the first market decodes at 130 million a second, and the small grid at 10 million. Nine other simulated markets took from 3% fewer bytes than in the first format to 21% more. The worst had noisy spreads, or prices that move by hundreds of steps at a time.
 
 demo/load.stet records 10,000 snapshots of 4,000 contracts in 0.2 s, and replays them five times in 0.7 s, reading every price. It peaks at 10 MB, of which the recording is 8.3 MB.
 
