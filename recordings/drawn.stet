@@ -7,17 +7,17 @@ import random
 
 // How the market behaves for a stretch of snapshots. The Ints are limits, in price steps.
 data Mood {
-  move: Int,   // The underlying's.
-  trend: Int,  // It's added to each move.
-  shock: Int,  // Every quote shares it, and the underlying doesn't explain it.
-  noise: Int,
+  move: Int,       // The underlying's.
+  trend: Int = 0,  // It's added to each move.
+  shock: Int = 0,  // Every quote shares it, and the underlying doesn't explain it.
+  noise: Int = 0,
   spread: Int,
 
   // These are each contract's chances in one snapshot.
   refresh: F64,
-  absurd: F64,
+  absurd: F64 = 0.0,
   missing: F64,
-  relist: F64,
+  relist: F64 = 0.0,
 }
 
 // A contract, whether or not it's listed. Its sensitivity is in 4096ths.
@@ -26,10 +26,11 @@ data Series { quote: Quote, value: Int, sensitivity: Int, is_listed: Bool }
 // Each of the two expiries has a call and a put at each strike, though not all are listed.
 pub fn snapshots(seed: Int, strikes: Size, count: Size) -> List<Snapshot> {
   var rng = random.new(seed)
-  var market = draw_market(edit rng, strikes), mood = draw_mood(edit rng)
+  calm_chance = pick(edit rng, [0.0, 0.0, 0.5, 1.0])
+  var market = draw_market(edit rng, strikes), mood = draw_mood(edit rng, calm_chance)
   var price = pick(edit rng, [0, 0, 50_000, -900_000, 1 << 21, 1 << 40])
   List.filled_by(count, _ => {
-    if rng.chance(0.1) { mood = draw_mood(edit rng) }
+    if rng.chance(0.1) { mood = draw_mood(edit rng, calm_chance) }
     move = mood.trend + within(edit rng, mood.move)
     shock = within(edit rng, mood.shock)
     price += move
@@ -67,7 +68,17 @@ fn draw_market(edit rng: random.Rng, strikes: Size) -> List<Series> {
   market
 }
 
-fn draw_mood(edit rng: random.Rng) -> Mood {
+fn draw_mood(edit rng: random.Rng, calm_chance: F64) -> Mood {
+  // The narrowest cells, and most of the contexts, only come with forecasts that are nearly right.
+  if rng.chance(calm_chance) {
+    return Mood {
+      move: pick(edit rng, [1, 3, 10]),
+      spread: pick(edit rng, [0, 1]),
+      refresh: pick(edit rng, [0.25, 0.5, 1.0, 1.0]),
+      missing: pick(edit rng, [0.0, 0.02]),
+    }
+  }
+
   Mood {
     move: pick(edit rng, [0, 1, 3, 30, 300, 5000, 40_000, 3_000_000]),
     trend: pick(edit rng, [0, 0, 0, 0, 1, 20_000, -20_000, -700_000]),
