@@ -1,3 +1,4 @@
+import ../recordings/pins { Pin }
 import ./quotes { Contract }
 
 fn quote(bid: Int?, ask: Int?) -> Quote {
@@ -65,4 +66,30 @@ test "the likeliest bid follows the midpoint, to the nearest step" {
 test "quotes that match their forecasts cost almost nothing" {
   forecast = forecast_from(Prices { sides: :both, bid: 100, spread: 4 }, 50 * one_step)
   expect coded_size(List.filled(1000, (forecast, quote(150, 154)))) < 20
+}
+
+test "the bytes for any forecasts haven't changed, since they're part of both formats" {
+  var pin = Pin(), writer = Writer(), odds = Odds(), stream = List<u8>()
+  for _ in 0..20_000 {
+    last = Prices { sides: Sides.all[pin.below(4)], bid: pin.draw(63), spread: pin.draw(63) }
+    forecast = Forecast {
+      last,
+      drift: pin.draw(if pin.below(4) == 0 { 40 } else { 10 }),
+      scale: pin.draw(if pin.below(4) == 0 { 32 } else { 10 }).abs(),
+      context: pin.below(4) * 85,
+      is_new: pin.below(2) == 0,
+    }
+
+    prices = Prices {
+      sides: if pin.below(4) == 0 { Sides.all[pin.below(4)] } else { last.sides },
+      bid: last.bid +% pin.draw(if pin.below(4) == 0 { 63 } else { 5 }),
+      spread: last.spread +% pin.draw(5),
+    }
+
+    odds.write(edit writer, forecast, last.after(quote(prices.quoted_bid(), prices.quoted_ask())))
+  }
+
+  writer.finish(edit stream)
+  for byte in stream { pin.add([byte]) }
+  expect pin.checksum == 3_651_029_287
 }

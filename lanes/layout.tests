@@ -1,5 +1,6 @@
 import random
 import ../coder/quotes { Contract }
+import ../recordings/pins { Pin }
 
 fn quote(strike: Int, bid: Int?, ask: Int?) -> Quote {
   Quote { contract: Contract { expiry: 1, strike, right: :call }, bid, ask }
@@ -61,4 +62,10 @@ test "lists with other contracts have no changes between them" {
   after[each(0, 35, 36, 69)].contract.right = :put
   expect changes_between(before, after, depth_for(70)) is none
   expect changes_between(before, before[1..], depth_for(70)) is none
+}
+
+test "no grid's depth has changed, since it's part of the format" {
+  var pin = Pin()
+  for count in 0..10_000 { pin.add([depth_for(count), depth_for(count * count)]) }
+  expect pin.checksum == 2_981_228_194
 }

@@ -1,3 +1,5 @@
+import ../recordings/pins { Pin }
+
 type Symbol = u16 where it < symbol_count
 
 fn Odds.span(self, context: Context, symbol: u16) -> (Int, Int) {
@@ -63,4 +65,20 @@ test "which rows are counted hasn't changed, since it's part of the format" {
   var odds = Odds()
   for i in 0..80_000 { odds.show(0, u16(i * i % 101 % symbol_count), 1) }
   expect odds.span(0, 5) == (1431, 1759)
+}
+
+test "the odds through a long recording haven't changed, since they're part of the format" {
+  var pin = Pin(), odds = Odds()
+  for _ in 0..3000 {
+    // A few contexts get most of the symbols, so that their counts are often halved.
+    contexts: Row<Context> = row(_ => u16(pin.draw(5).abs() % context_count))
+    symbols = row(_ => u16(pin.draw(4).abs() % symbol_count))
+    (starts, spares) = odds.spans(contexts, symbols)
+    for k in 0..lane_count { pin.add([starts[k], spares[k]]) }
+
+    lanes = pin.below(lane_count + 1)
+    for _ in 0..50 { odds.learn(contexts, symbols, lanes) }
+  }
+
+  expect pin.checksum == 4_136_234_470
 }

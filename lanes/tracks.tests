@@ -1,5 +1,7 @@
 import random
+import ../recordings/pins { Pin }
 import ./changes { Changes }
+import ./odds
 
 // One lane's contracts. The other lanes get the same changes.
 type Run { tracks: List<Tracks>, blends: [Blend; 2] = [Blend {}; 2] }
@@ -106,4 +108,53 @@ test move_between {
   0, 100_000                       => 32_767
   1 << 30, 1025 << 20              => 1024
   Int.min_value(), Int.max_value() => 32_767
+}
+
+fn Pin.draw_row(edit self) -> Row<i16> { row(_ => i16(@draw(15))) }
+
+fn Pin.draw_track(edit self) -> Track {
+  Track {
+    pending: i16(@draw(15)),
+    sensitivity: i32(@draw(31)),
+    evidence: u32.wrap(@draw(32).abs()),
+    remainder: i16(@draw(15)),
+    usual_miss: u16.wrap(@draw(16).abs()),
+    excess: i16(@draw(15)),
+    spread_miss: u16.wrap(@draw(16).abs()),
+  }
+}
+
+fn Pin.add_track(edit self, track: Track) {
+  @add([track.pending, track.sensitivity, track.evidence, track.remainder, track.usual_miss])
+  @add([track.excess, track.spread_miss])
+}
+
+test "what any track forecasts and learns hasn't changed, since it's part of the format" {
+  var pin = Pin()
+  for _ in 0..300 {
+    var tracks = Tracks(), blend = Blend { latest: pin.draw_row(), average: pin.draw_row() }
+    var trail = Trail {
+      latest: pin.draw_row(),
+      average: pin.draw_row(),
+      other_latest: pin.draw_row(),
+      other_average: pin.draw_row(),
+    }
+
+    for k in 0..lane_count { tracks.set(k, pin.draw_track()) }
+    outlook = tracks.outlook(move_between(pin.draw(22), pin.draw(22)), trail, blend)
+    symbols = row(_ => u16(pin.below(odds.symbol_count)))
+    outcomes = Outcomes { symbols, errors: pin.draw_row(), widening: pin.draw_row() }
+    tracks.learn(outlook, outcomes, edit trail, edit blend)
+
+    Forecasts { steps, widening, error_bits, spread_bits } = outlook.forecasts
+    for k in 0..lane_count {
+      pin.add([steps[k], widening[k], error_bits[k], spread_bits[k], outlook.contexts[k]])
+      pin.add([trail.latest[k], trail.average[k], trail.other_latest[k], trail.other_average[k]])
+      pin.add([blend.latest[k], blend.average[k], tracks.get(k).drift()])
+      pin.add_track(tracks.get(k))
+      pin.add_track(tracks.get(k).for_new_contract().caught_up())
+    }
+  }
+
+  expect pin.checksum == 2_874_899_682
 }
