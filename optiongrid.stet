@@ -65,7 +65,7 @@ pub fn Encoder.new() -> Encoder { Encoder { chain: Chain(), underlying: none, ch
 // Returns the snapshot's frame. Its quotes have to be in the order of `Contract.sort_key`, with no
 // contract twice. If they aren't, the encoder is left as it was.
 pub fn Encoder.encode(edit self, snapshot: Snapshot) -> List<u8> fails OutOfOrder {
-  claim if quotes.is_ordered(snapshot.quotes.map(quote => quote.contract)) { succeeds }
+  claim succeeds == quotes.is_ordered(snapshot.quotes.map(quote => quote.contract))
   claim if fails { identical(self, old self) }
 
   var body: List<u8> = [if @checksum is none { in_lanes | is_key } else { in_lanes }]

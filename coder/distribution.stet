@@ -25,7 +25,11 @@ pub type Distribution {
   starts: [i16; symbol_count] = even_starts,
   weight: Weight = first_weight,
 }
-  claim @starts[0] == 0 and every k in 1..symbol_count { @starts[k - 1] < @starts[k] }
+  claim rise_from_zero(@starts)
+
+spec fn rise_from_zero(starts: [i16; symbol_count]) -> Bool {
+  starts[0] == 0 and every k in 1..symbol_count { starts[k - 1] < starts[k] }
+}
 
 const even_starts = make_even_starts()
 const certain_starts = make_certain_starts()
@@ -81,16 +85,34 @@ pub inline fn Distribution.learn(edit self, symbol: Symbol) {
     starts[k] = toward(@starts[k], target[k], rate)
   }
 
-  prove every k in 1..symbol_count { starts[k - 1] < starts[k] } by {
-    keeps_order(before[k - 1], before[k], target[k - 1], target[k], rate)
-  }
-
+  proof still_rise(before, starts, symbol, rate)
   @starts = starts
   @weight = min(@weight + 1, last_weight)
 }
 
 inline fn toward(start: i16, target: i16, rate: Rate) -> i16 {
   start +% ((target -% start) >> rate)
+}
+
+// This is a lemma since `learn` is inline, so its own steps are proved again at every call.
+proof fn still_rise(
+  before: [i16; symbol_count],
+  after: [i16; symbol_count],
+  symbol: Symbol,
+  rate: Rate,
+) {
+  require rise_from_zero(before)
+  require every k in 0..symbol_count {
+    after[k] == toward(before[k], certain_starts[symbol][k], rate)
+  }
+
+  claim rise_from_zero(after)
+
+  spec target = certain_starts[symbol]
+  prove every k in 0..symbol_count { before[k] >= 0 }
+  prove every k in 1..symbol_count { after[k - 1] < after[k] } by {
+    keeps_order(before[k - 1], before[k], target[k - 1], target[k], rate)
+  }
 }
 
 proof fn keeps_order(low: i16, high: i16, low_target: i16, high_target: i16, rate: Rate) {

@@ -25,6 +25,8 @@ pub type Book {
   where quotes.size == contracts.size
     and anchors.size == contracts.size
     and contracts.size <= lane_count * tracks.size
+  claim is_ordered(@contracts)
+  claim every i in 0..@quotes.size { @quotes[i].contract == @contracts[i] }
 
 pub fn Book.new() -> Book { Book {} }
 
@@ -32,19 +34,22 @@ spec fn Book.entry(self, at: Size) -> (Quote, Anchor, Track) {
   (@quotes[at], @anchors[at], track_at(@tracks, at))
 }
 
-// Replaces the list of contracts. Both lists have to be in order. A new contract has no quote.
+// Replaces the list of contracts.
 pub fn Book.relist(edit self, take contracts: List<Contract>) {
+  proved require is_ordered(contracts)
+
   claim @contracts == old contracts
-  claim every i in 0..@quotes.size { @quotes[i].contract == @contracts[i] }
 
   // A contract that stays keeps its quote and all that was learned, wherever it now is in the list.
-  tested claim if is_ordered(@contracts)
-      and is_ordered((old @quotes).map(quote => quote.contract)) {
-    every now in 0..@contracts.size {
-      every was in 0..(old @quotes).size {
-        if @contracts[now] == (old @quotes)[was].contract { @entry(now) == (old self).entry(was) }
-      }
+  claim every now in 0..@contracts.size {
+    every was in 0..(old @contracts).size {
+      if @contracts[now] == (old @contracts)[was] { @entry(now) == (old self).entry(was) }
     }
+  }
+
+  // A new one has no quote, and nothing that was learned about another.
+  claim every now, contract in @contracts {
+    (old @contracts).has(contract) or @entry(now) == (Quote { contract }, Anchor {}, Track {})
   }
 
   var quotes = List<Quote>(), anchors = List<Anchor>()
@@ -54,6 +59,27 @@ pub fn Book.relist(edit self, take contracts: List<Contract>) {
 
   var from: Size = 0
   while quotes.size < contracts.size {
+    invariant quotes.size == contracts.size
+      or every was in 0..from { @contracts[was].is_before(contracts[quotes.size]) }
+    invariant every now in 0..quotes.size { quotes[now].contract == contracts[now] }
+    invariant every now in 0..quotes.size {
+      every was in 0..@contracts.size {
+        if contracts[now] == @contracts[was] {
+          quotes[now] == @quotes[was]
+            and anchors[now] == @anchors[was]
+            and is_place_of(sources[now], was, @tracks.size)
+        }
+      }
+    }
+
+    invariant every now in 0..quotes.size {
+      @contracts.has(contracts[now])
+        or quotes[now] == Quote { contract: contracts[now] }
+          and anchors[now] == Anchor {}
+          and sources[now].0 == @tracks.size
+    }
+
+    invariant every now in quotes.size..contracts.size { sources[now].0 == @tracks.size }
     decreases contracts.size - quotes.size
 
     to = quotes.size
@@ -78,6 +104,7 @@ pub fn Book.relist(edit self, take contracts: List<Contract>) {
 fn common_size(first: [Quote], second: [Contract]) -> Size {
   claim result <= first.size and result <= second.size
   claim every i in 0..result { first[i].contract == second[i] }
+  claim result == min(first.size, second.size) or first[result].contract != second[result]
 
   size = min(first.size, second.size)
   for i in 0..size {
@@ -90,9 +117,15 @@ fn common_size(first: [Quote], second: [Contract]) -> Size {
 // Fills in the rows and lanes of the positions from `first` on.
 fn find_slots(first: Size, depth: Size, edit slots: [Slot]) {
   require first < lane_count * depth
+  proved require first + slots.size <= lane_count * depth
+
+  claim every i in 0..slots.size { is_place_of(slots[i], first + i, depth) }
 
   var (row, lane) = place_of(first, depth)
-  for edit slot in slots {
+  for i, edit slot in slots {
+    invariant i == slots.size or is_place_of((row, lane), first + i, depth)
+    invariant every j in 0..i { is_place_of(slots[j], first + j, depth) }
+
     slot = (row, lane)
     (row, lane) = if row + 1 < depth { (row + 1, lane) } else { (0, (lane + 1) % lane_count) }
   }
@@ -102,17 +135,37 @@ fn find_slots(first: Size, depth: Size, edit slots: [Slot]) {
 // row, since a lane's tracks are far apart in memory.
 simd fn gathered(before: [Tracks], sources: [Slot]) -> List<Tracks> {
   claim sources.size <= lane_count * result.size
+  claim every at in 0..sources.size { track_at(result, at) == track_in(before, sources[at]) }
 
   depth = layout.depth_for(sources.size)
   var after = List.filled(depth, Tracks())
   for row, edit tracks in after {
+    invariant every at in 0..sources.size {
+      if at % depth < row {
+        after[at % depth].get(at / depth) == track_in(before, sources[at])
+      }
+    }
+
     for k in 0..lane_count {
+      invariant every lane in 0..k {
+        lane * depth + row < sources.size
+          and tracks.get(lane) == track_in(before, sources[lane * depth + row])
+      }
+
       (from, lane) = sources.get(k * depth + row) else break
       tracks.set(k, if from < before.size { before[from].get(lane) } else { Track {} })
     }
   }
 
   after
+}
+
+spec fn is_place_of(slot: Slot, position: Int, depth: Int) -> Bool {
+  slot.0 < depth and slot.1 * depth + slot.0 == position
+}
+
+spec fn track_in(tracks: [Tracks], slot: Slot) -> Track {
+  if slot.0 < tracks.size { tracks[slot.0].get(slot.1) } else { Track {} }
 }
 
 inline fn place_of(position: Size, depth: Size) -> Slot {
@@ -143,6 +196,7 @@ pub inline fn Book.apply(edit self, changes: Changes, group: Group, row: Size) {
 // Takes in all the given quotes but those that escaped.
 pub fn Book.copy_all_but(edit self, escapes: [Size], given: [Quote]) {
   require given.size == @quotes.size, escapes.all(at => at < given.size)
+  proved require layout.has_same_contracts(@quotes, given)
 
   escaped = escapes.map(at => @quotes[at])
   @quotes.copy_from(given)

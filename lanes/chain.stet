@@ -5,7 +5,7 @@
 //   each quote that escaped, in the contracts' order, if any did (coder/residuals.stet)
 
 import ../coder/entropy
-import ../coder/quotes { Contract, Quote }
+import ../coder/quotes { Contract, Quote, is_ordered }
 import ../coder/residuals { Forecast, Prices }
 import ./book { Book }
 import ./changes { Changes }
@@ -47,7 +47,11 @@ pub type Chain {
 
 pub fn Chain.new() -> Chain { Chain {} }
 
-pub fn Chain.relist(edit self, take contracts: List<Contract>) { @book.relist(contracts) }
+pub fn Chain.relist(edit self, take contracts: List<Contract>) {
+  proved require is_ordered(contracts)
+
+  @book.relist(contracts)
+}
 
 // Returns none unless the quotes are for just the contracts that are listed.
 pub fn Chain.changes_to(self, given: [Quote]) -> List<Changes>? {
@@ -64,6 +68,7 @@ pub fn Chain.write(
   edit output: List<u8>,
 ) -> Pace {
   require given.size == @book.quotes.size, changes.size == @book.tracks.size
+  proved require layout.has_same_contracts(@book.quotes, given)
 
   pace = pace_of(changes, given.size)
   @held_move = @held_move.saturating_add(move)

@@ -30,22 +30,34 @@ pub fn shape(depth: Size, count: Size) -> (LaneCount, Size) {
   (count.ceil_div(depth), (count - 1) % depth + 1)
 }
 
-spec fn has_same_contracts(before: [Quote], after: [Quote]) -> Bool {
+pub spec fn has_same_contracts(before: [Quote], after: [Quote]) -> Bool {
   before.size == after.size
     and every i in 0..before.size { before[i].contract == after[i].contract }
 }
 
 // Returns how each quote has changed, or none unless both lists have the same contracts.
 pub simd fn changes_between(before: [Quote], after: [Quote], depth: Size) -> List<Changes>? {
-  claim if has_same_contracts(before, after) { result is not none }
+  proved require before.size <= lane_count * depth
+
+  claim (result is not none) == has_same_contracts(before, after)
   claim if result is some(changes) { changes.size == depth and before.size == after.size }
 
   if before.size != after.size { return none }
 
   var changes = List.filled(depth, Changes {})
   for top in 0..depth by band_depth {
+    invariant every at in 0..before.size {
+      if at % depth < top { before[at].contract == after[at].contract }
+    }
+
     edit band = changes[top..min(top + band_depth, depth)]
     for k in 0..lane_count {
+      invariant every at in 0..before.size {
+        if at % depth < top + band.size and at / depth < k {
+          before[at].contract == after[at].contract
+        }
+      }
+
       (start, end) = part_of_lane(k, top, band.size, depth, before.size)
       (was, now) = (before[start..end], after[start..end])
       for i in 0..was.size {
@@ -107,6 +119,8 @@ pub inline fn apply_group(
   depth: Size,
   edit quotes: [Quote],
 ) {
+  claim has_same_contracts(old quotes, quotes)
+
   first = 8 * group
   start = first * depth + row
   if start + 7 * depth >= quotes.size {

@@ -86,6 +86,10 @@ pub inline fn Tracks.get(self, k: Lane) -> Track {
 }
 
 pub inline fn Tracks.set(edit self, k: Lane, track: Track) {
+  claim every lane in 0..lane_count {
+    @get(lane) == if lane == k { track } else { (old self).get(lane) }
+  }
+
   @pending[k] = track.pending
   @sensitivity[k] = track.sensitivity
   @evidence[k] = track.evidence
