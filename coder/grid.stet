@@ -12,6 +12,7 @@ pub type Grid {
   tracks: List<Track> = [],
   blends: [Blend; 2] = [Blend {}; 2],
 } where tracks.size == contracts.size
+  claim is_ordered(@contracts)
 
 pub fn Grid.new() -> Grid { Grid {} }
 
@@ -19,17 +20,12 @@ pub fn Grid.new() -> Grid { Grid {} }
 pub fn Grid.relist(edit self, take contracts: List<Contract>) {
   proved require is_ordered(contracts)
 
-  // A contract that stays keeps its whole track, wherever it now is in the list. The old list is in
-  // order because it came through here too. As a claim on Grid, that would slow the hot loop's
-  // proof.
-  spec was_ordered = is_ordered(old @contracts)
-
   claim @contracts == old contracts and @blends == old @blends
+
+  // A contract that stays keeps its whole track, wherever it now is in the list.
   claim every now in 0..@contracts.size {
     every was in 0..(old @contracts).size {
-      if was_ordered and @contracts[now] == (old @contracts)[was] {
-        @tracks[now] == (old @tracks)[was]
-      }
+      if @contracts[now] == (old @contracts)[was] { @tracks[now] == (old @tracks)[was] }
     }
   }
 
