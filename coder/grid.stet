@@ -1,7 +1,7 @@
 // Forecasts each quote in the first format, and learns from it. That format's encoder ran this same
 // code on the same prices, so it can't change while its recordings have to be read.
 
-import ./nearest { Search }
+import ./nearest { Search, is_nearest }
 import ./neighbors { Blend, Trail, clues_from }
 import ./quotes { Contract, is_ordered }
 import ./residuals { Forecast, Prices }
@@ -48,6 +48,8 @@ pub fn Grid.relist(edit self, take contracts: List<Contract>) {
 pub inline fn Grid.advance(edit self, move: Move, observe: fn(Size, Forecast) -> Prices) {
   var trails = [Trail {}; 2], follows_change = false, search = Search()
   for i in 0..@tracks.size {
+    invariant search.is_ready(@contracts, i, k => is_quoted(@tracks, k))
+
     if i > 0 and @contracts[i].expiry != @contracts[i - 1].expiry { trails = [Trail {}; 2] }
     right = Int(@contracts[i].right)
     if @tracks[i].is_new { @start_from_nearest(i, move, edit search) }
@@ -79,10 +81,27 @@ pub inline fn Grid.advance(edit self, move: Move, observe: fn(Size, Forecast) ->
 // This is repeated in each snapshot until the contract has a quote of its own.
 fn Grid.start_from_nearest(edit self, at: Size, move: Move, edit search: Search) {
   require at < @tracks.size
+  proved require search.is_ready(@contracts, at, i => is_quoted(@tracks, i))
 
-  nearest = search.find(@contracts, at, i => @tracks[i].prices.sides != :neither) else return
+  claim any choice: Size? {
+    is_nearest(@contracts, at, i => is_quoted(old @tracks, i), choice)
+      and @tracks[at].prices
+        == if choice is some(i) {
+          Prices { ..(old @tracks)[i].prices, sides: :neither }
+        } else {
+          (old @tracks)[at].prices
+        }
+  }
+
+  claim search.is_ready(@contracts, at, i => is_quoted(@tracks, i))
+
+  nearest = search.find(@contracts, at, i => is_quoted(@tracks, i)) else return
   @tracks[at] = @tracks[nearest].for_new_contract()
 
   // A lower strike has already taken in this snapshot's move, which is about to be added again.
   if nearest < at { @tracks[at].add_move(-move) }
+}
+
+fn is_quoted(tracks: [Track], at: Size) -> Bool {
+  tracks.get(at) is some(track) and track.prices.sides != :neither
 }

@@ -1,9 +1,10 @@
 // The listed contracts, with their latest quotes and all that has been learned about each.
 
-import ../coder/nearest { Search }
+import ../coder/nearest { Search, is_nearest }
 import ../coder/quotes { Contract, Quote, is_ordered }
 import ../coder/residuals { Forecast, Prices }
 import ./changes { Changes }
+import ./escapes { rise }
 import ./layout
 import ./rows { Group, Lane, lane_count }
 import ./tracks { Track, Tracks }
@@ -203,13 +204,17 @@ pub fn Book.copy_all_but(edit self, escapes: [Size], given: [Quote]) {
   for i, at in escapes { @quotes[at] = escaped[i] }
 }
 
-// Takes in the quotes that escaped, once the others have been applied. Their positions have to
-// rise. `observe` gets each one's position and forecast, and returns its real prices.
+// Takes in the quotes that escaped, once the others have been applied. `observe` gets each one's
+// position and forecast, and returns its real prices.
 pub inline fn Book.settle(edit self, escapes: [Size], observe: fn(Size, Forecast) -> Prices) {
   require escapes.all(at => at < @quotes.size)
+  proved require rise(escapes)
 
   var search = Search()
-  for at in escapes {
+  for done, at in escapes {
+    invariant done == escapes.size
+      or search.is_ready(@contracts, escapes[done], i => is_quoted(@quotes, i))
+
     is_new = @anchors[at].is_new
     (last, track) = if is_new {
       @start_for(at, edit search)
@@ -222,9 +227,9 @@ pub inline fn Book.settle(edit self, escapes: [Size], observe: fn(Size, Forecast
     prices = observe(at, Forecast { last, drift, scale: track.usual_miss, context, is_new })
 
     (@quotes[at].bid, @quotes[at].ask) = (prices.quoted_bid(), prices.quoted_ask())
-    is_quoted = prices.sides != :neither
-    @anchors[at] = Anchor { prices, is_new: is_new and not is_quoted }
-    if is_quoted { set_track(edit @tracks, at, track.caught_up()) }
+    has_price = prices.sides != :neither
+    @anchors[at] = Anchor { prices, is_new: is_new and not has_price }
+    if has_price { set_track(edit @tracks, at, track.caught_up()) }
   }
 }
 
@@ -234,11 +239,32 @@ fn Book.prices_at(self, at: Size) -> Prices {
   @anchors[at].prices.after(@quotes[at])
 }
 
+// Whether these have the chosen contract's prices and habits, or if there's none, no one's.
+spec fn Book.starts_from(self, choice: Size?, prices: Prices, track: Track) -> Bool {
+  at = choice else return prices == Prices {} and track == Track {}
+  prices.sides == :neither
+    and (if @quotes[at].bid is some(bid) { prices.bid == bid })
+    and (if @quotes[at].ask is some(ask) { prices.bid +% prices.spread == ask })
+    and track == track_at(@tracks, at).for_new_contract()
+}
+
 // A new contract starts from the prices and the track of its nearest quoted strike.
 fn Book.start_for(self, at: Size, edit search: Search) -> (Prices, Track) {
   require at < @quotes.size
+  proved require search.is_ready(@contracts, at, i => is_quoted(@quotes, i))
 
-  nearest = search.find(@contracts, at, i => @anchors[i].prices.sides != :neither)
-    else return (Prices {}, Track {})
+  claim any choice: Size? {
+    is_nearest(@contracts, at, i => is_quoted(@quotes, i), choice)
+      and @starts_from(choice, result.0, result.1)
+  }
+
+  claim search.is_ready(@contracts, at, i => is_quoted(@quotes, i))
+
+  nearest =
+    search.find(@contracts, at, i => is_quoted(@quotes, i)) else return (Prices {}, Track {})
   (Prices { ..@prices_at(nearest), sides: :neither }, track_at(@tracks, nearest).for_new_contract())
+}
+
+fn is_quoted(quotes: [Quote], at: Size) -> Bool {
+  quotes.get(at) is some(quote) and (quote.bid is not none or quote.ask is not none)
 }

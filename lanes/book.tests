@@ -95,6 +95,23 @@ test "a new contract starts from its nearest quoted strike, and from the lower i
   expect forecast.is_new and forecast.last == Prices { sides: :neither, bid: start, spread: 2 }
 }
 
+test "a lower strike counts if this snapshot quotes it, and a higher one if the last did" {
+  var book = book_of([call(80), call(90), call(91), call(92), call(98), call(99), call(110)])
+  _ = book.show(call(90), 900)
+  _ = book.show(call(92), 800)
+  _ = book.show(call(110), 300)
+
+  // In one snapshot, 90 and 92 lose their quotes, and four strikes get their first.
+  bids: [Int?] = [1000, none, 850, none, 600, 550]
+  var starts = List<Int>()
+  book.settle([0, 1, 2, 3, 4, 5], (at, forecast) => {
+    if forecast.is_new { starts.push(forecast.last.bid) }
+    forecast.last.after(Quote { contract: call(0), bid: bids[at] })
+  })
+
+  expect starts == [900, 800, 850, 600]
+}
+
 test "a new contract inherits its neighbor's sensitivity and pending move" {
   var book = book_of([call(95), call(100)])
   expect book.show(call(100), 500).last.bid == 0

@@ -25,14 +25,24 @@ pub inline fn Escapes.add_row(edit self, row: Size, symbols: Row<u16>) {
   }
 }
 
+pub spec fn rise(positions: [Size]) -> Bool {
+  every j in 0..positions.size {
+    every i in 0..j { positions[i] < positions[j] }
+  }
+}
+
 // Returns the positions in a grid of `count` contracts, in rising order.
 pub fn Escapes.positions(self, count: Size) -> List<Size> {
-  claim result.all(at => at < count)
+  claim result.all(at => at < count) and rise(result)
 
   var positions = List<Size>()
   for i, word in @words {
+    invariant rise(positions) and positions.all(at => at < 64 * i)
+
     var left = word
     while left != 0 {
+      invariant rise(positions) and positions.all(at => at < 64 * i + left.trailing_zeros())
+
       at = 64 * i + left.trailing_zeros()
       if at >= count { return positions }
       positions.push(at)
