@@ -35,32 +35,63 @@ pub spec fn has_same_contracts(before: [Quote], after: [Quote]) -> Bool {
     and every i in 0..before.size { before[i].contract == after[i].contract }
 }
 
+// Each side that a quote has moves by its change.
+pub spec fn moved(quote: Quote, bid: i16, ask: i16) -> Quote {
+  Quote {
+    contract: quote.contract,
+    bid: if quote.bid is some(price) { price +% Int(bid) } else { none },
+    ask: if quote.ask is some(price) { price +% Int(ask) } else { none },
+  }
+}
+
+// Whether a lane's change turns one of a contract's quotes into the other, or else asks to escape.
+pub spec fn leads_to(before: Quote, changes: Changes, k: Lane, after: Quote) -> Bool {
+  before.contract == after.contract
+    and (changes.bid[k] == out_of_range or moved(before, changes.bid[k], changes.ask[k]) == after)
+}
+
 // Returns how each quote has changed, or none unless both lists have the same contracts.
 pub simd fn changes_between(before: [Quote], after: [Quote], depth: Size) -> List<Changes>? {
   proved require before.size <= lane_count * depth
 
   claim (result is not none) == has_same_contracts(before, after)
   claim if result is some(changes) { changes.size == depth and before.size == after.size }
+  claim if result is some(changes) {
+    every at in 0..before.size {
+      leads_to(before[at], changes[at % depth], at / depth, after[at])
+    }
+  }
 
   if before.size != after.size { return none }
 
   var changes = List.filled(depth, Changes {})
   for top in 0..depth by band_depth {
     invariant every at in 0..before.size {
-      if at % depth < top { before[at].contract == after[at].contract }
+      if at % depth < top {
+        leads_to(before[at], changes[at % depth], at / depth, after[at])
+      }
     }
 
     edit band = changes[top..min(top + band_depth, depth)]
     for k in 0..lane_count {
-      invariant every at in 0..before.size {
-        if at % depth < top + band.size and at / depth < k {
-          before[at].contract == after[at].contract
+      invariant every lane in 0..k {
+        every i in 0..band.size {
+          at = lane * depth + top + i
+          at >= before.size or leads_to(before[at], band[i], lane, after[at])
         }
       }
 
       (start, end) = part_of_lane(k, top, band.size, depth, before.size)
       (was, now) = (before[start..end], after[start..end])
+      spec earlier = band
       for i in 0..was.size {
+        invariant every j in 0..i { leads_to(was[j], band[j], k, now[j]) }
+        invariant every j in 0..band.size {
+          every lane in 0..k {
+            band[j].bid[lane] == earlier[j].bid[lane] and band[j].ask[lane] == earlier[j].ask[lane]
+          }
+        }
+
         if was[i].contract != now[i].contract { return none }
         (band[i].bid[k], band[i].ask[k]) = change_between(was[i], now[i])
       }
@@ -79,6 +110,10 @@ inline fn part_of_lane(k: Lane, top: Size, size: Size, depth: Size, count: Size)
 // A missing side moves with the other one, and a side that comes or goes has to escape. Differences
 // wrap, so any two prices have one.
 inline fn change_between(before: Quote, after: Quote) -> (i16, i16) {
+  claim result.0 == out_of_range
+    or moved(before, result.0, result.1) == Quote { ..after, contract: before.contract }
+  claim if before == after { result == (0, 0) }
+
   if before.ask is some(was_ask) and after.ask is some(ask) {
     if before.bid is some(was_bid) and after.bid is some(bid) {
       return narrowed(bid -% was_bid, ask -% was_ask)
@@ -97,6 +132,12 @@ inline fn change_between(before: Quote, after: Quote) -> (i16, i16) {
 }
 
 inline fn narrowed(bid: Int, ask: Int) -> (i16, i16) {
+  claim if -0x8000 <= bid < 0x8000 and -0x8000 <= ask < 0x8000 {
+    result.0 == bid and result.1 == ask
+  } else {
+    result.0 == out_of_range
+  } by bits
+
   if u64.wrap((bid +% 0x8000) | (ask +% 0x8000)) > 0xffff { return (out_of_range, 0) }
   (i16.wrap(bid), i16.wrap(ask))
 }
@@ -120,6 +161,13 @@ pub inline fn apply_group(
   edit quotes: [Quote],
 ) {
   claim has_same_contracts(old quotes, quotes)
+  claim if row < depth {
+    every at, was in old quotes {
+      k = at / depth
+      is_changed = at % depth == row and 8 * group <= k < 8 * group + 8
+      quotes[at] == if is_changed { moved(was, changes.bid[k], changes.ask[k]) } else { was }
+    }
+  }
 
   first = 8 * group
   start = first * depth + row
@@ -143,6 +191,8 @@ pub inline fn apply_group(
 }
 
 inline fn apply(changes: Changes, k: Lane, edit quote: Quote) {
+  claim quote == moved(old quote, changes.bid[k], changes.ask[k])
+
   (bid_change, ask_change) = (changes.bid[k], changes.ask[k])
   if edit quote.bid is some(bid) { bid +%= Int(bid_change) }
   if edit quote.ask is some(ask) { ask +%= Int(ask_change) }
