@@ -10,6 +10,8 @@
 //
 // The arithmetic wraps at both ends alike, so a change is restored however wrong its forecast is.
 
+part proofs/changes
+
 import ./rows { Lane, Row, lane_count, row }
 import ./streams { BitCount, low_bits }
 
@@ -18,6 +20,7 @@ pub const escape: u16 = 1
 const first_cell: u16 = 2
 const near: u16 = 10
 const far: u16 = 12
+pub const symbol_count = 14
 
 // How many more plain bits the two ranges take than a cell does.
 const near_error_bits = 3
@@ -88,6 +91,16 @@ pub inline fn Forecasts.widths(self, symbols: Row<u16>) -> Widths {
 
 // Returns the outcomes and their plain bits.
 pub inline fn Forecasts.to_codes(self, changes: Changes) -> (Outcomes, Widths, Row<u16>) {
+  claim result.1 == @widths(result.0.symbols)
+  claim every k in 0..lane_count {
+    code_in(result.0.symbols, result.1, result.2, k)
+      == encoded(@lane(k), changes.bid[k], changes.ask[k])
+  }
+
+  claim every k in 0..lane_count {
+    change_in(changes, result.0, k) == change_of(@lane(k), changes.bid[k], changes.ask[k])
+  }
+
   widening = row(k => changes.ask[k] -% changes.bid[k])
   odd = row(k => widening[k] & 1)
   errors = row(k => changes.bid[k] +% (widening[k] >> 1) -% @steps[k])
@@ -116,6 +129,19 @@ pub inline fn Forecasts.to_codes(self, changes: Changes) -> (Outcomes, Widths, R
     if symbols[k] >= first_cell { error | spread <<% widths.error[k] } else { 0 }
   })
 
+  prove every k in 0..lane_count {
+    folded[k] == (errors[k] -% @lane(k).fold_offset(odd[k])) ^ (@steps[k] >> 15)
+  }
+
+  prove every k in 0..lane_count {
+    symbols[k] == symbol_of(@lane(k), changes.bid[k], changes.ask[k], folded[k], halves[k], odd[k])
+  }
+
+  prove every k in 0..lane_count {
+    code_in(symbols, widths, plain, k)
+      == code_for(@lane(k), symbols[k], folded[k], halves[k], odd[k])
+  }
+
   (Outcomes { symbols, errors, widening }, widths, plain)
 }
 
@@ -128,6 +154,11 @@ inline fn Forecasts.fit(
   more_error_bits: ErrorBits,
   more_spread_bits: SpreadBits,
 ) -> Row<u16> {
+  claim every k in 0..lane_count {
+    (result[k] != 0)
+      == fits(@lane(k), folded[k], halves[k], odd[k], more_error_bits, more_spread_bits)
+  }
+
   row(k => {
     error_width = min(@error_bits[k] + more_error_bits, max_error_bits)
     spread_width = min(@spread_bits[k] + more_spread_bits, max_spread_bits)
@@ -143,6 +174,15 @@ pub inline fn Forecasts.from_codes(
   widths: Widths,
   plain: Row<u16>,
 ) -> (Outcomes, Changes) {
+  claim result.0.symbols == symbols
+  claim every k in 0..lane_count {
+    if result.0.has_moved(k) {
+      change_in(result.1, result.0, k) == decoded(@lane(k), code_in(symbols, widths, plain, k))
+    } else {
+      result.1.bid[k] == 0 and result.1.ask[k] == 0
+    }
+  }
+
   odd = row(k => i16(symbols[k] % 2))
   errors = row(k => {
     within = i16.wrap(low_bits(plain[k], widths.error[k]))

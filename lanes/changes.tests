@@ -1,5 +1,3 @@
-import ./odds { symbol_count }
-
 fn forecasts_of(
   steps: i16,
   widening: i16,

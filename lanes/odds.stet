@@ -1,10 +1,10 @@
 // Learns how likely each symbol is in each context. A row holds one number for every context, so
 // looking up all the lanes' contexts is one shuffle.
 
+import ./changes { symbol_count }
 import ./rows { LaneCount, Row, lane_count, row }
 import ./streams { Slot, slot_count }
 
-pub const symbol_count = 14
 pub const context_count = lane_count
 
 pub type Context = u16 where it < context_count

@@ -1,7 +1,6 @@
 import random
 import ../recordings/pins { Pin }
-import ./changes { Changes }
-import ./odds
+import ./changes { Changes, symbol_count }
 
 // One lane's contracts. The other lanes get the same changes.
 type Run { tracks: List<Tracks>, blends: [Blend; 2] = [Blend {}; 2] }
@@ -142,7 +141,7 @@ test "what any track forecasts and learns hasn't changed, since it's part of the
 
     for k in 0..lane_count { tracks.set(k, pin.draw_track()) }
     outlook = tracks.outlook(move_between(pin.draw(22), pin.draw(22)), trail, blend)
-    symbols = row(_ => u16(pin.below(odds.symbol_count)))
+    symbols = row(_ => u16(pin.below(symbol_count)))
     outcomes = Outcomes { symbols, errors: pin.draw_row(), widening: pin.draw_row() }
     tracks.learn(outlook, outcomes, edit trail, edit blend)
 
