@@ -1,8 +1,10 @@
 // Learns how likely each symbol is in each context. A row holds one number for every context, so
 // looking up all the lanes' contexts is one shuffle.
 
+part proofs/odds
+
 import ./changes { symbol_count }
-import ./rows { LaneCount, Row, lane_count, row }
+import ./rows { Lane, LaneCount, Row, lane_count, row }
 import ./streams { Slot, slot_count }
 
 pub const context_count = lane_count
@@ -35,6 +37,10 @@ pub type Odds {
   rows_to_pass: u8 = 0,
   batch_left: Countdown = 0,
 }
+  claim every context in 0..context_count { share_the_slots(@bounds, context) }
+
+  // The counts are halved before their total could overflow.
+  claim @batch_left >= 0 and are_at_most(@counts, max_count - @batch_left)
 
 const first_bounds = bounds_for([[0; context_count]; symbol_count])
 
@@ -45,15 +51,46 @@ pub data Found { symbols: Row<u16>, sizes: Row<Slot>, offsets: Row<Slot> }
 
 // The slots are in the top 12 bits.
 pub inline fn Odds.find(self, contexts: Row<Context>, slots: Row<u16>) -> Found {
+  claim every k in 0..lane_count {
+    symbol = result.symbols[k]
+    symbol < symbol_count
+      and result.offsets[k] < result.sizes[k]
+      and start_of(@bounds, contexts[k], symbol) + result.offsets[k] == slots[k] / 16
+      and start_of(@bounds, contexts[k], symbol) + result.sizes[k]
+        == start_of(@bounds, contexts[k], symbol + 1)
+  }
+
   // The distance past each bound wraps around. So it's least for the lane's own symbol, which is
   // left in its low bits, and greatest for the next symbol.
   keys = row(k => slots[k] | 15)
 
+  prove every k in 0..lane_count { keys[k] == slots[k] / 16 * 16 + 15 }
+
   // Four searches run side by side, so that each step waits for fewer others.
   var lows = [keys; 4], highs = [keys; 4]
   for symbol in 0..symbol_count {
+    invariant every k in 0..lane_count {
+      every part in 0..min(symbol, 4) {
+        is_distance(@bounds, contexts[k], keys[k], lows[part][k])
+          and is_distance(@bounds, contexts[k], keys[k], highs[part][k])
+      }
+    }
+
+    invariant every k in 0..lane_count {
+      every done in 0..symbol {
+        lows[done % 4][k] <= keys[k] -% @bounds[done][contexts[k]] <= highs[done % 4][k]
+      }
+    }
+
     bounds = @bounds[symbol]
     distances = row(k => keys[k] -% if symbol == 0 { 15 } else { bounds[contexts[k]] })
+    prove every k in 0..lane_count {
+      distances[k] == keys[k] -% @bounds[symbol][contexts[k]]
+        and is_distance(@bounds, contexts[k], keys[k], distances[k])
+    } by {
+      has_its_mark(@bounds, contexts[k], keys[k], symbol)
+    }
+
     part = symbol % 4
     lows[part] = row(k => if symbol < 4 { distances[k] } else { min(lows[part][k], distances[k]) })
     highs[part] =
@@ -62,6 +99,12 @@ pub inline fn Odds.find(self, contexts: Row<Context>, slots: Row<u16>) -> Found 
 
   least = row(k => min(min(lows[2][k], lows[3][k]), min(lows[0][k], lows[1][k])))
   greatest = row(k => max(max(highs[2][k], highs[3][k]), max(highs[0][k], highs[1][k])))
+  prove every k in 0..lane_count {
+    is_found(@bounds, contexts[k], keys[k], least[k], greatest[k])
+  } by {
+    extremes_find_symbol(@bounds, contexts[k], keys[k], least[k], greatest[k])
+  }
+
   Found {
     symbols: row(k => least[k] % 16),
     sizes: row(k => ((least[k] | 15) -% greatest[k]) / 16),
@@ -75,8 +118,30 @@ pub inline fn Odds.spans(
   contexts: Row<Context>,
   symbols: Row<u16>,
 ) -> (Row<Slot>, Row<Slot>) {
+  claim every k in 0..lane_count {
+    if symbols[k] < symbol_count {
+      result.0[k] == start_of(@bounds, contexts[k], symbols[k])
+        and result.0[k] + result.1[k] + 1 == start_of(@bounds, contexts[k], symbols[k] + 1)
+    }
+  }
+
   var starts = [u16(0); lane_count], ends = [u16(0); lane_count]
   for symbol in reverse 1..symbol_count {
+    invariant every k in 0..lane_count {
+      starts[k]
+          == (if symbol <= symbols[k] < symbol_count {
+            @bounds[symbols[k]][contexts[k]]
+          } else {
+            0
+          })
+        and ends[k]
+          == (if symbol <= symbols[k] + 1 < symbol_count {
+            @bounds[symbols[k] + 1][contexts[k]]
+          } else {
+            0
+          })
+    }
+
     bounds = @bounds[symbol]
     found = row(k => bounds[contexts[k]])
     starts = row(k => if symbols[k] == u16(symbol) { found[k] } else { starts[k] })
@@ -96,7 +161,9 @@ pub inline fn Odds.learn(edit self, contexts: Row<Context>, symbols: Row<u16>, l
 }
 
 simd fn Odds.count(edit self, cells: Row<u16>, lanes: LaneCount) {
-  for cell in cells[..lanes] {
+  for done, cell in cells[..lanes] {
+    invariant are_at_most(@counts, max_count - @batch_left + done)
+
     if edit @counts.get(cell / context_count) is some(counts) {
       counts[cell % context_count] = counts[cell % context_count].saturating_add(1)
     }
@@ -112,28 +179,94 @@ simd fn Odds.count(edit self, cells: Row<u16>, lanes: LaneCount) {
   @batch_left = min(lane_count + @counted / 8, max_batch)
   @bounds = bounds_for(@counts)
   totals = totals_of(@counts)
-  for edit counts in @counts {
+  spec before = @counts
+  for symbol, edit counts in @counts {
+    invariant every s in 0..symbol {
+      every k in 0..context_count { @counts[s][k] <= max_count - max_batch }
+    }
+
+    invariant every s in symbol..symbol_count { @counts[s] == before[s] }
+
     counts = row(k => if totals[k] > max_total { counts[k] / 2 } else { counts[k] })
   }
 }
 
 inline fn totals_of(counts: [Row<u16>; symbol_count]) -> Row<u16> {
+  claim every k in 0..context_count {
+    result[k] == min(total_below(counts, k, symbol_count), u16.max_value())
+  }
+
+  claim every s in 0..symbol_count {
+    every k in 0..context_count { counts[s][k] <= result[k] }
+  }
+
   var totals = [u16(0); context_count]
-  for seen in counts { totals = row(k => totals[k].saturating_add(seen[k])) }
+  for symbol, seen in counts {
+    invariant every k in 0..context_count {
+      totals[k] == min(total_below(counts, k, symbol), u16.max_value())
+    }
+
+    invariant every s in 0..symbol {
+      every k in 0..context_count { counts[s][k] <= totals[k] }
+    }
+
+    totals = row(k => totals[k].saturating_add(seen[k]))
+  }
+
   totals
 }
 
 // Gives each symbol one slot, and shares the rest by weight. The shares are in 2^-16ths of a slot.
 inline fn bounds_for(counts: [Row<u16>; symbol_count]) -> [Row<u16>; symbol_count] {
+  claim if are_at_most(counts, max_count + lane_count) {
+    every context in 0..context_count { share_the_slots(result, context) }
+  }
+
   totals = totals_of(counts)
   shares =
     row(k => u32((slot_count - symbol_count) << 16) / (4 * u32(totals[k]) + u32(first_total)))
+  prove if are_at_most(counts, max_count + lane_count) {
+    every k in 0..context_count { shares[k] == share_in(counts, k) }
+  }
+
   var bounds = [[u16(0); context_count]; symbol_count], before = [u32(0); context_count]
   for symbol in 0..symbol_count {
+    invariant if are_at_most(counts, max_count + lane_count) {
+      every k in 0..context_count { before[k] == portion(counts, k, symbol) }
+    }
+
+    invariant if are_at_most(counts, max_count + lane_count) {
+      every k in 0..context_count {
+        every s in 0..symbol {
+          bounds[s][k] == 16 * (portion(counts, k, s) / 65536 + s) + 15 - s
+        }
+      }
+    }
+
+    prove every k in 0..context_count {
+      portion(counts, k, symbol + 1)
+          == portion(counts, k, symbol)
+            + (4 * counts[symbol][k] + first_weights[symbol]) * share_in(counts, k)
+        and 0
+          <= portion(counts, k, symbol)
+          <= portion(counts, k, symbol + 1)
+          <= (slot_count - symbol_count) << 16
+    } by {
+      portions_rise(counts, k, symbol)
+    }
+
     slots = row(k => u16(before[k] >> 16))
     bounds[symbol] = row(k => slots[k] *% 16 +% u16(16 * symbol + 15 - symbol))
     weights = row(k => 4 * u32(counts[symbol][k]) + first_weights[symbol])
     before = row(k => before[k] +% weights[k] *% shares[k])
+  }
+
+  prove every k in 0..context_count {
+    every s in 0..symbol_count {
+      0 <= portion(counts, k, s) <= portion(counts, k, s + 1) <= (slot_count - symbol_count) << 16
+    }
+  } by {
+    portions_rise(counts, k, s)
   }
 
   bounds
