@@ -109,6 +109,8 @@ simd fn Chain.to_codes(
 ) -> List<Codes> {
   require changes.size == @book.tracks.size, escapes.depth == changes.size, 0 <= pace < moving_paces
 
+  claim every codes in result { codes.is_valid() }
+
   (depth, count) = (changes.size, @book.quotes.size)
   (lanes, full_depth) = layout.shape(depth, count)
   move = replace(edit @held_move, 0)
@@ -116,6 +118,8 @@ simd fn Chain.to_codes(
   var trail = Trail {}, codes = List<Codes>()
   codes.reserve_exact(depth)
   for r, edit tracks in @book.tracks {
+    invariant every earlier in codes { earlier.is_valid() }
+
     outlook = tracks.outlook(move, trail, @blends[r % 2])
     (outcomes, widths, plain) = outlook.forecasts.to_codes(changes[r])
     (start, spare) = odds.spans(outlook.contexts, outcomes.symbols)

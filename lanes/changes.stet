@@ -93,6 +93,13 @@ pub inline fn Forecasts.widths(self, symbols: Row<u16>) -> Widths {
 pub inline fn Forecasts.to_codes(self, changes: Changes) -> (Outcomes, Widths, Row<u16>) {
   claim result.1 == @widths(result.0.symbols)
   claim every k in 0..lane_count {
+    result.0.symbols[k] < symbol_count
+      and result.2[k] >> (result.1.error[k] + result.1.spread[k]) == 0
+  } by {
+    lane_is_restored(@lane(k), changes.bid[k], changes.ask[k])
+  }
+
+  claim every k in 0..lane_count {
     code_in(result.0.symbols, result.1, result.2, k)
       == encoded(@lane(k), changes.bid[k], changes.ask[k])
   }

@@ -125,6 +125,15 @@ pub inline fn Odds.spans(
     }
   }
 
+  // The entropy coder needs a symbol to have some of the slots, but not all.
+  claim every k in 0..lane_count {
+    if symbols[k] < symbol_count {
+      result.0[k] + result.1[k] < slot_count and result.1[k] + 1 < slot_count
+    }
+  } by {
+    has_some_slots(@bounds, contexts[k], symbols[k])
+  }
+
   var starts = [u16(0); lane_count], ends = [u16(0); lane_count]
   for symbol in reverse 1..symbol_count {
     invariant every k in 0..lane_count {

@@ -8,6 +8,8 @@
 // The reader gives a lane that isn't in use a state of 0. That reads as the first slot, and takes
 // no bits.
 
+part proofs/streams
+
 import masks
 import ./rows { LaneCount, Row, group_count, group_totals, lane_count, row, running_totals }
 
@@ -30,6 +32,15 @@ pub data Codes {
   plain_count: Row<BitCount>,
 }
 
+// A symbol has some of the slots but not all, and its plain bits fit in their count.
+pub spec fn Codes.is_valid(self) -> Bool {
+  every k in 0..lane_count {
+    @start[k] + @spare[k] < slot_count
+      and @spare[k] + 1 < slot_count
+      and @plain[k] >> @plain_count[k] == 0
+  }
+}
+
 const max_row_bytes = lane_count * 32 / 8
 
 // The reader takes a row's bits from this many bytes at once.
@@ -40,25 +51,17 @@ pub data InvalidStream {}
 // Appends the stream. rANS reads in the opposite order to writing, so this starts with the last
 // row.
 pub simd fn write(rows: [Codes], edit output: List<u8>) {
+  proved require every codes in rows { codes.is_valid() }
+
   var bits = BackwardBits(max_row_bytes * (rows.size + 1))
   var states = [first_state; lane_count], lanes: LaneCount = 0
   for i, codes in reverse rows {
     invariant bits.start >= max_row_bytes * (i + 1) + 8
+    invariant every k in 0..lane_count { states[k] >= first_state }
 
     lanes = codes.lanes
-
-    // A state sheds bits until it's from 8 to 16 times its symbol's number of slots. The fewest
-    // that could do is 12 less the width of `spare`, which is quicker to count in 32 bits.
-    fewest = row(k => u16((u32(codes.spare[k]) << 20 | 1 << 19).leading_zeros()))
-    shed = row(k => {
-      count = fewest[k] + u16((states[k] >> fewest[k]) >> 4 > codes.spare[k])
-      if u16(k) < u16(lanes) { count } else { 0 }
-    })
-
-    kept = row(k => states[k] >> shed[k])
-    dropped = row(k => low_bits(states[k], shed[k]))
-    pushed = row(k => pushed_state(kept[k], codes.start[k], codes.spare[k] + 1))
-    states = row(k => if u16(k) < u16(lanes) { pushed[k] } else { first_state })
+    (pushed, shed, dropped) = push_symbols(states, codes)
+    states = pushed
     bits.prepend_row(
       row(k => u32(dropped[k]) | u32(codes.plain[k]) << shed[k]),
       row(k => shed[k] + codes.plain_count[k]),
@@ -75,9 +78,43 @@ pub simd fn write(rows: [Codes], edit output: List<u8>) {
   output.extend(bits.written())
 }
 
+// Returns the states that hold these symbols too, how many bits each one shed, and those bits.
+inline fn push_symbols(states: Row<u16>, codes: Codes) -> (Row<u16>, Row<BitCount>, Row<u16>) {
+  proved require codes.is_valid(), every k in 0..lane_count { states[k] >= first_state }
+
+  claim every k in 0..lane_count { result.0[k] >= first_state }
+  claim every k in 0..codes.lanes {
+    pops_to(result.0[k], codes.start[k], codes.spare[k], result.1[k], result.2[k], states[k])
+  }
+
+  // A state sheds bits until it's from 8 to 16 times its symbol's number of slots. The fewest
+  // that could do is 12 less the width of `spare`, which is quicker to count in 32 bits.
+  fewest = row(k => u16((u32(codes.spare[k]) << 20 | 1 << 19).leading_zeros()))
+  shed: Row<BitCount> = row(k => {
+    count = fewest[k] + u16((states[k] >> fewest[k]) >> 4 > codes.spare[k])
+    if u16(k) < u16(codes.lanes) { count } else { 0 }
+  })
+
+  kept = row(k => states[k] >> shed[k])
+  dropped = row(k => low_bits(states[k], shed[k]))
+  pushed = row(k => pushed_state(kept[k], codes.start[k], codes.spare[k] + 1))
+  prove every k in 0..codes.lanes {
+    pushed[k] >= first_state
+      and pops_to(pushed[k], codes.start[k], codes.spare[k], shed[k], dropped[k], states[k])
+  } by {
+    step_is_undone(states[k], codes.start[k], codes.spare[k], fewest[k], shed[k])
+  }
+
+  (row(k => if u16(k) < u16(codes.lanes) { pushed[k] } else { first_state }), shed, dropped)
+}
+
 // This is `kept / size * slot_count + kept % size + start`. The quotient is from 8 to 15, so three
 // steps of long division find it.
 inline fn pushed_state(kept: u16, start: Slot, size: u16) -> u16 {
+  claim if 1 <= size <= slot_count - start and 8 * size <= kept < 16 * size {
+    result == kept / size * slot_count + kept % size + start
+  }
+
   rest8 = kept -% 8 *% size
   rest4 = min(rest8, rest8 -% 4 *% size)
   rest2 = min(rest4, rest4 -% 2 *% size)
@@ -188,10 +225,8 @@ pub inline fn Reader.advance(
   if at > bytes.size - window_size { fail InvalidStream {} }
   window = bytes[at..at + window_size]
 
-  kept = row(k => (@states[k] >> slot_bits) * sizes[k] + offsets[k])
-
-  // Zeros are quicker to count in 32 bits. A state of 0 has 32 of them, and so gets no refill.
-  refills = row(k => u16((u32(kept[k]) << 16).leading_zeros() % 16))
+  kept = row(k => popped_state(@states[k], sizes[k], offsets[k]))
+  refills = row(k => refill_count(kept[k]))
   counts = row(k => refills[k] + plain_counts[k])
   ends = running_totals(counts)
   skipped = u16(@position % 8)
@@ -206,8 +241,19 @@ pub inline fn Reader.advance(
   low = row(k => bits_from(first[k], second[k], starts[k] % 16))
   high = row(k => bits_from(second[k], third[k], starts[k] % 16))
 
-  @states = row(k => kept[k] <<% refills[k] | low_bits(low[k], refills[k]))
+  @states = row(k => refilled(kept[k], refills[k], low[k]))
   row(k => low_bits(bits_from(low[k], high[k], refills[k]), plain_counts[k]))
+}
+
+inline fn popped_state(state: u16, size: Slot, offset: Slot) -> u16 {
+  (state >> slot_bits) * size + offset
+}
+
+// Zeros are quicker to count in 32 bits. A state of 0 has 32 of them, and so gets no refill.
+inline fn refill_count(kept: u16) -> BitCount { u16((u32(kept) << 16).leading_zeros() % 16) }
+
+inline fn refilled(kept: u16, count: BitCount, bits: u16) -> u16 {
+  kept <<% count | low_bits(bits, count)
 }
 
 inline fn words_at(window: [u8], start: Size, indexes: Row<u16>) -> Row<u16> {

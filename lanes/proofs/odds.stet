@@ -15,9 +15,6 @@ pub proof fn symbols_are_found(
 
   require symbols[k] < symbol_count
 
-  // The entropy coder needs a symbol to have some of the slots, but not all.
-  claim start + spare < slot_count and spare + 1 < slot_count
-
   claim if start <= slots[k] / 16 <= start + spare {
     found.symbols[k] == symbols[k]
       and found.sizes[k] == spare + 1
@@ -49,6 +46,15 @@ spec fn share_the_slots(bounds: [Row<u16>; symbol_count], context: Int) -> Bool 
     and every later in 0..symbol_count {
       every s in 0..later { bounds[s][context] / 16 < bounds[later][context] / 16 }
     }
+}
+
+proof fn has_some_slots(bounds: [Row<u16>; symbol_count], context: Context, symbol: u16) {
+  require share_the_slots(bounds, context)
+
+  spec start = start_of(bounds, context, symbol)
+  spec end = start_of(bounds, context, symbol + 1)
+
+  claim if symbol < symbol_count { start < end <= slot_count and end - start < slot_count }
 }
 
 // Whether this is the key's distance past the bound of the symbol in its low bits.
