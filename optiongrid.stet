@@ -68,6 +68,17 @@ pub fn Encoder.encode(edit self, snapshot: Snapshot) -> List<u8> fails OutOfOrde
   claim succeeds == quotes.is_ordered(snapshot.quotes.map(quote => quote.contract))
   claim if fails { identical(self, old self) }
 
+  // A decoder that took the last frame takes this one, and any decoder takes the first.
+  claim if succeeds {
+    (if (old @checksum) is none {
+      is_key_frame(result)
+    } else {
+      comes_after(result, old @checksum)
+    })
+      and framing.read(result) is some(frame)
+      and @checksum == frame.checksum
+  }
+
   var body: List<u8> = [if @checksum is none { in_lanes | is_key } else { in_lanes }]
   if snapshot.underlying is some(price) {
     body[0] |= has_underlying
@@ -114,6 +125,13 @@ pub type Decoder { history: History, checksum: u32? }
 
 pub fn Decoder.new() -> Decoder { Decoder { history: History {}, checksum: none } }
 
+spec fn comes_after(bytes: [u8], last: u32?) -> Bool {
+  framing.read(bytes) is some(frame)
+    and not has_key_flag(frame.body)
+    and last is some(checksum)
+    and frame.follows(checksum)
+}
+
 // Returns the frame's snapshot. After a :malformed frame the decoder needs a key frame. Any other
 // failure leaves it as it was.
 pub fn Decoder.decode(edit self, bytes: [u8]) -> Snapshot fails BadFrame {
@@ -121,6 +139,12 @@ pub fn Decoder.decode(edit self, bytes: [u8]) -> Snapshot fails BadFrame {
 
   claim if fails :malformed { @checksum is none }
   claim if succeeds and (old @checksum) is none { is_key_frame(bytes) }
+
+  // A frame is accepted only if its checksum runs on from the last one's, or it's a key frame.
+  claim (succeeds or fails :malformed) == (is_key_frame(bytes) or comes_after(bytes, old @checksum))
+  claim if succeeds {
+    framing.read(bytes) is some(frame) and @checksum == frame.checksum
+  }
 
   // A small frame can't make a large grid.
   claim if succeeds {

@@ -15,6 +15,13 @@ pub data Frame { body: [u8], checksum: u32 }
 
 // Appends a frame, and returns its checksum. `previous` is 0 for a frame that builds on no other.
 pub fn write(body: [u8], previous: u32, edit output: List<u8>) -> u32 {
+  // The frame is read back, and follows the one that it was written after.
+  claim (old output).is_prefix_of(output)
+  claim read(output[(old output).size..]) is some(frame)
+    and frame.body == body
+    and frame.checksum == result
+    and frame.follows(previous)
+
   checksum = crc.crc32c(previous, body)
   output.reserve_exact(leb128.max_size + body.size + checksum_size)
   leb128.put(edit output, u64(body.size))
