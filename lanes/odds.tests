@@ -82,3 +82,13 @@ test "the odds through a long recording haven't changed, since they're part of t
 
   expect pin.checksum == 4_136_234_470
 }
+
+// A long recording seldom lands on these limits exactly, so the pins above would miss a slip by
+// one.
+test "counts are halved just when they pass 2,000, and a batch ends at 2,048" {
+  (before, after) = each((u16(1999), u16(2000)), (2000, 1000))
+  var odds = Odds { counted: 20_000 }
+  odds.counts[4][0] = before
+  odds.learn([0; lane_count], [4; lane_count], 1)
+  expect odds.counts[4][0] == after and odds.batch_left == 2048
+}

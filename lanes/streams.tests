@@ -98,3 +98,12 @@ test "a stream that's cut short is refused" {
     expect rest_after(stream[..size], rows) fails InvalidStream {}
   }
 }
+
+test "a stream is refused if any lane doesn't end where the writer began" {
+  // Each lane sheds one bit, so the stream's last byte has a bit of each lane's final state.
+  rows = rows_of(List.filled(8, Item { start: 0, spare: 2047, plain: 0, plain_count: 0 }), 8)
+  var stream = written(rows)
+  expect rest_after(stream, rows).is_empty()
+  stream[stream.size - 1] ^= u8(1) << each(0..8)
+  expect rest_after(stream, rows) fails InvalidStream {}
+}
