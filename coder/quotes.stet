@@ -8,7 +8,18 @@ pub data Contract { expiry: Int, strike: Int, right: Right }
 // Contracts are ordered by expiry and then by strike, with a call before its put.
 pub fn Contract.sort_key(self) -> (Int, Int, Int) { (@expiry, @strike, Int(@right)) }
 
-pub fn Contract.is_before(self, other: Contract) -> Bool { @sort_key() < other.sort_key() }
+pub fn Contract.is_before(self, other: Contract) -> Bool {
+  claim result
+    == if @expiry != other.expiry {
+      @expiry < other.expiry
+    } else if @strike != other.strike {
+      @strike < other.strike
+    } else {
+      @right == :call and other.right == :put
+    }
+
+  @sort_key() < other.sort_key()
+}
 
 // Prices are in whole steps. Either may be missing, and no value is ruled out.
 pub data Quote { contract: Contract, bid: Int? = none, ask: Int? = none }
