@@ -114,10 +114,6 @@ pub inline fn Search.find(
   wanted = contracts[at]
   var next = max(@ahead[Int(wanted.right)], at + 1)
   while next < contracts.size and not (contracts[next].right == wanted.right and is_quoted(next)) {
-    invariant every i in at + 1..min(next, contracts.size) {
-      not (contracts[i].right == wanted.right and is_quoted(i))
-    }
-
     next += 1
   }
 

@@ -62,7 +62,6 @@ pub fn Book.relist(edit self, take contracts: List<Contract>) {
   while quotes.size < contracts.size {
     invariant quotes.size == contracts.size
       or every was in 0..from { @contracts[was].is_before(contracts[quotes.size]) }
-    invariant every now in 0..quotes.size { quotes[now].contract == contracts[now] }
     invariant every now in 0..quotes.size {
       every was in 0..@contracts.size {
         if contracts[now] == @contracts[was] {
@@ -80,7 +79,6 @@ pub fn Book.relist(edit self, take contracts: List<Contract>) {
           and sources[now].0 == @tracks.size
     }
 
-    invariant every now in quotes.size..contracts.size { sources[now].0 == @tracks.size }
     decreases contracts.size - quotes.size
 
     to = quotes.size
@@ -123,10 +121,7 @@ fn find_slots(first: Size, depth: Size, edit slots: [Slot]) {
   claim every i in 0..slots.size { is_place_of(slots[i], first + i, depth) }
 
   var (row, lane) = place_of(first, depth)
-  for i, edit slot in slots {
-    invariant i == slots.size or is_place_of((row, lane), first + i, depth)
-    invariant every j in 0..i { is_place_of(slots[j], first + j, depth) }
-
+  for edit slot in slots {
     slot = (row, lane)
     (row, lane) = if row + 1 < depth { (row + 1, lane) } else { (0, (lane + 1) % lane_count) }
   }

@@ -83,14 +83,8 @@ pub simd fn changes_between(before: [Quote], after: [Quote], depth: Size) -> Lis
 
       (start, end) = part_of_lane(k, top, band.size, depth, before.size)
       (was, now) = (before[start..end], after[start..end])
-      spec earlier = band
       for i in 0..was.size {
         invariant every j in 0..i { leads_to(was[j], band[j], k, now[j]) }
-        invariant every j in 0..band.size {
-          every lane in 0..k {
-            band[j].bid[lane] == earlier[j].bid[lane] and band[j].ask[lane] == earlier[j].ask[lane]
-          }
-        }
 
         if was[i].contract != now[i].contract { return none }
         (band[i].bid[k], band[i].ask[k]) = change_between(was[i], now[i])

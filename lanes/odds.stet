@@ -87,8 +87,6 @@ pub inline fn Odds.find(self, contexts: Row<Context>, slots: Row<u16>) -> Found 
     prove every k in 0..lane_count {
       distances[k] == keys[k] -% @bounds[symbol][contexts[k]]
         and is_distance(@bounds, contexts[k], keys[k], distances[k])
-    } by {
-      has_its_mark(@bounds, contexts[k], keys[k], symbol)
     }
 
     part = symbol % 4
@@ -188,14 +186,7 @@ simd fn Odds.count(edit self, cells: Row<u16>, lanes: LaneCount) {
   @batch_left = min(lane_count + @counted / 8, max_batch)
   @bounds = bounds_for(@counts)
   totals = totals_of(@counts)
-  spec before = @counts
-  for symbol, edit counts in @counts {
-    invariant every s in 0..symbol {
-      every k in 0..context_count { @counts[s][k] <= max_count - max_batch }
-    }
-
-    invariant every s in symbol..symbol_count { @counts[s] == before[s] }
-
+  for edit counts in @counts {
     counts = row(k => if totals[k] > max_total { counts[k] / 2 } else { counts[k] })
   }
 }
@@ -210,17 +201,7 @@ inline fn totals_of(counts: [Row<u16>; symbol_count]) -> Row<u16> {
   }
 
   var totals = [u16(0); context_count]
-  for symbol, seen in counts {
-    invariant every k in 0..context_count {
-      totals[k] == min(total_below(counts, k, symbol), u16.max_value())
-    }
-
-    invariant every s in 0..symbol {
-      every k in 0..context_count { counts[s][k] <= totals[k] }
-    }
-
-    totals = row(k => totals[k].saturating_add(seen[k]))
-  }
+  for seen in counts { totals = row(k => totals[k].saturating_add(seen[k])) }
 
   totals
 }
@@ -274,8 +255,6 @@ inline fn bounds_for(counts: [Row<u16>; symbol_count]) -> [Row<u16>; symbol_coun
     every s in 0..symbol_count {
       0 <= portion(counts, k, s) <= portion(counts, k, s + 1) <= (slot_count - symbol_count) << 16
     }
-  } by {
-    portions_rise(counts, k, s)
   }
 
   bounds

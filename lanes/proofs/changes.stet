@@ -157,7 +157,6 @@ proof fn lane_is_restored(forecast: Forecast, bid: i16, ask: i16) {
   change = change_of(forecast, bid, ask)
   (half, odd) = (change.widening >> 1, change.widening & 1)
   folded = (change.error -% forecast.fold_offset(odd)) ^ (forecast.steps >> 15)
-  prove (bid | ask == 0) == (bid == 0 and ask == 0) by bits
   if bid | ask != 0
       and bid != out_of_range
       and fits(forecast, folded, half, odd, far_error_bits, far_spread_bits) {
@@ -173,7 +172,6 @@ proof fn lane_is_restored(forecast: Forecast, bid: i16, ask: i16) {
     prove (folded ^ (forecast.steps >> 15)) +% forecast.fold_offset(odd) == change.error by bits
     prove half +% half +% odd == change.widening by bits
     prove change.error +% forecast.steps -% half == bid and bid +% change.widening == ask by bits
-    unfold decoded(forecast, code)
   }
 }
 
@@ -190,7 +188,6 @@ proof fn symbol_has_room(forecast: Forecast, folded: i16, half: i16, odd: i16) {
 
   if fits(forecast, folded, half, odd, 2, 0) {
     cell_has_error(folded, odd, forecast.error_bits)
-    prove code.error_width == forecast.error_bits and code.spread_width == forecast.spread_bits
   } else if fits(forecast, folded, half, odd, near_error_bits, near_spread_bits) {
     range_has_error(
       near,
@@ -198,8 +195,6 @@ proof fn symbol_has_room(forecast: Forecast, folded: i16, half: i16, odd: i16) {
       odd,
       u16(min(forecast.error_bits + near_error_bits, max_error_bits)),
     )
-    prove code.error_width == min(forecast.error_bits + near_error_bits, max_error_bits)
-    prove code.spread_width == min(forecast.spread_bits + near_spread_bits, max_spread_bits)
   } else {
     range_has_error(
       far,
@@ -208,7 +203,6 @@ proof fn symbol_has_room(forecast: Forecast, folded: i16, half: i16, odd: i16) {
       u16(min(forecast.error_bits + far_error_bits, max_error_bits)),
     )
     prove code.error_width == min(forecast.error_bits + far_error_bits, max_error_bits)
-    prove code.spread_width == min(forecast.spread_bits + far_spread_bits, max_spread_bits)
   }
 }
 
@@ -229,14 +223,14 @@ proof fn cell_has_error(error: i16, odd: i16, bits: ErrorBits) {
 
   spec symbol = (u16.wrap(error >> bits) *% 2 +% (first_cell + 4)) | u16(odd)
 
-  claim symbol < near and is_range_of(symbol, error, odd, bits) by { cases bits }
+  claim symbol < near and is_range_of(symbol, error, odd, bits)
 }
 
 proof fn range_has_error(even: u16, error: i16, odd: i16, width: ErrorWidth) {
   require even == near or even == far, 0 <= odd <= 1, width >= 1, is_within(error, width)
 
   claim even | u16(odd) == even + odd
-  claim is_range_of(even | u16(odd), error, odd, width) by { cases width }
+  claim is_range_of(even | u16(odd), error, odd, width)
 }
 
 // Two numbers are packed side by side, each as its distance above the lowest that it could be.

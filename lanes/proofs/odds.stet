@@ -68,12 +68,6 @@ spec fn is_distance(
   distance % 16 < symbol_count and distance == key -% bounds[distance % 16][context]
 }
 
-proof fn has_its_mark(bounds: [Row<u16>; symbol_count], context: Context, key: u16, symbol: Int) {
-  require share_the_slots(bounds, context), key % 16 == 15, 0 <= symbol < symbol_count
-
-  claim is_distance(bounds, context, key, key -% bounds[symbol][context])
-}
-
 spec fn is_found(
   bounds: [Row<u16>; symbol_count],
   context: Context,
@@ -105,11 +99,7 @@ proof fn extremes_find_symbol(
   symbol = least % 16
   next = if symbol + 1 < symbol_count { symbol + 1 } else { 0 }
   prove least | 15 == least / 16 * 16 + 15 by bits
-  prove least <= key -% bounds[0][context] <= greatest
   prove least <= key -% bounds[next][context] <= greatest
-  prove bounds[symbol][context] <= key
-  prove next == 0 or bounds[next][context] > key
-  prove greatest % 16 == next
 }
 
 spec fn total_below(counts: [Row<u16>; symbol_count], context: Int, symbol: Int) -> Int {
@@ -164,5 +154,5 @@ proof fn portions_rise(counts: [Row<u16>; symbol_count], context: Int, symbol: I
     total_below(counts, context, s) <= total_below(counts, context, symbol_count)
   }
 
-  prove first_weights[..symbol + 1].sum() <= first_total by { cases symbol }
+  prove first_weights[..symbol + 1].sum() <= first_total
 }

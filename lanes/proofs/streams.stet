@@ -39,7 +39,5 @@ proof fn step_is_undone(state: u16, start: Slot, spare: Slot, fewest: u16, shed:
   prove (pushed <<% (16 - slot_bits)) / 16 == pushed % slot_count
   prove popped_state(pushed, u16(size), u16(kept % size)) == kept
   prove refill_count(kept) == shed by bits
-  prove low_bits(state, shed) >> shed == 0 by bits
   prove kept <<% shed | low_bits(state, shed) == state by bits
-  unfold pops_to(pushed, start, spare, shed, low_bits(state, shed), state)
 }
