@@ -68,15 +68,15 @@ pub fn Encoder.encode(edit self, snapshot: Snapshot) -> List<u8> fails OutOfOrde
   claim succeeds == quotes.is_ordered(snapshot.quotes.map(quote => quote.contract))
   claim if fails { identical(self, old self) }
 
-  // A decoder that took the last frame takes this one, and any decoder takes the first.
+  // The first frame is a key frame, and each later one's checksum runs on from the last one's.
+  spec last = old @checksum
+
   claim if succeeds {
-    (if (old @checksum) is none {
-      is_key_frame(result)
-    } else {
-      comes_after(result, old @checksum)
-    })
-      and framing.read(result) is some(frame)
-      and @checksum == frame.checksum
+    if last is none { is_key_frame(result) } else { comes_after(result, last) }
+  }
+
+  claim if succeeds {
+    framing.read(result) is some(frame) and @checksum == frame.checksum
   }
 
   var body: List<u8> = [if @checksum is none { in_lanes | is_key } else { in_lanes }]
@@ -140,7 +140,7 @@ pub fn Decoder.decode(edit self, bytes: [u8]) -> Snapshot fails BadFrame {
   claim if fails :malformed { @checksum is none }
   claim if succeeds and (old @checksum) is none { is_key_frame(bytes) }
 
-  // A frame is accepted only if its checksum runs on from the last one's, or it's a key frame.
+  // The frames that get past the checksum are just the key frames, and those that come next.
   claim (succeeds or fails :malformed) == (is_key_frame(bytes) or comes_after(bytes, old @checksum))
   claim if succeeds {
     framing.read(bytes) is some(frame) and @checksum == frame.checksum

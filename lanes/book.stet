@@ -60,6 +60,8 @@ pub fn Book.relist(edit self, take contracts: List<Contract>) {
 
   var from: Size = 0
   while quotes.size < contracts.size {
+    // The old contracts that have been passed can't come up again. Of those that are done, the ones
+    // that stay have their old entries, and the rest have new ones.
     invariant quotes.size == contracts.size
       or every was in 0..from { @contracts[was].is_before(contracts[quotes.size]) }
     invariant every now in 0..quotes.size {

@@ -89,7 +89,8 @@ pub inline fn Forecasts.widths(self, symbols: Row<u16>) -> Widths {
   }
 }
 
-// Returns the outcomes and their plain bits.
+// Returns the outcomes and their plain bits. lanes/proofs/changes.stet defines the claims' terms,
+// and proves from them that `from_codes` undoes this.
 pub inline fn Forecasts.to_codes(self, changes: Changes) -> (Outcomes, Widths, Row<u16>) {
   claim result.1 == @widths(result.0.symbols)
   claim every k in 0..lane_count {
@@ -136,6 +137,7 @@ pub inline fn Forecasts.to_codes(self, changes: Changes) -> (Outcomes, Widths, R
     if symbols[k] >= first_cell { error | spread <<% widths.error[k] } else { 0 }
   })
 
+  // These follow `encoded` a stage at a time.
   prove every k in 0..lane_count {
     folded[k] == (errors[k] -% @lane(k).fold_offset(odd[k])) ^ (@steps[k] >> 15)
   }

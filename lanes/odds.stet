@@ -37,6 +37,7 @@ pub type Odds {
   rows_to_pass: u8 = 0,
   batch_left: Countdown = 0,
 }
+  // In every context, each symbol has some slots, and each slot has one symbol.
   claim every context in 0..context_count { share_the_slots(@bounds, context) }
 
   // The counts are halved before their total could overflow.
@@ -69,6 +70,7 @@ pub inline fn Odds.find(self, contexts: Row<Context>, slots: Row<u16>) -> Found 
   // Four searches run side by side, so that each step waits for fewer others.
   var lows = [keys; 4], highs = [keys; 4]
   for symbol in 0..symbol_count {
+    // Each search holds the least and the greatest of the distances that it has seen.
     invariant every k in 0..lane_count {
       every part in 0..min(symbol, 4) {
         is_distance(@bounds, contexts[k], keys[k], lows[part][k])
@@ -233,15 +235,8 @@ inline fn bounds_for(counts: [Row<u16>; symbol_count]) -> [Row<u16>; symbol_coun
       }
     }
 
-    prove every k in 0..context_count {
-      portion(counts, k, symbol + 1)
-          == portion(counts, k, symbol)
-            + (4 * counts[symbol][k] + first_weights[symbol]) * share_in(counts, k)
-        and 0
-          <= portion(counts, k, symbol)
-          <= portion(counts, k, symbol + 1)
-          <= (slot_count - symbol_count) << 16
-    } by {
+    // So `before` never wraps, and the last symbol starts below slot_count.
+    prove every k in 0..context_count { adds_portion(counts, k, symbol) } by {
       portions_rise(counts, k, symbol)
     }
 
@@ -252,9 +247,9 @@ inline fn bounds_for(counts: [Row<u16>; symbol_count]) -> [Row<u16>; symbol_coun
   }
 
   prove every k in 0..context_count {
-    every s in 0..symbol_count {
-      0 <= portion(counts, k, s) <= portion(counts, k, s + 1) <= (slot_count - symbol_count) << 16
-    }
+    every s in 0..symbol_count { adds_portion(counts, k, s) }
+  } by {
+    portions_rise(counts, k, s)
   }
 
   bounds

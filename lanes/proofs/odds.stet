@@ -68,6 +68,7 @@ spec fn is_distance(
   distance % 16 < symbol_count and distance == key -% bounds[distance % 16][context]
 }
 
+// Whether the least and the greatest distance tell the key's symbol, its size and the key's offset.
 spec fn is_found(
   bounds: [Row<u16>; symbol_count],
   context: Context,
@@ -139,16 +140,20 @@ spec fn portion(counts: [Row<u16>; symbol_count], context: Int, symbol: Int) -> 
   weight_below(counts, context, symbol) * share_in(counts, context)
 }
 
+// Whether a symbol adds its own weight's share, and the shares so far fit in the spare slots.
+spec fn adds_portion(counts: [Row<u16>; symbol_count], context: Int, symbol: Int) -> Bool {
+  require 0 <= context < context_count, 0 <= symbol < symbol_count
+
+  (before, after) = (portion(counts, context, symbol), portion(counts, context, symbol + 1))
+  weight = 4 * counts[symbol][context] + first_weights[symbol]
+  after == before + weight * share_in(counts, context)
+    and 0 <= before <= after <= (slot_count - symbol_count) << 16
+}
+
 proof fn portions_rise(counts: [Row<u16>; symbol_count], context: Int, symbol: Int) {
   require 0 <= context < context_count, 0 <= symbol < symbol_count
 
-  claim portion(counts, context, symbol + 1)
-    == portion(counts, context, symbol)
-      + (4 * counts[symbol][context] + first_weights[symbol]) * share_in(counts, context)
-  claim 0
-    <= portion(counts, context, symbol)
-    <= portion(counts, context, symbol + 1)
-    <= (slot_count - symbol_count) << 16
+  claim adds_portion(counts, context, symbol)
 
   prove every s in reverse 0..symbol_count + 1 {
     total_below(counts, context, s) <= total_below(counts, context, symbol_count)
