@@ -52,6 +52,8 @@ For speed, the list of contracts is cut into as many as 32 runs, which go throug
 
 The package's first format coded one quote after another. Its recordings are still read, at their old speed (coder/serial.stet), but nothing writes it now. A program that was built before the lanes refuses the new frames as `:malformed`, so update readers before writers.
 
+Every detail of the forecasts is part of the format. So a change to them needs a new flag in the frame, and a new folder of recordings, which recordings/store.stet writes. Never write the old folders again.
+
 ## Size and speed
 These are from demo/bench.stet, on one core of an AMD EPYC server with AVX-512. A quote is a bid and an ask, and the first format's figures are in parentheses. The markets are simulated, and the coder hasn't been tried on an exchange's data.
 
@@ -70,17 +72,33 @@ With only AVX2, the first market decodes at 130 million a second, and the small 
 demo/load.stet records 10,000 snapshots of 4,000 contracts in 0.2 s, and replays them five times in 0.7 s, reading every price. It peaks at 10 MB, of which the recording is 8.3 MB.
 
 ## What's proved
+**Bad input**
 - No bytes and no prices make the package panic, short of running out of memory.
 - A frame adds at most one contract to the grid for each of its bytes.
-- The encoder accepts every snapshot that's in order, and one that it refuses leaves it as it was.
+- The encoder accepts just the snapshots that are in order, and one that it refuses leaves it as it was.
+- The decoder reads a frame only if it's a key frame with a good checksum, or its checksum runs on from the last frame's. The encoder's frames pass that test, in the order that they were written. How much damage the checksum notices is only tested.
 - A frame that's refused leaves the decoder as it was, unless it's `:malformed`. Then the decoder waits for a key frame.
-- In the first format alone: when one ordered list of contracts replaces another, each contract that stays keeps its prices and all that was learned about it.
-- For escapes and the first format alone, three pieces of the round trip: a difference's code gives the number back, the prices that are kept give the quote back, and one step of the entropy decoder undoes the encoder's.
+
+**Listing and expiry, in both formats**
+- The contracts that the encoder and the decoder hold are always in order. That's because each end checks every new list as it runs, and refuses one that isn't.
+- When the list changes, each contract that stays keeps its prices and all that was learned about it. In lanes, a new one gets nothing from a contract that has expired. That the decoder reads the list that the encoder wrote is only tested.
+- A new contract's starting prices are those of the nearest quoted strike with its expiry and right, and of the lower in a tie. Two ends that hold the same quotes make the same choice. That they do hold the same quotes, and that the forecast then uses those prices, is only tested.
+
+**Pieces of the round trip.** Each of these is about one step, and none is about a whole frame.
+
+| The step | What's proved | Where it stops |
+|-|-|-|
+| Quotes to changes (lanes/layout.stet) | Each quote's change is in its own row and lane, and either asks to escape or turns the old quote into the new one. Applying a row's changes moves its own quotes and no others. | That the decoder applies each row just once |
+| Changes to symbols (lanes/proofs/changes.stet) | Whatever the forecast, a symbol and its plain bits give back any change that doesn't escape. One that asks to escape does. | That both ends make the same forecast |
+| Symbols to slots (lanes/proofs/odds.stet) | Whatever has been learned, each symbol has slots of its own, and the decoder finds the symbol from any of them. | That both ends have learned the same odds |
+| Slots to states (lanes/proofs/streams.stet) | For every code that the encoder makes, one step of the decoder's arithmetic lands on the symbol's slots, asks for as many bits as were shed, and with them gets the old state back. | Packing those bits into bytes, and reading them out |
+| Escapes (lanes/escapes.stet) | The escapes that were noted all come out, once each and in order, and no others do. | That both ends note the same ones |
+| Escaped quotes, and the first format | A difference's code gives the number back, the prices that are kept give the quote back, and one step of the entropy decoder undoes the encoder's. | The order of a quote's symbols, and whole streams |
+| Frames (coder/framing.stet) | A frame gives its body back. | Splitting a recording into frames |
 
 ## What's only tested
-- The whole round trip in both formats, on generated snapshots, extreme prices and simulated markets, and in lanes on grids of a million contracts. Nothing is proved about what the lanes' symbols and bits decode to.
-- That in lanes, a contract that stays through a change of listing keeps its prices and all that was learned about it.
-- The choice of the nearest strike, the lanes' entropy coder, and the learning of odds for escapes, against plain versions.
-- That neither format's bytes have changed, on recordings that the tests pin.
-- That snapshots out of order, and damaged or misplaced frames, are refused. Frames have a 32-bit checksum, which misses about one random change in four billion, and doesn't stop forgery.
+- The whole round trip in both formats, on generated snapshots, extreme prices and simulated markets, and in lanes on grids of a million contracts. That includes everything in the table's last column. The lanes' bytes and the learning of odds for escapes are compared with plain versions.
+- That stored recordings are still read. recordings/ has 14 in each format, with huge moves and absurd prices, and those in the first format were written by the package as it was then. The encoder has to write the same bytes for those markets and 300 more. The forecasts and the odds are also pinned from thousands of drawn states, which reach limits that short recordings don't.
+- That damaged or misplaced frames are refused. Frames have a 32-bit checksum, which misses about one random change in four billion, and doesn't stop forgery.
+- That an optimized build decodes at least 2 million quotes a second, on grids of 40 to 400,000 contracts, key frames, absurd prices and the first format, and 20 million on an ordinary market (test/speed.sh). Nothing checks the speed of smaller grids, or of encoding.
 - That the move, the neighbors and the pair each improve the forecast, and that an absurd quote costs little more than its own bits.
