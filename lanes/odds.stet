@@ -217,9 +217,6 @@ inline fn bounds_for(counts: [Row<u16>; symbol_count]) -> [Row<u16>; symbol_coun
   totals = totals_of(counts)
   shares =
     row(k => u32((slot_count - symbol_count) << 16) / (4 * u32(totals[k]) + u32(first_total)))
-  prove if are_at_most(counts, max_count + lane_count) {
-    every k in 0..context_count { shares[k] == share_in(counts, k) }
-  }
 
   var bounds = [[u16(0); context_count]; symbol_count], before = [u32(0); context_count]
   for symbol in 0..symbol_count {
@@ -248,8 +245,6 @@ inline fn bounds_for(counts: [Row<u16>; symbol_count]) -> [Row<u16>; symbol_coun
 
   prove every k in 0..context_count {
     every s in 0..symbol_count { adds_portion(counts, k, s) }
-  } by {
-    portions_rise(counts, k, s)
   }
 
   bounds

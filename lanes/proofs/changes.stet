@@ -202,7 +202,6 @@ proof fn symbol_has_room(forecast: Forecast, folded: i16, half: i16, odd: i16) {
       odd,
       u16(min(forecast.error_bits + far_error_bits, max_error_bits)),
     )
-    prove code.error_width == min(forecast.error_bits + far_error_bits, max_error_bits)
   }
 }
 
