@@ -5,18 +5,18 @@
 - **Where does the shared move come from?** The caller gives the underlying price with each snapshot, and the move is its change. The package doesn't infer it from the quotes.
 - **Which way does a tie go, and what are "both ends"?** They're taken to be the encoder and the decoder. Of two quoted strikes that are equally near, the lower wins.
 - **Which strikes count as "nearest quoted"?** Those of the same expiry and right (call or put) that have a bid or an ask. A lower strike counts if this snapshot quotes it, and a higher one if the last snapshot did, since its sides aren't decoded yet. The choice is made when the new contract gets its first quote, from the latest prices that have been decoded.
+- **Should a misplaced key frame be refused?** It's accepted, since that's how a caller seeks, and frames have no numbers. So one that's delivered twice or late gives its old prices with no error, and frames that were lost just before one aren't noticed. The alternative is a new format that numbers its frames, with a separate call to seek.
 
 ## Rules that must always hold
 1. I get back exactly the snapshots that I put in, even where a quote is missing, crossed, negative or absurd.
 2. When contracts are listed or expire, the others keep their prices and all that was learned about them.
 3. A new contract starts from its nearest quoted strike, and the encoder and the decoder choose the same one.
-4. A frame that's damaged, repeated or out of order is refused, and isn't turned into wrong prices.
+4. A frame that's damaged, repeated or out of order is refused, and isn't turned into wrong prices. A key frame is only checked for damage.
 5. No bytes and no prices crash my program, and a small frame can't fill its memory.
 6. A snapshot that's refused doesn't spoil the recording.
 7. Decoding delivers millions of quotes a second.
 
 ## Other rules
-- A key frame is accepted at any time, so frames that were lost just before one aren't noticed.
 - A listed contract with no bid and no ask keeps what was learned about it. One that's left out of a snapshot has expired, and is new if it comes back.
 - A contract that expires in a snapshot isn't a starting point for one that's listed in it.
 - A new contract with no quoted strike in its expiry and right starts from a price of 0.

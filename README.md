@@ -33,7 +33,7 @@ A snapshot has a quote for every listed contract. To list or expire a contract, 
 | Call | What it does |
 |-|-|
 | `encoder.encode(snapshot)` | Returns a frame. It fails with `OutOfOrder` if a contract is out of order or repeated. |
-| `decoder.decode(frame)` | Returns the snapshot. Each frame builds on the last, so it fails with `BadFrame` if one is damaged, skipped or repeated. |
+| `decoder.decode(frame)` | Returns the snapshot. Each frame builds on the last, so it fails with `BadFrame` if one is damaged, skipped or repeated. But a sound key frame is always accepted, even if it's a repeat, comes late or follows a gap. |
 | `encoder.restart()` | Makes the next frame a key frame, as the first one is. Decoding can start at any key frame, to seek or to recover from damage. |
 | `is_key_frame(frame)` | Says whether decoding can start there. |
 | `split_frames(recording)` | Splits frames that were stored end to end. |
@@ -99,6 +99,6 @@ demo/load.stet records 10,000 snapshots of 4,000 contracts in 0.2 s, and replays
 ## What's only tested
 - The whole round trip in both formats, on generated snapshots, extreme prices and simulated markets, and in lanes on grids of a million contracts. That includes everything in the table's last column. The lanes' bytes and the learning of odds for escapes are compared with plain versions.
 - That stored recordings are still read. recordings/ has 14 in each format, with huge moves and absurd prices, and those in the first format were written by the package as it was then. The encoder has to write the same bytes for those markets and 300 more. The forecasts and the odds are also pinned from thousands of drawn states, which reach limits that short recordings don't.
-- That damaged or misplaced frames are refused. Frames have a 32-bit checksum, which misses about one random change in four billion, and doesn't stop forgery.
+- That damaged frames are refused, and misplaced ones unless they're key frames. Frames have a 32-bit checksum, which misses about one random change in four billion, and doesn't stop forgery.
 - That an optimized build decodes at least 2 million quotes a second, on grids of 40 to 400,000 contracts, key frames, absurd prices and the first format, and 20 million on an ordinary market (test/speed.sh). Nothing checks the speed of smaller grids, or of encoding.
 - That the move, the neighbors and the pair each improve the forecast, and that an absurd quote costs little more than its own bits.
