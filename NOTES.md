@@ -6,6 +6,7 @@
 - **Which way does a tie go, and what are "both ends"?** They're taken to be the encoder and the decoder. Of two quoted strikes that are equally near, the lower wins.
 - **Which strikes count as "nearest quoted"?** Those of the same expiry and right (call or put) that have a bid or an ask. A lower strike counts if this snapshot quotes it, and a higher one if the last snapshot did, since its sides aren't decoded yet. The choice is made when the new contract gets its first quote, from the latest prices that have been decoded.
 - **Should a misplaced key frame be refused?** It's accepted, since that's how a caller seeks, and frames have no numbers. So one that's delivered twice or late gives its old prices with no error, and frames that were lost just before one aren't noticed. The alternative is a new format that numbers its frames, with a separate call to seek.
+- **What should a recording that's cut short or has a damaged size give?** `split_frames` refuses all of it, so that no loss is silent, and `frame_size` can't tell a damaged size from a frame that's still coming. The caller has to recover the sound frames, as README.md describes. The alternative is a call that does so, and says what it skipped.
 
 ## Rules that must always hold
 1. I get back exactly the snapshots that I put in, even where a quote is missing, crossed, negative or absurd.

@@ -36,8 +36,10 @@ A snapshot has a quote for every listed contract. To list or expire a contract, 
 | `decoder.decode(frame)` | Returns the snapshot. Each frame builds on the last, so it fails with `BadFrame` if one is damaged, skipped or repeated. But a sound key frame is always accepted, even if it's a repeat, comes late or follows a gap. |
 | `encoder.restart()` | Makes the next frame a key frame, as the first one is. Decoding can start at any key frame, to seek or to recover from damage. |
 | `is_key_frame(frame)` | Says whether decoding can start there. |
-| `split_frames(recording)` | Splits frames that were stored end to end. |
+| `split_frames(recording)` | Splits frames that were stored end to end. It fails with `BadFrame`, and returns none of them, unless their sizes add up to the whole recording. |
 | `frame_size(bytes)` | Says where a stream's next frame ends, once all of it has come. |
+
+To save what you can of a recording that's cut short or damaged, take one frame at a time with `frame_size`. After a bad frame, move on a byte at a time until `frame_size` finds one that `is_key_frame` accepts. A damaged size can look like a frame that hasn't all come, so limit how much of a stream you'll buffer.
 
 demo/main.stet records a made-up market and replays it from the middle. To build and run it: `stet build demo/main.stet -o tmp/demo && tmp/demo`.
 
