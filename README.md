@@ -71,6 +71,8 @@ These are from demo/bench.stet, on one core of an AMD EPYC server with AVX-512. 
 
 With only AVX2, the first market decodes at 130 million a second, and the small grid at 10 million. Nine other simulated markets took from 3% fewer bytes than in the first format to 21% more. The worst had noisy spreads, or prices that move by hundreds of steps at a time.
 
+Large moves can cost much more than that. The demo's market takes 9.1 bits a quote (5.6) when its underlying moves by about 1% a snapshot, as it might from day to day. And nothing is learned from an escape, so a contract that always moves by more than about 128 steps never learns its sensitivity. A market that follows its underlying exactly, 1,000 steps up or down each time, takes 10.1 bits a quote (0.4). So give prices in their real steps, and not in a finer unit.
+
 demo/load.stet records 10,000 snapshots of 4,000 contracts in 0.2 s, and replays them five times in 0.7 s, reading every price. It peaks at 10 MB, of which the recording is 8.3 MB.
 
 ## What's proved
