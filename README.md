@@ -76,17 +76,19 @@ Large moves can cost much more than that. The demo's market takes 9.1 bits a quo
 demo/load.stet records 10,000 snapshots of 4,000 contracts in 0.2 s, and replays them five times in 0.7 s, reading every price. It peaks at 10 MB, of which the recording is 8.3 MB.
 
 ## What's proved
+That every quote comes back exactly is only tested, though many of its steps are proved. No proof says that the decoder returns the right snapshot, or that it doesn't call a good frame `:malformed`.
+
 **Bad input**
 - No bytes and no prices make the package panic, short of running out of memory.
-- A frame adds at most one contract to the grid for each of its bytes.
+- A frame adds at most one contract to the grid for each of its bytes. Memory itself is only measured: a frame of 1 MB can take over 120 MB to decode.
 - The encoder accepts just the snapshots that are in order, and one that it refuses leaves it as it was.
 - The decoder reads a frame only if it's a key frame with a good checksum, or its checksum runs on from the last frame's. The encoder's frames pass that test, in the order that they were written. How much damage the checksum notices is only tested.
 - A frame that's refused leaves the decoder as it was, unless it's `:malformed`. Then the decoder waits for a key frame.
 
 **Listing and expiry, in both formats**
 - The contracts that the encoder and the decoder hold are always in order. That's because each end checks every new list as it runs, and refuses one that isn't.
-- When the list changes, each contract that stays keeps its prices and all that was learned about it. In lanes, a new one gets nothing from a contract that has expired. That the decoder reads the list that the encoder wrote is only tested.
-- A new contract's starting prices are those of the nearest quoted strike with its expiry and right, and of the lower in a tie. Two ends that hold the same quotes make the same choice. That they do hold the same quotes, and that the forecast then uses those prices, is only tested.
+- The step that replaces the list keeps the prices of each contract that stays, and all that was learned about it. In lanes, a new one gets nothing from a contract that has expired. That the code around that step loses nothing, and that the decoder reads the list that the encoder wrote, is only tested.
+- A new contract's starting prices are those of the nearest quoted strike with its expiry and right, and of the lower in a tie. Two ends that hold the same quotes make the same choice. It's only tested which strikes count as quoted (NOTES.md has the rule), that both ends do hold the same quotes, and that the forecast then uses those prices.
 
 **Pieces of the round trip.** Each of these is about one step, and none is about a whole frame.
 
