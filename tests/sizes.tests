@@ -1,6 +1,7 @@
 // How many bits a quote takes, on markets that are hard to learn from.
 
-import optiongrid { Decoder, Encoder, Snapshot }
+import optiongrid { Contract, Decoder, Encoder, Quote, Snapshot }
+import random
 import ../demo/market { Market, Settings }
 import ../demo/straight
 
@@ -28,4 +29,36 @@ test "the demo's market takes at most 5 bits a quote when it moves by 1% a snaps
   set_time_limit(120s)
   var market = Market(Settings { price_shock: 500.0 })
   expect cost(market.snapshots(300), skipped: 0) <= 5.0
+}
+
+// Draws a market that follows its underlying to the nearest step. Its sensitivities are unrelated,
+// so each contract has to learn its own. The underlying and the steepest contracts each move by up
+// to some number from 2 to 16,384, and the first `calm_count` snapshots move by much less.
+fn linear_market(seed: Int, count: Size, calm_count: Size = 0) -> List<Snapshot> {
+  var rng = random.new(seed), level = 0
+  (move_limit, change_limit) = (1 << rng.between(1, 14), 1 << rng.between(1, 14))
+  steep_chance = [0.1, 0.5, 1.0][rng.below(3)]
+  slopes = List.filled_by(256, _ => {
+    limit = if rng.chance(steep_chance) { change_limit } else { min(change_limit, 8) }
+    rng.between(-limit, limit)
+  })
+
+  List.filled_by(count, i => {
+    limit = if i < calm_count { max(move_limit / 256, 1) } else { move_limit }
+    level += rng.between(-limit, limit) - level / 16
+    quotes = List.filled_by(slopes.size, strike => {
+      bid = 100_000 + (slopes[strike] * level).floor_div(move_limit)
+      Quote { contract: Contract { expiry: 1, strike, right: :call }, bid, ask: bid + 2 }
+    })
+
+    Snapshot { underlying: 500_000 + level, quotes }
+  })
+}
+
+// About one bit is for rounding, and most of another is for the frames of so small a grid.
+const linear_cost = 2.5
+
+test "each contract learns its sensitivity, whatever the size of its moves" (seed: Int) {
+  calm_count = each(0, 50)
+  expect cost(linear_market(seed, calm_count + 150, calm_count), calm_count + 100) <= linear_cost
 }
