@@ -6,7 +6,8 @@
 //   edits     to the list of contracts, if that has changed (coder/listing.stet)
 //   the rest  each contract's quote against its forecast (lanes/chain.stet)
 //
-// A frame without `in_lanes` is in the first format, whose quotes coder/serial.stet reads.
+// The encoder writes the third format. A frame with neither format's flag is in the first, whose
+// quotes coder/serial.stet reads.
 
 pub module
 
@@ -21,7 +22,7 @@ import ./coder/quotes
 import ./coder/serial { Serial }
 import ./coder/track
 import ./coder/zigzag
-import ./lanes/chain { Chain, Pace }
+import ./lanes/chain { Chain, Format, Pace }
 import ./lanes/tracks
 
 pub type Right = quotes.Right
@@ -32,8 +33,9 @@ pub type Snapshot = quotes.Snapshot
 const is_key: u8 = 1  // The frame builds on no other.
 const has_underlying: u8 = 2
 const has_listing: u8 = 4
-const in_lanes: u8 = 16  // The top three bits then hold the snapshot's Pace.
-const pace_shift = 5
+const in_third_format: u8 = 8
+const in_second_format: u8 = 16
+const pace_shift = 5  // In those two formats, the top three bits hold the snapshot's Pace.
 const shared_flags = is_key | has_underlying | has_listing
 
 // The quote at this position repeats a contract, or belongs earlier.
@@ -79,7 +81,8 @@ pub fn Encoder.encode(edit self, snapshot: Snapshot) -> List<u8> fails OutOfOrde
     framing.read(result) is some(frame) and @checksum == frame.checksum
   }
 
-  var body: List<u8> = [if @checksum is none { in_lanes | is_key } else { in_lanes }]
+  var body: List<u8> = [if @checksum is none { is_key } else { 0 }]
+  body[0] |= in_third_format
   if snapshot.underlying is some(price) {
     body[0] |= has_underlying
     leb128.put(edit body, zigzag.to_code(price, @underlying else 0))
@@ -172,12 +175,13 @@ fn History.read_body(edit self, body: [u8]) -> Snapshot {
   }
 
   before = replace(edit @underlying, underlying)
+  format = lanes_format(flags)
   if @model is :empty {
-    @model = if flags & in_lanes != 0 { :lanes(Chain()) } else { :serial(Serial {}) }
+    @model = if format is some(known) { :lanes(Chain(known)) } else { :serial(Serial {}) }
   }
 
-  if edit @model is :lanes(model) {
-    pace = pace_in(flags) else fail BadFrame.malformed
+  if edit @model is :lanes(model) and format == model.format {
+    pace = Pace.all.get(flags >> pace_shift) else fail BadFrame.malformed
     if flags & has_listing != 0 { model.relist(listing.read(model.book.contracts, edit input)) }
     model.read(input.rest, pace, tracks.move_between(before, underlying))
     return Snapshot { underlying, quotes: model.book.quotes }
@@ -196,9 +200,14 @@ fn History.read_body(edit self, body: [u8]) -> Snapshot {
 }
 
 // Returns none unless the flags are those of a frame in lanes.
-fn pace_in(flags: u8) -> Pace? {
-  if (flags % (1 << pace_shift)) & ~shared_flags != in_lanes { return none }
-  try Pace.all.get(flags >> pace_shift)
+fn lanes_format(flags: u8) -> Format? {
+  if flags & in_third_format != 0 {
+    if flags & in_second_format != 0 { none } else { :third }
+  } else if flags & in_second_format != 0 {
+    :second
+  } else {
+    none
+  }
 }
 
 // Returns the size of the frame that a stream's bytes begin with, or none if it hasn't all come.

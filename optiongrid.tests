@@ -1,6 +1,7 @@
 import random
 import ./coder/entropy
 import ./demo/market { Market, Settings }
+import ./recordings/second { second_frames }
 
 fn call(strike: Int, bid: Int?, ask: Int?) -> Quote {
   Quote { contract: Contract { expiry: 20270319, strike, right: :call }, bid, ask }
@@ -52,21 +53,23 @@ fn serial_frames(snapshots: [Snapshot]) -> List<List<u8>> {
   snapshots.map(snapshot => encoder.encode(snapshot))
 }
 
-// Returns the snapshots' frames, once it has checked that they decode, as the plain version's do.
+// Returns the snapshots' frames, once it has checked that they decode, as the older formats' do.
 fn round_trip(snapshots: [Snapshot]) -> List<List<u8>> {
   var encoder = Encoder(), decoder = Decoder()
   frames = snapshots.map(snapshot => encoder.encode(snapshot))
-  for recording in [frames, serial_frames(snapshots)] {
+  for recording in [frames, serial_frames(snapshots), second_frames(snapshots)] {
     expect recording.map(frame => decoder.decode(frame)) == snapshots
   }
 
   frames
 }
 
-// Tests of the decoder run on both formats.
-fn sample_frames() -> List<List<u8>> {
-  if each(false, true) { serial_frames(sample()) } else { round_trip(sample()) }
+fn sample_in_each_format() -> List<List<List<u8>>> {
+  [serial_frames(sample()), second_frames(sample()), round_trip(sample())]
 }
+
+// Tests of the decoder run on every format.
+fn sample_frames() -> List<List<u8>> { sample_in_each_format()[each(0..3)] }
 
 // This has a crossed quote, missing sides, a missing underlying, and contracts that come and go.
 fn sample() -> List<Snapshot> {
@@ -175,23 +178,23 @@ test "a malformed frame is refused, and so is the rest until a key frame" {
   _ = decoder.decode(frames[0])
 
   // These have an unknown flag, a stream that's too long, and no stream.
-  expect decoder.decode(sealed(each([is_key | 8, 0], [is_key, 0, 0], [is_key]))) fails :malformed
+  expect decoder.decode(sealed(each([is_key | 32, 0], [is_key, 0, 0], [is_key]))) fails :malformed
   expect decoder.decode(frames[1]) fails :needs_key_frame
   expect decoder.decode(frames[0]) == sample()[0]
 }
 
 test "a frame in lanes is malformed with an unknown flag or pace, or the wrong bytes" {
-  start = is_key | in_lanes
+  start = is_key | each(in_second_format, in_third_format)
   still = start | u8(Int(Pace.still)) << pace_shift
   var decoder = Decoder()
   expect decoder.decode(sealed([still])) == Snapshot {}
-  body: [u8] = each([still | 8], [start | 5 << pace_shift], [still, 0], [start], [start, 0x80, 0])
+  body: [u8] = each([still | 24], [start | 5 << pace_shift], [still, 0], [start], [start, 0x80, 0])
   expect decoder.decode(sealed(body)) fails :malformed
 }
 
 test "the format can only change at a key frame" {
-  (old_frames, new_frames) = (serial_frames(sample()), round_trip(sample()))
-  (first, second) = each((old_frames[0], new_frames[1]), (new_frames[0], old_frames[1]))
+  (recordings, from) = (sample_in_each_format(), each(0..3))
+  (first, second) = (recordings[from][0], recordings[(from + each(1, 2)) % 3][1])
   key = framing.read(first) else panic("it's a whole frame")
   next = framing.read(second) else panic("it's a whole frame")
   var decoder = Decoder()
@@ -264,10 +267,8 @@ test "the first format hasn't changed, and is still read" {
   _ = round_trip(pinned_snapshots())
 }
 
-test "the format in lanes hasn't changed" {
-  expect fingerprint(round_trip(pinned_snapshots())) == (5272, 2_205_122_247)
-
-  // This fills every lane, has every pace, and runs until the odds only count some rows.
+// This fills every lane, has every pace, and runs until the odds only count some rows.
+fn pinned_wide_snapshots() -> List<Snapshot> {
   var rng = random.new(8), price = 5_000_000, listed = List<Quote>(), snapshots = List<Snapshot>()
   for k in 0..1040 { listed += [call(k, none, none), put(k, none, none)] }
   for round in 0..20 {
@@ -282,5 +283,11 @@ test "the format in lanes hasn't changed" {
     snapshots.push(snapshot_of(price, listed[round / 8 * 3..]))
   }
 
-  expect fingerprint(round_trip(snapshots)) == (20_765, 1_945_793_124)
+  snapshots
+}
+
+test "the second format hasn't changed, and is still read" {
+  expect fingerprint(second_frames(pinned_snapshots())) == (5272, 2_205_122_247)
+  expect fingerprint(second_frames(pinned_wide_snapshots())) == (20_765, 1_945_793_124)
+  _ = round_trip(pinned_wide_snapshots())
 }

@@ -53,6 +53,11 @@ pub fn Prices.after(self, quote: Quote) -> Prices {
   }
 }
 
+// How far the midpoint has moved. It wraps, as the prices do.
+pub inline fn Prices.half_steps_from(self, last: Prices) -> Int {
+  2 *% (@bid -% last.bid) +% (@spread -% last.spread)
+}
+
 pub data Forecast {
   last: Prices,
   drift: Drift,      // How far the midpoint should move from `last`.

@@ -82,7 +82,7 @@ pub inline fn Track.drift(self) -> Int { ((@sensitivity * @pending) >> extra_bit
 // How far the midpoint of these prices is from the one that's `drift` beyond the last. A miss far
 // beyond the usual is cut down, so that an absurd quote doesn't spoil later forecasts.
 pub inline fn Track.miss(self, prices: Prices, drift: Int, scale: ErrorSize) -> Error {
-  half_steps = 2 *% (prices.bid -% @prices.bid) +% (prices.spread -% @prices.spread)
+  half_steps = prices.half_steps_from(@prices)
   limit = min(4 * scale + (1 + @pending.abs()) * one_step, max_error)
   (half_steps *% (one_step / 2) -% drift).clamp(-limit, limit)
 }

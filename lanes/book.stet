@@ -203,7 +203,12 @@ pub fn Book.copy_all_but(edit self, escapes: [Size], given: [Quote]) {
 
 // Takes in the quotes that escaped, once the others have been applied. `observe` gets each one's
 // position and forecast, and returns its real prices.
-pub inline fn Book.settle(edit self, escapes: [Size], observe: fn(Size, Forecast) -> Prices) {
+pub inline fn Book.settle(
+  edit self,
+  escapes: [Size],
+  learns: Bool,
+  observe: fn(Size, Forecast) -> Prices,
+) {
   require escapes.all(at => at < @quotes.size)
   proved require rise(escapes)
 
@@ -226,7 +231,14 @@ pub inline fn Book.settle(edit self, escapes: [Size], observe: fn(Size, Forecast
     (@quotes[at].bid, @quotes[at].ask) = (prices.quoted_bid(), prices.quoted_ask())
     has_price = prices.sides != :neither
     @anchors[at] = Anchor { prices, is_new: is_new and not has_price }
-    if has_price { set_track(edit @tracks, at, track.caught_up()) }
+    if not has_price { continue }
+
+    // A midpoint says little when a side has just come or gone.
+    if learns and prices.sides == last.sides {
+      set_track(edit @tracks, at, track.after_jump(prices.half_steps_from(last)))
+    } else {
+      set_track(edit @tracks, at, track.caught_up())
+    }
   }
 }
 

@@ -12,7 +12,7 @@ fn book_of(take contracts: List<Contract>) -> Book {
 // Shows the book one bid as an escape, with an ask two steps higher, and returns its forecast.
 fn Book.show(edit self, contract: Contract, bid: Int?) -> Forecast {
   var forecasts = List<Forecast>()
-  @settle([@contracts.find(contract) else panic("it's listed")], (_, forecast) => {
+  @settle([@contracts.find(contract) else panic("it's listed")], true, (_, forecast) => {
     forecasts.push(forecast)
     forecast.last.after(Quote { contract, bid, ask: bid.map(price => price + 2) })
   })
@@ -104,7 +104,7 @@ test "a lower strike counts if this snapshot quotes it, and a higher one if the 
   // In one snapshot, 90 and 92 lose their quotes, and four strikes get their first.
   bids: [Int?] = [1000, none, 850, none, 600, 550]
   var starts = List<Int>()
-  book.settle([0, 1, 2, 3, 4, 5], (at, forecast) => {
+  book.settle([0, 1, 2, 3, 4, 5], true, (at, forecast) => {
     if forecast.is_new { starts.push(forecast.last.bid) }
     forecast.last.after(Quote { contract: call(0), bid: bids[at] })
   })
@@ -130,4 +130,14 @@ test "a contract with no quote keeps its last prices and its pending move" {
   forecast = book.show(call(100), 511)
   expect forecast.last == Prices { sides: :neither, bid: 507, spread: 3 }
   expect forecast.drift == 4 * residuals.one_step and not forecast.is_new
+}
+
+test "an escape is learned from, unless a side has come or gone" {
+  stays = each(true, false)
+  var book = book_of([call(100)])
+  _ = book.show(call(100), 500)
+  _ = book.show(call(100), if stays { 500 } else { none })
+  set_track(edit book.tracks, 0, Track { pending: 4000 })
+  _ = book.show(call(100), 3500)
+  expect track_at(book.tracks, 0).sensitivity == if stays { 3 << 14 } else { 0 }
 }

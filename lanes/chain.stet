@@ -37,7 +37,12 @@ fn pace_of(changes: [Changes], count: Size) -> Pace {
   }
 }
 
+// The package's formats that are in lanes. The second learns nothing from an escape, and is only
+// read now.
+pub type Format = second | third
+
 pub type Chain {
+  pub readonly format: Format = :third,
   pub readonly book: Book = Book(),
   odds: [Odds; moving_paces] = [Odds(); moving_paces],
   blends: [Blend; 2] = [Blend {}; 2],  // For even rows, and then odd ones.
@@ -45,7 +50,7 @@ pub type Chain {
   held_move: i16 = 0,  // The underlying's move over the snapshots in which no quote has changed.
 }
 
-pub fn Chain.new() -> Chain { Chain {} }
+pub fn Chain.new(format: Format = :third) -> Chain { Chain { format } }
 
 pub fn Chain.relist(edit self, take contracts: List<Contract>) {
   proved require is_ordered(contracts)
@@ -80,7 +85,7 @@ pub fn Chain.write(
   @book.copy_all_but(positions, given)
   if not positions.is_empty() {
     var writer = entropy.Writer()
-    @book.settle(positions, (at, forecast) => {
+    @book.settle(positions, @format == :third, (at, forecast) => {
       write_escape(edit @escape_odds, edit writer, forecast, given[at])
     })
 
@@ -143,7 +148,11 @@ pub fn Chain.read(edit self, stream: [u8], pace: Pace, move: i16) {
     positions = escapes.positions(@book.quotes.size)
     if not positions.is_empty() {
       var reader = entropy.Reader(rest)
-      @book.settle(positions, (_, forecast) => @escape_odds.read(edit reader, forecast))
+      @book.settle(
+        positions,
+        @format == :third,
+        (_, forecast) => @escape_odds.read(edit reader, forecast),
+      )
       if not reader.is_finished() { fail InvalidStream {} }
       return
     }

@@ -12,9 +12,13 @@ pub const fraction_bits = 5
 const one_step = 1 << fraction_bits
 
 const sensitivity_bits = 16
+const unit_sensitivity = 1 << sensitivity_bits
 const max_miss = 125 * one_step
 const max_rounding = 3 * one_step / 4  // Any more of a miss isn't down to rounding.
 const max_evidence = 1 << 31
+
+// A quote whose midpoint was nearer than this to its forecast has escaped for its spread.
+const least_jump = 16 * one_step
 
 // An underlying price beyond this is in finer steps than any forecast needs.
 const finest_price = 1 << 20
@@ -57,8 +61,28 @@ pub fn Track.drift(self) -> Int {
 // A new contract gets this one's habits. It has less evidence, so it soon learns its own.
 pub fn Track.for_new_contract(self) -> Track { Track { ..self, evidence: @evidence / 8 } }
 
-// The track after an escape that has given it a price. Nothing is learned from one.
+// The track after an escape that has given it a price, if nothing is learned from it.
 pub fn Track.caught_up(self) -> Track { Track { ..self, pending: 0, remainder: 0 } }
+
+// The track after an escape that has moved its midpoint by this many half steps. One escape may be
+// an odd quote, so each only wears the evidence down. Once the move outweighs what's left, the
+// sensitivity starts again from this change alone.
+pub fn Track.after_jump(self, half_steps: Int) -> Track {
+  track = @caught_up()
+  error = i128(half_steps) * (one_step / 2) - @drift()
+  if @pending == 0 or error.abs() < least_jump { return track }
+  sensitivity = i32.of(i128(half_steps) * (unit_sensitivity / 2) / @pending) else return track
+
+  // It takes more escapes to believe that a contract is far steeper than it seemed.
+  is_plausible = (Int(sensitivity) - @sensitivity).abs() <= unit_sensitivity + @sensitivity.abs()
+  weight = u32(Int(@pending) * @pending)
+  left = u32(Int(@evidence) * 3 / 4)
+  if left > (if is_plausible { weight } else { weight / 16 }) {
+    Track { ..track, evidence: left }
+  } else {
+    Track { ..track, sensitivity, evidence: weight }
+  }
+}
 
 // A row of tracks. A lane with no contract keeps these values, and looks like a steady quote.
 pub type Tracks {

@@ -55,6 +55,30 @@ test "an absurd change doesn't spoil the next forecast" {
   expect run.show(40, [30, -10]) == [30, -10]
 }
 
+// Moves the underlying by `move`, and has the quote escape with a change of `steps`.
+fn Track.jumped(self, move: Int, steps: Int) -> Track {
+  Track { ..self, pending: i16(move) }.after_jump(2 * steps)
+}
+
+test "a contract with no evidence learns its sensitivity from one escape" {
+  expect Track {}.jumped(-8000, -6000) == Track { sensitivity: 3 << 14, evidence: 64_000_000 }
+  expect Track {}.jumped(10, -5000) == Track { sensitivity: -500 << 16, evidence: 100 }
+}
+
+test "an odd quote's two escapes leave a sensitivity alone, but a long run of them doesn't" {
+  steps = each(150, 20_000)
+  var track = Track { sensitivity: 1 << 15, evidence: 128 * 100 * 100 }
+  expect track.jumped(100, steps).jumped(100, -steps).sensitivity == 1 << 15
+  for _ in 0..30 { track = track.jumped(100, steps) }
+  expect track.sensitivity == (steps << 16) / 100
+}
+
+test "nothing is learned from an escape with no move, a good midpoint or an absurd price" {
+  (move, steps) = each((0, 500), (1000, 510), (1000, 1 << 40))
+  track = Track { sensitivity: 1 << 15, evidence: 100 }
+  expect track.jumped(move, steps) == track
+}
+
 test "a jump that neighboring strikes have just made is expected" {
   var run = run_of(40)
   for round in 0..60 {

@@ -58,7 +58,8 @@ fn linear_market(seed: Int, count: Size, calm_count: Size = 0) -> List<Snapshot>
 // About one bit is for rounding, and most of another is for the frames of so small a grid.
 const linear_cost = 2.5
 
-test "each contract learns its sensitivity, whatever the size of its moves" (seed: Int) {
-  calm_count = each(0, 50)
+test "each contract learns its sensitivity, whatever the size of its moves" {
+  set_time_limit(120s)
+  (seed, calm_count) = (each(0..50), each(0, 50))
   expect cost(linear_market(seed, calm_count + 150, calm_count), calm_count + 100) <= linear_cost
 }
