@@ -24,6 +24,7 @@ import ./coder/track
 import ./coder/zigzag
 import ./lanes/chain { Chain, Format, Pace }
 import ./lanes/tracks
+import ./lanes/watch { Watch }
 
 pub type Right = quotes.Right
 pub type Contract = quotes.Contract
@@ -60,9 +61,11 @@ BadFrame is Shown {
   }
 }
 
-pub type Encoder { chain: Chain, underlying: Int?, checksum: u32? }
+pub type Encoder { chain: Chain, watch: Watch, underlying: Int?, checksum: u32? }
 
-pub fn Encoder.new() -> Encoder { Encoder { chain: Chain(), underlying: none, checksum: none } }
+pub fn Encoder.new() -> Encoder {
+  Encoder { chain: Chain(), watch: Watch(), underlying: none, checksum: none }
+}
 
 // Returns the snapshot's frame. Its quotes have to be in the order of `Contract.sort_key`, with no
 // contract twice. If they aren't, the encoder is left as it was.
@@ -98,7 +101,8 @@ pub fn Encoder.encode(edit self, snapshot: Snapshot) -> List<u8> fails OutOfOrde
   }
 
   move = tracks.move_between(@underlying, snapshot.underlying)
-  pace = @chain.write(snapshot.quotes, changes, move, edit body)
+  @watch.observe(changes, snapshot.quotes.size)
+  pace = @chain.write(snapshot.quotes, changes, move, edit body, @watch.is_wild())
   body[0] |= u8(Int(pace)) << pace_shift
   @underlying = snapshot.underlying
 

@@ -188,7 +188,7 @@ test "a frame in lanes is malformed with an unknown flag or pace, or the wrong b
   still = start | u8(Int(Pace.still)) << pace_shift
   var decoder = Decoder()
   expect decoder.decode(sealed([still])) == Snapshot {}
-  body: [u8] = each([still | 24], [start | 5 << pace_shift], [still, 0], [start], [start, 0x80, 0])
+  body: [u8] = each([still | 24], [start | 6 << pace_shift], [still, 0], [start], [start, 0x80, 0])
   expect decoder.decode(sealed(body)) fails :malformed
 }
 

@@ -14,18 +14,25 @@ import ./layout
 import ./odds { Odds }
 import ./rows { group_count }
 import ./streams { Codes, InvalidStream }
-import ./tracks { Blend, Trail }
+import ./tracks { Blend, Tempo, Trail }
 
 // How many of a snapshot's quotes have changed. Each pace has its own odds, so that a market can
-// turn busy or quiet without the coder having to learn it again.
-pub type Pace = busy | brisk | slow | quiet | still
+// turn busy or quiet without the coder having to learn it again. A wild market is one whose quotes
+// keep moving a long way. A frame holds its pace's position in this list.
+pub type Pace = busy | brisk | slow | quiet | still | wild
 
-const moving_paces = 4
+const pace_count = 6
 
-fn pace_of(changes: [Changes], count: Size) -> Pace {
+fn Pace.tempo(self) -> Tempo {
+  if self == :wild { tracks.quick } else { tracks.steady }
+}
+
+fn pace_of(changes: [Changes], count: Size, is_wild: Bool) -> Pace {
   changed = layout.changed_count(changes)
   if changed == 0 {
     :still
+  } else if is_wild {
+    :wild
   } else if changed <= count / 6 {
     :quiet
   } else if changed <= count / 3 {
@@ -37,15 +44,15 @@ fn pace_of(changes: [Changes], count: Size) -> Pace {
   }
 }
 
-// The package's formats that are in lanes. The second learns nothing from an escape, and is only
-// read now.
+// The package's formats that are in lanes. The second learns nothing from an escape and has no
+// wild pace, and is only read now.
 pub type Format = second | third
 
 pub type Chain {
   pub readonly format: Format = :third,
   pub readonly book: Book = Book(),
-  odds: [Odds; moving_paces] = [Odds(); moving_paces],
-  blends: [Blend; 2] = [Blend {}; 2],  // For even rows, and then odd ones.
+  odds: [Odds; pace_count] = [Odds(); pace_count],  // Those for :still aren't used.
+  blends: [Blend; 2] = [Blend {}; 2],               // For even rows, and then odd ones.
   escape_odds: residuals.Odds = residuals.Odds(),
   held_move: i16 = 0,  // The underlying's move over the snapshots in which no quote has changed.
 }
@@ -71,16 +78,17 @@ pub fn Chain.write(
   changes: [Changes],
   move: i16,
   edit output: List<u8>,
+  is_wild: Bool = false,
 ) -> Pace {
   require given.size == @book.quotes.size, changes.size == @book.tracks.size
   proved require layout.has_same_contracts(@book.quotes, given)
 
-  pace = pace_of(changes, given.size)
+  pace = pace_of(changes, given.size, is_wild)
   @held_move = @held_move.saturating_add(move)
   if pace == :still { return pace }
 
   var escapes = Escapes(changes.size)
-  streams.write(@to_codes(changes, Int(pace), edit escapes), edit output)
+  streams.write(@to_codes(changes, pace, edit escapes), edit output)
   positions = escapes.positions(given.size)
   @book.copy_all_but(positions, given)
   if not positions.is_empty() {
@@ -109,17 +117,18 @@ simd fn write_escape(
 simd fn Chain.to_codes(
   edit self,
   changes: [Changes],
-  pace: Int,
+  pace: Pace,
   edit escapes: Escapes,
 ) -> List<Codes> {
-  require changes.size == @book.tracks.size, escapes.depth == changes.size, 0 <= pace < moving_paces
+  require changes.size == @book.tracks.size, escapes.depth == changes.size
 
   claim every codes in result { codes.is_valid() }
 
   (depth, count) = (changes.size, @book.quotes.size)
   (lanes, full_depth) = layout.shape(depth, count)
   move = replace(edit @held_move, 0)
-  edit odds = @odds[pace]
+  tempo = pace.tempo()
+  edit odds = @odds[Int(pace)]
   var trail = Trail {}, codes = List<Codes>()
   codes.reserve_exact(depth)
   for r, edit tracks in @book.tracks {
@@ -130,7 +139,7 @@ simd fn Chain.to_codes(
     (start, spare) = odds.spans(outlook.contexts, outcomes.symbols)
     used = if r < full_depth { lanes } else { lanes - 1 }
     codes.push(Codes { lanes: used, start, spare, plain, plain_count: widths.totals() })
-    tracks.learn(outlook, outcomes, edit trail, edit @blends[r % 2])
+    tracks.learn(outlook, outcomes, edit trail, edit @blends[r % 2], tempo)
     odds.learn(outlook.contexts, outcomes.symbols, used)
     escapes.add_row(r, outcomes.symbols)
   }
@@ -140,11 +149,12 @@ simd fn Chain.to_codes(
 
 // Brings the book's quotes up to date.
 pub fn Chain.read(edit self, stream: [u8], pace: Pace, move: i16) {
+  if pace == :wild and @format == :second { fail InvalidStream {} }
   @held_move = @held_move.saturating_add(move)
   var rest = stream
   if pace != :still {
     var escapes = Escapes(@book.tracks.size)
-    rest = @from_codes(stream, Int(pace), edit escapes)
+    rest = @from_codes(stream, pace, edit escapes)
     positions = escapes.positions(@book.quotes.size)
     if not positions.is_empty() {
       var reader = entropy.Reader(rest)
@@ -162,13 +172,14 @@ pub fn Chain.read(edit self, stream: [u8], pace: Pace, move: i16) {
 }
 
 // Applies the changes that have symbols, notes the escapes, and returns the bytes that are left.
-simd fn Chain.from_codes(edit self, stream: [u8], pace: Int, edit escapes: Escapes) -> [u8] {
-  require escapes.depth == @book.tracks.size, 0 <= pace < moving_paces
+simd fn Chain.from_codes(edit self, stream: [u8], pace: Pace, edit escapes: Escapes) -> [u8] {
+  require escapes.depth == @book.tracks.size
 
   (depth, count) = (@book.tracks.size, @book.quotes.size)
   (lanes, full_depth) = layout.shape(depth, count)
   move = replace(edit @held_move, 0)
-  edit odds = @odds[pace]
+  tempo = pace.tempo()
+  edit odds = @odds[Int(pace)]
   bytes = streams.padded(stream)
   var trail = Trail {}, reader = streams.Reader(bytes, lanes)
 
@@ -187,7 +198,7 @@ simd fn Chain.from_codes(edit self, stream: [u8], pace: Int, edit escapes: Escap
     plain = reader.advance(bytes, found.sizes, found.offsets, widths.totals())
     (outcomes, changes) = outlook.forecasts.from_codes(found.symbols, widths, plain)
     @book.apply(last, 3, last_row)
-    @book.tracks[r].learn(outlook, outcomes, edit trail, edit @blends[r % 2])
+    @book.tracks[r].learn(outlook, outcomes, edit trail, edit @blends[r % 2], tempo)
     (last, last_row) = (changes, r)
     odds.learn(outlook.contexts, found.symbols, reader.lanes)
     escapes.add_row(r, found.symbols)

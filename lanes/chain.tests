@@ -4,13 +4,13 @@ import random
 type Ends { writing: Chain = Chain(), reading: Chain = Chain() }
 
 // Checks that the quotes are read back, and that both ends have learned the same things.
-fn Ends.send(edit self, given: [Quote], move: i16) -> (Pace, Size) {
+fn Ends.send(edit self, given: [Quote], move: i16, is_wild: Bool = false) -> (Pace, Size) {
   contracts = given.map(quote => quote.contract)
   @writing.relist(contracts)
   @reading.relist(contracts)
   changes = @writing.changes_to(given) else panic("they were just listed")
   var stream = List<u8>()
-  pace = @writing.write(given, changes, move, edit stream)
+  pace = @writing.write(given, changes, move, edit stream, is_wild)
   @reading.read(stream, pace, move)
   expect @reading.book.quotes == given
   expect @reading == @writing
@@ -25,6 +25,7 @@ fn quotes_of(count: Size, bid_at: fn(Int) -> Int) -> List<Quote> {
 }
 
 test "quotes are read back from every lane, at every pace and scale" {
+  is_wild = each(false, true)
   var rng = random.new(1), ends = Ends {}
   var given = quotes_of(each(1, 63, 131, 2101), i => 1000 + i)
   for scale in [1, 5, 300, 40_000] {
@@ -37,7 +38,7 @@ test "quotes are read back from every lane, at every pace and scale" {
         }
       }
 
-      _ = ends.send(given, i16(rng.between(-9, 9)))
+      _ = ends.send(given, i16(rng.between(-9, 9)), is_wild)
     }
   }
 }
@@ -47,6 +48,16 @@ test "the pace follows the share of quotes that have changed" {
   var ends = Ends {}
   _ = ends.send(quotes_of(60, _ => 5), 0)
   expect ends.send(quotes_of(60, i => 5 + Int(i < changed)), 0).0 == pace
+}
+
+test "only the third format has a wild pace" {
+  var ends = Ends {}, stream = List<u8>(), older = Chain(:second)
+  given = quotes_of(3, _ => 5)
+  ends.writing.relist(given.map(quote => quote.contract))
+  older.relist(ends.writing.book.contracts)
+  changes = ends.writing.changes_to(given) else panic("they were just listed")
+  expect ends.writing.write(given, changes, 0, edit stream, is_wild: true) == :wild
+  expect older.read(stream, :wild, 0) fails InvalidStream {}
 }
 
 test "a snapshot with no changes takes no bytes, and its move isn't lost" {

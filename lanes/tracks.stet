@@ -23,6 +23,34 @@ const least_jump = 16 * one_step
 // An underlying price beyond this is in finer steps than any forecast needs.
 const finest_price = 1 << 20
 
+// How quickly the tracks adapt. Large moves keep changing the sensitivities and the spreads, so the
+// errors are large too, but they're nearly the same from one strike to the next.
+pub data Tempo {
+  memory_bits: MemoryBits,  // The evidence lasts for about 2^memory_bits snapshots.
+  miss_allowance: Miss,     // A miss is only cut down if it's this far beyond the usual.
+
+  // What the newest error and the newest spread count for in a trail's averages, in 2^-15ths.
+  error_weight: i16,
+  spread_weight: i16,
+}
+
+type MemoryBits = u32 where it < 32
+type Miss = u16 where it <= max_miss
+
+pub const steady = Tempo {
+  memory_bits: 7,
+  miss_allowance: 4 * one_step,
+  error_weight: 3 << 12,
+  spread_weight: 0,
+}
+
+pub const quick = Tempo {
+  memory_bits: 2,
+  miss_allowance: max_miss,
+  error_weight: 5 << 12,
+  spread_weight: 2 << 12,
+}
+
 // There's no move unless both snapshots have an underlying price. A large price's move is measured
 // in parts of `finest_price`.
 pub fn move_between(before: Int?, after: Int?) -> i16 {
@@ -129,9 +157,13 @@ pub data Trail {
   latest: Row<i16> = [0; lane_count],   // The other right's. For a put, that's its own call's.
   average: Row<i16> = [0; lane_count],  // A fading average over the lower strikes of its own right.
 
-  // The same two for the row after the next.
+  // A fading average of how much wider those strikes' spreads were than they had been lately.
+  excess: Row<i16> = [0; lane_count],
+
+  // The same three for the row after the next.
   other_latest: Row<i16> = [0; lane_count],
   other_average: Row<i16> = [0; lane_count],
+  other_excess: Row<i16> = [0; lane_count],
 }
 
 // How much of a trail's errors to expect again, in 2^-15ths.
@@ -170,16 +202,18 @@ pub inline fn Tracks.outlook(self, move: i16, trail: Trail, blend: Blend) -> Out
     part.saturating_add(@remainder[k]).saturating_add(corrections[k])
   })
 
+  // A spread should return to its usual one, and widen as its neighbors' have.
+  excess = row(k => @excess[k] -% trail.excess[k])
   forecasts = Forecasts {
     steps: row(k => whole[k] +% (offsets[k] >> fraction_bits)),
-    widening: row(k => (0 -% @excess[k]) >> 8),
+    widening: row(k => (0 -% excess[k]) >> 8),
     error_bits: row(k => bit_widths[min(@usual_miss[k] >> 8, 63)]),
     spread_bits: row(k => small_bit_widths[min(@spread_miss[k] >> 7, 31)]),
   }
 
   Outlook {
     forecasts,
-    contexts: @contexts(forecasts, offsets),
+    contexts: contexts_for(forecasts, offsets, excess),
     fractions: row(k => offsets[k] & (one_step - 1)),
     corrections,
     pending,
@@ -194,9 +228,13 @@ inline fn part_of(value: i16, weight: i16) -> i16 {
 // Sorts each quote by how far its spread is from its usual one, whether it should move by a whole
 // step, and where its forecast falls between two steps. Where cells are wider than a step, their
 // width takes the place of that last one.
-inline fn Tracks.contexts(self, forecasts: Forecasts, offsets: Row<i16>) -> Row<Context> {
+inline fn contexts_for(
+  forecasts: Forecasts,
+  offsets: Row<i16>,
+  excesses: Row<i16>,
+) -> Row<Context> {
   row(k => {
-    excess = @excess[k].abs()
+    excess = excesses[k].abs()
     narrow: u16 = if excess < 48 { 0 } else if excess < 112 { 8 } else { 16 }
     wide: u16 = (if excess < 48 { 24 } else { 26 }) + u16(forecasts.error_bits[k] > 1)
     direction = forecasts.steps[k] >> 15
@@ -212,11 +250,12 @@ pub inline fn Tracks.learn(
   outcomes: Outcomes,
   edit trail: Trail,
   edit blend: Blend,
+  tempo: Tempo,
 ) {
   // A miss far beyond the usual is cut down, so that an odd quote doesn't spoil later forecasts.
   misses = row(k => {
     half_steps = (outcomes.errors[k] <<% 1) +% i16(outcomes.symbols[k] % 2)
-    limit = i16(min(@usual_miss[k] / 2 + 4 * one_step, max_miss))
+    limit = i16(min(@usual_miss[k] / 2 + tempo.miss_allowance, max_miss))
     miss = ((half_steps <<% (fraction_bits - 1)) -% outlook.fractions[k]).clamp(-limit, limit)
     if outcomes.has_moved(k) { miss } else { 0 }
   })
@@ -225,18 +264,18 @@ pub inline fn Tracks.learn(
   nudges = row(k => misses[k].clamp(-max_rounding, max_rounding))
   blend.latest = row(k => nudged(blend.latest[k], trail.latest[k], nudges[k]))
   blend.average = row(k => nudged(blend.average[k], trail.average[k], nudges[k]))
+  excess = row(k => @excess[k].saturating_add(outcomes.widening[k].clamp(-127, 127) << 8))
   trail = Trail {
     latest: row(k => if outcomes.has_moved(k) { errors[k] } else { trail.other_latest[k] }),
     average: trail.other_average,
+    excess: trail.other_excess,
     other_latest: trail.latest,
-    other_average: row(k => {
-      average = trail.average[k]
-      updated = average +% part_of(errors[k].saturating_sub(average), 3 << 12)
-      if outcomes.has_moved(k) { updated } else { average }
-    }),
+    other_average: averaged(trail.average, errors, tempo.error_weight, outcomes),
+    other_excess: averaged(trail.excess, excess, tempo.spread_weight, outcomes),
   }
 
-  @learn_sensitivity(row(k => if outcomes.has_moved(k) { outlook.pending[k] } else { 0 }), errors)
+  moves = row(k => if outcomes.has_moved(k) { outlook.pending[k] } else { 0 })
+  @learn_sensitivity(moves, errors, tempo)
   @pending = row(k => if outcomes.has_moved(k) { 0 } else { outlook.pending[k] })
   @remainder = row(k => {
     missed = @remainder[k].saturating_add(outlook.corrections[k])
@@ -248,7 +287,20 @@ pub inline fn Tracks.learn(
     if outcomes.has_moved(k) { faded } else { @usual_miss[k] }
   })
 
-  @learn_spread(outlook.forecasts, outcomes)
+  @learn_spread(outlook.forecasts, outcomes, excess)
+}
+
+// Takes the newest numbers into fading averages, in the lanes whose quotes have moved.
+inline fn averaged(
+  averages: Row<i16>,
+  newest: Row<i16>,
+  weight: i16,
+  outcomes: Outcomes,
+) -> Row<i16> {
+  row(k => {
+    updated = averages[k] +% part_of(newest[k].saturating_sub(averages[k]), weight)
+    if outcomes.has_moved(k) { updated } else { averages[k] }
+  })
 }
 
 // Moves a weight toward what would have missed by less. No one quote can move it far.
@@ -258,12 +310,13 @@ inline fn nudged(weight: i16, clue: i16, nudge: i16) -> i16 {
 
 // This is least squares that slowly forgets, since a sensitivity changes with the price. Shifts
 // take the place of dividing by the evidence.
-inline fn Tracks.learn_sensitivity(edit self, moves: Row<i16>, errors: Row<i16>) {
+inline fn Tracks.learn_sensitivity(edit self, moves: Row<i16>, errors: Row<i16>, tempo: Tempo) {
   wide_moves = row(k => i32(moves[k]))
   wide_errors = row(k => i32(errors[k]))
   for k in 0..lane_count {
     move = wide_moves[k]
-    evidence = min(@evidence[k] - @evidence[k] / 128, max_evidence) + u32(move * move)
+    faded = @evidence[k] - (@evidence[k] >> tempo.memory_bits)
+    evidence = min(faded, max_evidence) + u32(move * move)
     @evidence[k] = evidence
 
     // The move's square is part of the evidence, so this has at most 16 bits.
@@ -275,7 +328,12 @@ inline fn Tracks.learn_sensitivity(edit self, moves: Row<i16>, errors: Row<i16>)
   }
 }
 
-inline fn Tracks.learn_spread(edit self, forecasts: Forecasts, outcomes: Outcomes) {
+inline fn Tracks.learn_spread(
+  edit self,
+  forecasts: Forecasts,
+  outcomes: Outcomes,
+  excess: Row<i16>,
+) {
   @spread_miss = row(k => {
     surprise = outcomes.widening[k] -% forecasts.widening[k]
     miss = u16.wrap(max(surprise -% 1, 0 -% surprise))
@@ -283,8 +341,5 @@ inline fn Tracks.learn_spread(edit self, forecasts: Forecasts, outcomes: Outcome
     if outcomes.has_moved(k) { faded } else { @spread_miss[k] }
   })
 
-  @excess = row(k => {
-    excess = @excess[k].saturating_add(outcomes.widening[k].clamp(-127, 127) << 8)
-    if outcomes.has_moved(k) { excess - (excess >> 3) } else { @excess[k] }
-  })
+  @excess = row(k => if outcomes.has_moved(k) { excess[k] - (excess[k] >> 3) } else { @excess[k] })
 }

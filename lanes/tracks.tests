@@ -3,7 +3,7 @@ import ../recordings/pins { Pin }
 import ./changes { Changes, symbol_count }
 
 // One lane's contracts. The other lanes get the same changes.
-type Run { tracks: List<Tracks>, blends: [Blend; 2] = [Blend {}; 2] }
+type Run { tracks: List<Tracks>, blends: [Blend; 2] = [Blend {}; 2], tempo: Tempo = steady }
 
 fn run_of(count: Size) -> Run {
   var tracks = Tracks()
@@ -19,7 +19,7 @@ fn Run.show(edit self, move: Int, steps: [Int]) -> List<Int> {
     forecasts.push(outlook.forecasts.steps[0] + Int(outlook.fractions[0] >= one_step / 2))
     change = [i16(steps[i]); lane_count]
     (outcomes, _, _) = outlook.forecasts.to_codes(Changes { bid: change, ask: change })
-    tracks.learn(outlook, outcomes, edit trail, edit @blends[i % 2])
+    tracks.learn(outlook, outcomes, edit trail, edit @blends[i % 2], @tempo)
   }
 
   forecasts
@@ -38,6 +38,33 @@ fn trained_run() -> Run {
 test "each contract learns its own sensitivity" {
   var run = trained_run()
   expect run.show(40, [30, -10]) == [30, -10]
+}
+
+test "at the quick tempo, a sensitivity that has changed is soon learned again" {
+  var slow = trained_run(), fast = Run { ..trained_run(), tempo: quick }
+  for _ in 0..5 {
+    for move in [8, -20, 4, 24, -16] {
+      _ = slow.show(move, [move / 2, -move / 2])
+      _ = fast.show(move, [move / 2, -move / 2])
+    }
+  }
+
+  expect slow.show(40, [20, -20])[0] == 24
+  expect fast.show(40, [20, -20]) == [20, -20]
+}
+
+test "only at the quick tempo is a spread expected to widen as its neighbors' have" {
+  (tempo, expected) = each((steady, 0), (quick, 2))
+  var trail = Trail {}, blend = Blend {}
+  for _ in 0..20 {
+    var tracks = Tracks()
+    outlook = tracks.outlook(0, trail, blend)
+    (outcomes, _, _) = outlook.forecasts.to_codes(Changes { ask: [3; lane_count] })
+    tracks.learn(outlook, outcomes, edit trail, edit blend, tempo)
+  }
+
+  // That's the lower of the two changes that are expected.
+  expect Tracks().outlook(0, trail, blend).forecasts.widening[0] == expected
 }
 
 test "a quote that was stale catches up with every move since" {
@@ -167,7 +194,7 @@ test "what any track forecasts and learns hasn't changed, since it's part of the
     outlook = tracks.outlook(move_between(pin.draw(22), pin.draw(22)), trail, blend)
     symbols = row(_ => u16(pin.below(symbol_count)))
     outcomes = Outcomes { symbols, errors: pin.draw_row(), widening: pin.draw_row() }
-    tracks.learn(outlook, outcomes, edit trail, edit blend)
+    tracks.learn(outlook, outcomes, edit trail, edit blend, steady)
 
     Forecasts { steps, widening, error_bits, spread_bits } = outlook.forecasts
     for k in 0..lane_count {
