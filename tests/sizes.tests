@@ -31,6 +31,16 @@ test "the demo's market takes at most 5 bits a quote when it moves by 1% a snaps
   expect cost(market.snapshots(300), skipped: 0) <= 5.0
 }
 
+fn with_bad_price(take snapshots: List<Snapshot>, at: Size, price: Int) -> List<Snapshot> {
+  snapshots[at].underlying = price
+  snapshots
+}
+
+test "the straight market gets over a bad underlying price in its second snapshot" {
+  snapshots = with_bad_price(straight.snapshots(1), 1, each(0, 1_000_000_000_000))
+  expect cost(snapshots, skipped: 100) <= 0.7
+}
+
 // Draws a market that follows its underlying to the nearest step. Its sensitivities are unrelated,
 // so each contract has to learn its own. The underlying and the steepest contracts each move by up
 // to some number from 2 to 16,384, and the first `calm_count` snapshots move by much less.
