@@ -73,3 +73,37 @@ test "each contract learns its sensitivity, whatever the size of its moves" {
   (seed, calm_count) = (each(0..50), each(0, 50))
   expect cost(linear_market(seed, calm_count + 150, calm_count), calm_count + 100) <= linear_cost
 }
+
+// The snapshot that has the bad price, and what it's given in place of a good one. That may be a
+// little off or absurd, and may come before anything has been learned or long after.
+fn draw_bad_price(edit rng: random.Rng, snapshots: [Snapshot]) -> (Size, Int) {
+  at = [0, 1, 2, rng.below(20), rng.below(60)][rng.below(5)]
+  good = snapshots[at].underlying else panic("these markets have one")
+  slip = rng.between(-(1 << 16), 1 << 16) >> rng.below(14)
+  (at, [0, -good, 100 * good, Int.wrap(rng.next()), good + slip, good + slip][rng.below(6)])
+}
+
+fn drawn_market(edit rng: random.Rng, count: Size) -> List<Snapshot> {
+  seed = rng.below(1_000_000)
+  if rng.chance(0.5) { return linear_market(seed, count) }
+
+  settings = Settings {
+    expiries: 4,
+    strikes: 30,
+    price_shock: [1.0, 5.0, 5.0, 40.0, 300.0][rng.below(5)],
+    volatility_shock: [0.00001, 0.0001, 0.0008][rng.below(3)],
+    refresh_chance: [1.0, 1.0, 0.6, 0.3, 0.1][rng.below(5)],
+  }
+
+  var market = Market(settings, seed)
+  market.snapshots(count)
+}
+
+test "any one bad underlying price costs little once 100 snapshots have passed" {
+  set_time_limit(120s)
+  var rng = random.new(each(0..60))
+  clean = drawn_market(edit rng, 220)
+  (at, price) = draw_bad_price(edit rng, clean)
+  spoiled = with_bad_price(clean, at, price)
+  expect cost(spoiled, at + 100) <= 1.15 * cost(clean, at + 100)
+}
