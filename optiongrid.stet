@@ -4,6 +4,7 @@
 //   1 byte    the flags below
 //   varint    the zigzag code of the underlying price against the last one or 0, if it has one
 //   edits     to the list of contracts, if that has changed (coder/listing.stet)
+//   4 bytes   a limit on each contract's evidence, if it has to learn again (lanes/audit.stet)
 //   the rest  each contract's quote against its forecast (lanes/chain.stet)
 //
 // The encoder writes the third format. A frame with neither format's flag is in the first, whose
@@ -22,6 +23,7 @@ import ./coder/quotes
 import ./coder/serial { Serial }
 import ./coder/track
 import ./coder/zigzag
+import ./lanes/audit { Audit }
 import ./lanes/chain { Chain, Format, Pace }
 import ./lanes/tracks
 import ./lanes/watch { Watch }
@@ -36,6 +38,7 @@ const has_underlying: u8 = 2
 const has_listing: u8 = 4
 const in_third_format: u8 = 8
 const in_second_format: u8 = 16
+const has_evidence_limit: u8 = 16  // That's what the same bit means in the third format.
 const pace_shift = 5  // In those two formats, the top three bits hold the snapshot's Pace.
 const shared_flags = is_key | has_underlying | has_listing
 
@@ -61,10 +64,10 @@ BadFrame is Shown {
   }
 }
 
-pub type Encoder { chain: Chain, watch: Watch, underlying: Int?, checksum: u32? }
+pub type Encoder { chain: Chain, watch: Watch, audit: Audit, underlying: Int?, checksum: u32? }
 
 pub fn Encoder.new() -> Encoder {
-  Encoder { chain: Chain(), watch: Watch(), underlying: none, checksum: none }
+  Encoder { chain: Chain(), watch: Watch(), audit: Audit(), underlying: none, checksum: none }
 }
 
 // Returns the snapshot's frame. Its quotes have to be in the order of `Contract.sort_key`, with no
@@ -101,6 +104,12 @@ pub fn Encoder.encode(edit self, snapshot: Snapshot) -> List<u8> fails OutOfOrde
   }
 
   move = tracks.move_between(@underlying, snapshot.underlying)
+  if @audit.observe(@chain, changes, move) is some(limit) {
+    body[0] |= has_evidence_limit
+    body.put_le32(limit)
+    @chain.relearn(limit)
+  }
+
   @watch.observe(changes, snapshot.quotes.size)
   pace = @chain.write(snapshot.quotes, changes, move, edit body, @watch.is_wild())
   body[0] |= u8(Int(pace)) << pace_shift
@@ -187,6 +196,7 @@ fn History.read_body(edit self, body: [u8]) -> Snapshot {
   if edit @model is :lanes(model) and format == model.format {
     pace = Pace.all.get(flags >> pace_shift) else fail BadFrame.malformed
     if flags & has_listing != 0 { model.relist(listing.read(model.book.contracts, edit input)) }
+    if format == :third and flags & has_evidence_limit != 0 { model.relearn(input.le32()) }
     model.read(input.rest, pace, tracks.move_between(before, underlying))
     return Snapshot { underlying, quotes: model.book.quotes }
   }
@@ -206,7 +216,7 @@ fn History.read_body(edit self, body: [u8]) -> Snapshot {
 // Returns none unless the flags are those of a frame in lanes.
 fn lanes_format(flags: u8) -> Format? {
   if flags & in_third_format != 0 {
-    if flags & in_second_format != 0 { none } else { :third }
+    :third
   } else if flags & in_second_format != 0 {
     :second
   } else {

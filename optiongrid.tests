@@ -183,13 +183,26 @@ test "a malformed frame is refused, and so is the rest until a key frame" {
   expect decoder.decode(frames[0]) == sample()[0]
 }
 
-test "a frame in lanes is malformed with an unknown flag or pace, or the wrong bytes" {
+test "a frame in lanes is malformed with an unknown pace, or the wrong bytes" {
   start = is_key | each(in_second_format, in_third_format)
   still = start | u8(Int(Pace.still)) << pace_shift
   var decoder = Decoder()
   expect decoder.decode(sealed([still])) == Snapshot {}
-  body: [u8] = each([still | 24], [start | 6 << pace_shift], [still, 0], [start], [start, 0x80, 0])
+  body: [u8] = each(
+    [start | 6 << pace_shift],
+    [start | 7 << pace_shift],
+    [still, 0],
+    [start],
+    [start, 0x80, 0],
+  )
   expect decoder.decode(sealed(body)) fails :malformed
+}
+
+test "a frame that says it has an evidence limit has to have one" {
+  flags = is_key | in_third_format | has_evidence_limit | u8(Int(Pace.still)) << pace_shift
+  var decoder = Decoder()
+  expect decoder.decode(sealed([flags, 1, 2, 3, 4])) == Snapshot {}
+  expect decoder.decode(sealed([flags, 1, 2, 3][..each(1..=4)])) fails :malformed
 }
 
 test "the format can only change at a key frame" {

@@ -12,9 +12,9 @@ import ./changes { Changes }
 import ./escapes { Escapes }
 import ./layout
 import ./odds { Odds }
-import ./rows { group_count }
+import ./rows { Lane, group_count }
 import ./streams { Codes, InvalidStream }
-import ./tracks { Blend, Tempo, Trail }
+import ./tracks { Blend, Tempo, Track, Trail }
 
 // How many of a snapshot's quotes have changed. Each pace has its own odds, so that a market can
 // turn busy or quiet without the coder having to learn it again. A wild market is one whose quotes
@@ -63,6 +63,21 @@ pub fn Chain.relist(edit self, take contracts: List<Contract>) {
   proved require is_ordered(contracts)
 
   @book.relist(contracts)
+}
+
+// Lets the tracks get away from wrong sensitivities. The odds have grown used to those, so they
+// start again.
+pub fn Chain.relearn(edit self, evidence_limit: u32) {
+  for edit tracks in @book.tracks { tracks.limit_evidence(evidence_limit) }
+  @odds = [Odds(); pace_count]
+}
+
+// A track as the next snapshot will find it, if that has this move.
+pub fn Chain.track_after(self, move: i16, row: Size, lane: Lane) -> Track {
+  require row < @book.tracks.size
+
+  track = @book.tracks[row].get(lane)
+  Track { ..track, pending: track.pending.saturating_add(@held_move.saturating_add(move)) }
 }
 
 // Returns none unless the quotes are for just the contracts that are listed.

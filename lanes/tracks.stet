@@ -9,7 +9,7 @@ import ./rows { Lane, Row, lane_count, row }
 
 // Errors and forecasts are in 32nds of a price step.
 pub const fraction_bits = 5
-const one_step = 1 << fraction_bits
+pub const one_step = 1 << fraction_bits
 
 const sensitivity_bits = 16
 const unit_sensitivity = 1 << sensitivity_bits
@@ -18,7 +18,7 @@ const max_rounding = 3 * one_step / 4  // Any more of a miss isn't down to round
 const max_evidence = 1 << 31
 
 // A quote whose midpoint was nearer than this to its forecast has escaped for its spread.
-const least_jump = 16 * one_step
+const least_jump = 32 * one_step
 
 // An underlying price beyond this is in finer steps than any forecast needs.
 const finest_price = 1 << 20
@@ -94,7 +94,8 @@ pub fn Track.caught_up(self) -> Track { Track { ..self, pending: 0, remainder: 0
 
 // The track after an escape that has moved its midpoint by this many half steps. One escape may be
 // an odd quote, so each only wears the evidence down. Once the move outweighs what's left, the
-// sensitivity starts again from this change alone.
+// sensitivity starts again from this change alone. That adds no evidence, since the move may be
+// false.
 pub fn Track.after_jump(self, half_steps: Int) -> Track {
   track = @caught_up()
   error = i128(half_steps) * (one_step / 2) - @drift()
@@ -103,12 +104,12 @@ pub fn Track.after_jump(self, half_steps: Int) -> Track {
 
   // It takes more escapes to believe that a contract is far steeper than it seemed.
   is_plausible = (Int(sensitivity) - @sensitivity).abs() <= unit_sensitivity + @sensitivity.abs()
-  weight = u32(Int(@pending) * @pending)
-  left = u32(Int(@evidence) * 3 / 4)
-  if left > (if is_plausible { weight } else { weight / 16 }) {
-    Track { ..track, evidence: left }
-  } else {
-    Track { ..track, sensitivity, evidence: weight }
+  weight = Int(@pending) * @pending / if is_plausible { 1 } else { 16 }
+  evidence = u32(Int(@evidence) * 3 / 4)
+  Track {
+    ..track,
+    evidence,
+    sensitivity: if evidence <= weight { sensitivity } else { @sensitivity },
   }
 }
 
@@ -149,6 +150,11 @@ pub inline fn Tracks.set(edit self, k: Lane, track: Track) {
   @usual_miss[k] = track.usual_miss
   @excess[k] = track.excess
   @spread_miss[k] = track.spread_miss
+}
+
+// The sensitivities stay, but later moves will count for more against them.
+pub fn Tracks.limit_evidence(edit self, limit: u32) {
+  @evidence = row(k => min(@evidence[k], limit))
 }
 
 // Each lane goes through its contracts in order, so its rows are calls and puts in turn. These are

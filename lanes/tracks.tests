@@ -88,8 +88,8 @@ fn Track.jumped(self, move: Int, steps: Int) -> Track {
 }
 
 test "a contract with no evidence learns its sensitivity from one escape" {
-  expect Track {}.jumped(-8000, -6000) == Track { sensitivity: 3 << 14, evidence: 64_000_000 }
-  expect Track {}.jumped(10, -5000) == Track { sensitivity: -500 << 16, evidence: 100 }
+  expect Track {}.jumped(-8000, -6000) == Track { sensitivity: 3 << 14 }
+  expect Track {}.jumped(10, -5000) == Track { sensitivity: -500 << 16 }
 }
 
 test "an odd quote's two escapes leave a sensitivity alone, but a long run of them doesn't" {

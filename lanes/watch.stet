@@ -1,5 +1,5 @@
-// Watches the market for the encoder, and chooses how the tracks should learn. Each frame says what
-// was chosen, so none of this is part of the format.
+// Decides, for the encoder, when a market is wild. Each frame has its pace, so none of this is part
+// of the format.
 
 import masks
 import ./changes { Changes, out_of_range }

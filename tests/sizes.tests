@@ -65,8 +65,8 @@ fn linear_market(seed: Int, count: Size, calm_count: Size = 0) -> List<Snapshot>
   })
 }
 
-// About one bit is for rounding, and most of another is for the frames of so small a grid.
-const linear_cost = 2.5
+// Half a bit is for the frames of so small a grid, and the rest is for rounding.
+const linear_cost = 1.6
 
 test "each contract learns its sensitivity, whatever the size of its moves" {
   set_time_limit(120s)
@@ -97,6 +97,17 @@ fn drawn_market(edit rng: random.Rng, count: Size) -> List<Snapshot> {
 
   var market = Market(settings, seed)
   market.snapshots(count)
+}
+
+test "a bad price is got over even if the contracts that the encoder samples aren't quoted" {
+  var clean = straight.snapshots(1)
+  for edit snapshot in clean {
+    for i, edit quote in snapshot.quotes {
+      if i % 31 == 0 { (quote.bid, quote.ask) = (none, none) }
+    }
+  }
+
+  expect cost(with_bad_price(clean, 1, 0), skipped: 100) <= 1.15 * cost(clean, skipped: 100)
 }
 
 test "any one bad underlying price costs little once 100 snapshots have passed" {
