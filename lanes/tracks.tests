@@ -180,6 +180,7 @@ fn Pin.add_track(edit self, track: Track) {
 }
 
 test "what any track forecasts and learns hasn't changed, since it's part of the format" {
+  (tempo, expected) = each((steady, 2_874_899_682), (quick, 2_787_693_072))
   var pin = Pin()
   for _ in 0..300 {
     var tracks = Tracks(), blend = Blend { latest: pin.draw_row(), average: pin.draw_row() }
@@ -194,7 +195,7 @@ test "what any track forecasts and learns hasn't changed, since it's part of the
     outlook = tracks.outlook(move_between(pin.draw(22), pin.draw(22)), trail, blend)
     symbols = row(_ => u16(pin.below(symbol_count)))
     outcomes = Outcomes { symbols, errors: pin.draw_row(), widening: pin.draw_row() }
-    tracks.learn(outlook, outcomes, edit trail, edit blend, steady)
+    tracks.learn(outlook, outcomes, edit trail, edit blend, tempo)
 
     Forecasts { steps, widening, error_bits, spread_bits } = outlook.forecasts
     for k in 0..lane_count {
@@ -206,5 +207,25 @@ test "what any track forecasts and learns hasn't changed, since it's part of the
     }
   }
 
-  expect pin.checksum == 2_874_899_682
+  expect pin.checksum == expected
+}
+
+test "nor has what a trail makes of its spreads, or what any track learns from an escape" {
+  var pin = Pin()
+  for _ in 0..300 {
+    var tracks = Tracks(), blend = Blend {}
+    var trail = Trail { excess: pin.draw_row(), other_excess: pin.draw_row() }
+    for k in 0..lane_count { tracks.set(k, pin.draw_track()) }
+    outlook = tracks.outlook(0, trail, blend)
+    symbols = row(_ => u16(pin.below(symbol_count)))
+    outcomes = Outcomes { symbols, errors: pin.draw_row(), widening: pin.draw_row() }
+    tracks.learn(outlook, outcomes, edit trail, edit blend, quick)
+    for k in 0..lane_count {
+      pin.add([outlook.forecasts.widening[k], outlook.contexts[k]])
+      pin.add([trail.excess[k], trail.other_excess[k]])
+      pin.add_track(pin.draw_track().after_jump(pin.draw(20)))
+    }
+  }
+
+  expect pin.checksum == 2_954_710_082
 }

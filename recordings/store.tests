@@ -5,6 +5,7 @@ import ./second { second_frames }
 // Each folder was written by the package as it was when that format was its newest.
 const first_format = embed "first/"
 const second_format = embed "lanes/"
+const third_format = embed "third/"
 
 fn stored(files: [(Str, [u8])], market: Market) -> List<u8> {
   file = files.first_where(((name, _)) => name == market.file_name()) else panic("it was stored")
@@ -13,12 +14,12 @@ fn stored(files: [(Str, [u8])], market: Market) -> List<u8> {
 
 // If this fails, users' recordings would be refused or give wrong prices. Don't store these again.
 // Undo the change, or give it a new flag in the frame.
-test "recordings that were stored in either format are still read" {
+test "recordings that were stored in any format are still read" {
   market = each(markets)
-  recording = if each(false, true) {
-    stored(first_format, market)
-  } else {
-    stored(second_format, market)
+  recording = match each(1..=3) {
+    1 => stored(first_format, market)
+    2 => stored(second_format, market)
+    else => stored(third_format, market)
   }
 
   var decoder = Decoder()
@@ -45,4 +46,17 @@ test "the second format's forecasts still give the same bytes for many other mar
   }
 
   expect checksum == 52_612_132
+}
+
+// A change to lanes/audit.stet or lanes/watch.stet also changes these bytes, but not the format. So
+// after a change to just those, this checksum may be replaced.
+test "the encoder still writes the same bytes in the third format" {
+  set_time_limit(120s)
+  var checksum: u32 = 0
+  for market in markets { checksum = crc.crc32c(checksum, record(market.snapshots())) }
+  for seed in 1000..1300 {
+    checksum = crc.crc32c(checksum, record(drawn.snapshots(seed, 1 + seed % 8, 50)))
+  }
+
+  expect checksum == 2_383_497_674
 }
