@@ -11,6 +11,8 @@ There are none.
 5. No bytes and no prices crash my program, and a small frame can't fill its memory.
 6. A snapshot that's refused doesn't spoil the recording.
 7. Decoding delivers millions of quotes a second.
+8. When I save a damaged recording, the frames that are kept and the stretches that are skipped make up all of it, each byte once. Unless a frame was forged, a new decoder turns those frames into the snapshots that they were made from.
+9. Saving never fails, and takes seconds at most on 10 MB of anything.
 
 ## Other rules
 - A listed contract with no bid and no ask keeps what was learned about it. One that's left out of a snapshot has expired, and is new if it comes back.
@@ -22,3 +24,4 @@ There are none.
 - One bad underlying price is stored as it was given, and costs little once 100 snapshots have passed.
 - Snapshots have no time. A caller that needs one keeps it beside the frame.
 - The encoder may write different bytes or a new format, and older readers may refuse those. But recordings have to stay readable, so any change to the forecasts needs a new flag in the frame. A decoder refuses a flag that it doesn't know, and a change of format anywhere but at a key frame.
+- `salvage_frames` skips a frame whose body is empty or begins with four bytes of 0xff, even if its size and checksum are good. No encoder writes one, and repeated or erased bytes can make one by accident, which would break rule 8.

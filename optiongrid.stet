@@ -17,6 +17,7 @@ must not panic
 
 import cursor
 import leb128
+import ./coder/checksums { Checksums }
 import ./coder/framing
 import ./coder/listing
 import ./coder/quotes
@@ -238,6 +239,49 @@ pub fn split_frames(recording: [u8]) -> List<[u8]> fails BadFrame {
 
   frames
 }
+
+// The bytes of a recording from `start` up to `end`, which isn't included.
+pub data Stretch { start: Size, end: Size }
+
+// Both lists are in order, and together they have each byte of the recording once.
+pub data Salvage { frames: List<[u8]>, skipped: List<Stretch> }
+
+// Saves what it can of a recording that may be cut short or damaged, without decoding it. It keeps
+// each sound key frame, and the sound frames that follow on from it. At anything else it skips to
+// the next sound key frame, at whatever byte that begins.
+pub fn salvage_frames(recording: [u8]) -> Salvage {
+  checksums = Checksums(recording)
+  var frames = List<[u8]>(), skipped = List<Stretch>()
+  var at: Size = 0, kept_end: Size = 0, last: u32? = none
+  while at < recording.size {
+    if sound_frame_at(checksums, at, last) is some((end, checksum)) {
+      if kept_end < at { skipped.push(Stretch { start: kept_end, end: at }) }
+      frames.push(recording[at..end])
+      (at, kept_end, last) = (end, end, checksum)
+    } else {
+      (at, last) = (at + 1, none)
+    }
+  }
+
+  if kept_end < at { skipped.push(Stretch { start: kept_end, end: at }) }
+  Salvage { frames, skipped }
+}
+
+// Returns the end and the checksum of the frame that begins here, if it's a sound key frame or
+// follows the frame whose checksum was `last`.
+fn sound_frame_at(checksums: Checksums, at: Size, last: u32?) -> (Size, u32)? {
+  require at <= checksums.bytes.size
+
+  end = at + try frame_size(checksums.bytes[at..])
+  frame = try framing.read(checksums.bytes[at..end])
+  if is_accident(frame.body) { return none }
+  previous = if has_key_flag(frame.body) { 0 } else { try last }
+  if frame.follows_in(checksums, end, previous) { (end, frame.checksum) } else { none }
+}
+
+// No encoder writes these bodies, and damage can easily give them a good checksum. An empty one's
+// is the last frame's. Four bytes of 0xff, which is what erased flash holds, are their own.
+fn is_accident(body: [u8]) -> Bool { body.is_empty() or body.le32(0) == u32.max_value() }
 
 // Whether the bytes are an undamaged frame that any decoder can start from.
 pub fn is_key_frame(bytes: [u8]) -> Bool {

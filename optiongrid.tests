@@ -249,6 +249,14 @@ test "frames that are stored end to end can be split again" {
   expect frame_size(recording) == frames[0].size
 }
 
+test "a recording in any format can be saved, even if it changes format" {
+  frames = sample_in_each_format().flat_map(recording => recording)
+  recording = concat([[0xff], frames.flat_map(frame => frame)])
+  saved = salvage_frames(recording)
+  expect saved.frames.map(frame => copy frame) == frames
+  expect saved.skipped == [Stretch { start: 0, end: 1 }]
+}
+
 fn pinned_snapshots() -> List<Snapshot> {
   var rng = random.new(7), price = 10_000, snapshots = List<Snapshot>()
   for round in 0..200 {

@@ -8,6 +8,7 @@
 
 import crc
 import leb128
+import ./checksums { Checksums }
 
 const checksum_size = 4
 
@@ -44,6 +45,15 @@ pub fn read(bytes: [u8]) -> Frame? {
 }
 
 pub fn Frame.follows(self, previous: u32) -> Bool { crc.crc32c(previous, @body) == @checksum }
+
+// The same as `follows`, for a frame that ends at `end` in the recording that the checksums are of.
+// It takes no longer for a large frame.
+pub fn Frame.follows_in(self, checksums: Checksums, end: Size, previous: u32) -> Bool {
+  require @body.size + checksum_size <= end <= checksums.bytes.size
+
+  body_end = end - checksum_size
+  checksums.between(previous, body_end - @body.size, body_end) == @checksum
+}
 
 fn find_body(bytes: [u8]) -> (Size, Size)? {
   claim if result is some((start, end)) { start <= end <= bytes.size - checksum_size }

@@ -1,0 +1,64 @@
+// Fails unless a recording is soon found after 10 MB of the worst bytes. test/salvage.sh runs it in
+// an optimized build. A search that worked out each checksum in full would take hours.
+
+import optiongrid { Encoder, Snapshot, Stretch }
+import random
+import ./straight
+
+const junk_size = 10_000_000
+const time_limit = 10s
+
+fn main() -> u8 {
+  var rng = random.new(1)
+  small_key_frame = record([Snapshot {}])[0]
+  results = [
+    is_saved("random bytes", List.filled_by(junk_size, _ => u8.wrap(rng.next()))),
+    is_saved("zeros", repeated([0])),
+    is_saved("sizes that never end", repeated([0xff])),
+    is_saved("a key frame of 255 or 1 bytes at each byte", repeated([0xff, 1])),
+    is_saved("a key frame of up to 2 MB at each byte", repeated([0xff, 0xff, 0x7f])),
+    is_saved("a key frame of up to 4 MB at each byte", repeated([0xff, 0xff, 0xff, 1])),
+    is_saved_between(small_key_frame),
+  ]
+
+  if results.has(false) { 1 } else { 0 }
+}
+
+fn repeated(pattern: [u8]) -> List<u8> { List.filled_by(junk_size, i => pattern[i % pattern.size]) }
+
+fn record(snapshots: [Snapshot]) -> List<List<u8>> {
+  var encoder = Encoder(), frames = List<List<u8>>()
+  for i, snapshot in snapshots {
+    if i % 10 == 0 { encoder.restart() }
+    frames.push(encoder.encode(snapshot))
+  }
+
+  frames
+}
+
+fn is_saved(name: Str, junk: [u8]) -> Bool {
+  frames = record(straight.snapshots(1, 30))
+  recording = concat([junk, frames.flat_map(frame => frame)])
+  start = Clock.monotonic()
+  saved = optiongrid.salvage_frames(recording)
+  is_in_time(name, Clock.monotonic() - start)
+    and saved.frames.map(frame => copy frame) == frames
+    and saved.skipped == [Stretch { start: 0, end: junk_size }]
+}
+
+// Each key frame is followed by the start of a frame of 2 MB, which might have followed on from it.
+fn is_saved_between(key_frame: [u8]) -> Bool {
+  pattern = concat([key_frame, [0xff, 0xff, 0x7f, 0]])
+  count = junk_size / pattern.size
+  recording = copy repeated(pattern)[..count * pattern.size]
+  start = Clock.monotonic()
+  saved = optiongrid.salvage_frames(recording)
+  is_in_time("small key frames between false sizes", Clock.monotonic() - start)
+    and saved.frames.size == count
+    and saved.skipped.size == count
+}
+
+fn is_in_time(name: Str, time: Duration) -> Bool {
+  Console.print("{name}: searched in {time.ms()} ms, and has {time_limit}")
+  time <= time_limit
+}

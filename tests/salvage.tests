@@ -1,0 +1,169 @@
+import crc
+import leb128
+import optiongrid { Decoder, Encoder, Snapshot, Stretch, salvage_frames }
+import random
+import ../demo/straight
+import ../recordings/drawn
+
+fn frames_of(snapshots: [Snapshot], key_frame_period: Int) -> List<List<u8>> {
+  var encoder = Encoder(), frames = List<List<u8>>()
+  for i, snapshot in snapshots {
+    if i % key_frame_period == 0 { encoder.restart() }
+    frames.push(encoder.encode(snapshot))
+  }
+
+  frames
+}
+
+// Its key frames are at 0, 10 and 20.
+fn thirty_frames() -> List<List<u8>> { frames_of(straight.snapshots(1, 30), 10) }
+
+fn joined(frames: [List<u8>]) -> List<u8> { frames.flat_map(frame => frame) }
+
+fn start_of(frames: [List<u8>], at: Size) -> Size { joined(frames[..at]).size }
+
+type Saved = (List<List<u8>>, List<(Int, Int)>)
+
+fn saved(recording: [u8]) -> Saved {
+  salvage = salvage_frames(recording)
+  (salvage.frames.map(frame => copy frame), salvage.skipped.map(gap => (gap.start, gap.end)))
+}
+
+fn replayed(frames: [List<u8>]) -> List<Snapshot> {
+  var decoder = Decoder()
+  frames.map(frame => decoder.decode(frame))
+}
+
+test "a whole recording gives all its frames" {
+  frames = thirty_frames()
+  expect saved(joined(frames)) == (frames, [])
+}
+
+test "no bytes give nothing" { expect saved([]) == ([], []) }
+
+test "a recording that has lost its last byte loses only its last frame" {
+  frames = thirty_frames()
+  end = start_of(frames, 30) - 1
+  expect saved(joined(frames)[..end]) == (copy frames[..29], [(start_of(frames, 29), end)])
+}
+
+test "a flipped bit in a frame's size loses the frames up to the next key frame" {
+  (frames, snapshots) = (thirty_frames(), straight.snapshots(1, 30))
+  var recording = joined(frames)
+  recording[start_of(frames, 13)] ^= u8(1) << each(0..8)
+  (kept, skipped) = saved(recording)
+  expect kept == frames[..13] + frames[20..]
+  expect skipped == [(start_of(frames, 13), start_of(frames, 20))]
+  expect replayed(kept) == snapshots[..13] + snapshots[20..]
+}
+
+test "a recording that has lost its first bytes starts at its second key frame" {
+  frames = thirty_frames()
+  expect saved(joined(frames)[3..]) == (copy frames[10..], [(0, start_of(frames, 10) - 3)])
+}
+
+test "a repeated frame is skipped, with all up to the next key frame" {
+  frames = thirty_frames()
+  stored = frames[..5] + frames[4..]
+  expect saved(joined(stored))
+    == (frames[..5] + frames[10..], [(start_of(stored, 5), start_of(stored, 11))])
+}
+
+test "a repeated or late key frame is kept" {
+  frames = thirty_frames()
+  stored = frames[10..11] + frames[10..15] + frames[..3]
+  expect saved(joined(stored)) == (stored, [])
+}
+
+test "after stray bytes, even the frame that would have come next is skipped" {
+  frames = thirty_frames()
+  recording = concat([joined(frames[..5]), [0], joined(frames[5..])])
+  expect saved(recording)
+    == (frames[..5] + frames[10..], [(start_of(frames, 5), start_of(frames, 10) + 1)])
+}
+
+test "a zero and a repeat of the last checksum don't pass for a frame" {
+  first = thirty_frames()[0]
+  recording = concat([first, [0], first.last_items(4)])
+  expect saved(recording) == ([first], [(first.size, first.size + 5)])
+}
+
+test "nor does a 4 that's followed by erased bytes, though its checksum is good" {
+  first = thirty_frames()[0]
+  recording = concat([first, [4], List.filled(8, u8(0xff))])
+  expect optiongrid.is_key_frame(recording[first.size..])
+  expect saved(recording) == ([first], [(first.size, first.size + 9)])
+}
+
+// The plain version follows the rule's words, and works out each checksum in full.
+fn plainly_saved(recording: [u8]) -> Saved {
+  var frames = List<List<u8>>(), skipped = List<(Int, Int)>(), at = 0
+  while at < recording.size {
+    start = at
+    while at < recording.size and plain_frame(recording[at..], none) is none { at += 1 }
+    if at > start { skipped.push((start, at)) }
+
+    var last: u32? = none
+    while plain_frame(recording[at..], last) is some(frame) {
+      frames.push(frame)
+      at += frame.size
+      last = frame.le32(frame.size - 4)
+    }
+  }
+
+  (frames, skipped)
+}
+
+fn plain_frame(bytes: [u8], last: u32?) -> List<u8>? {
+  var start = 0
+  size = try leb128.read(bytes, edit start)
+  if size == 0 or size > u64(bytes.size) { return none }
+  end = start + Int(size)
+  checksum = try bytes.le32(end)
+  if bytes[start..end].starts_with([0xff, 0xff, 0xff, 0xff]) { return none }
+  previous = if bytes[start] % 2 == 1 { 0 } else { try last }
+  if crc.crc32c(previous, bytes[start..end]) == checksum { copy bytes[..end + 4] } else { none }
+}
+
+type Damage = flip | erase | cut_out | insert_noise | repeat | cut_short
+
+// Half of the places are between frames, as they were before any damage.
+fn draw_place(edit rng: random.Rng, frames: [List<u8>], size: Size) -> Size {
+  min(
+    if rng.chance(0.5) { start_of(frames, rng.below(frames.size)) } else { rng.below(size + 1) },
+    size,
+  )
+}
+
+test "any damage gives what the plain version does, and frames that decode to their own snapshots" (
+  seed: Int,
+  damage: List<Damage>,
+) {
+  var rng = random.new(seed)
+  snapshots = drawn.snapshots(seed, rng.between(1, 40), 12)
+  frames = frames_of(snapshots, rng.between(1, 5))
+  var recording = joined(frames)
+  for kind in damage.first_items(6) {
+    a = draw_place(edit rng, frames, recording.size)
+    b = draw_place(edit rng, frames, recording.size)
+    (start, end) = (min(a, b), max(a, b))
+    noise = List.filled_by(rng.below(20), _ => u8.wrap(rng.next()))
+    match kind {
+      :flip => if a < recording.size { recording[a] ^= u8(1) << rng.below(8) }
+      :erase => recording[start..end].fill(if rng.chance(0.5) { 0 } else { 0xff })
+      :cut_out => recording.remove_range(start, end)
+      :insert_noise => recording = concat([recording[..a], noise, recording[a..]])
+      :repeat => recording = concat([recording[..end], recording[start..]])
+      :cut_short => recording.truncate(end)
+    }
+  }
+
+  (kept, skipped) = saved(recording)
+  expect (kept, skipped) == plainly_saved(recording)
+  originals = List.filled_by(frames.size, i => (frames[i], snapshots[i]))
+  for i, snapshot in replayed(kept) { expect originals.has((kept[i], snapshot)) }
+}
+
+test "any bytes give what the plain version does" (bytes: List<u8>) {
+  expect saved(bytes) == plainly_saved(bytes)
+}
