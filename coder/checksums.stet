@@ -5,70 +5,124 @@
 // how many bytes there were. So a run's CRC follows from those of all that's before each of its
 // ends.
 
+part proofs/checksums
+
 import crc
 
 // A CRC is kept for each block of this many bytes, and all before it.
 const block_size = 32
 
 // What `size` more bytes do to a difference, by each of that difference's own four bytes.
-type Leap { size: Int, parts: [[u32; 256]; 4] }
+type Leap { size: Size, parts: [[u32; 256]; 4] } where size >= 1
+  claim every place in 0..4 {
+    every byte in 0..256 { @parts[place][byte] == carried(in_place(byte, place), @size) }
+  }
 
 pub type Checksums {
   pub readonly bytes: [u8],
   marks: List<u32>,
   leaps: List<Leap>,  // Their sizes are 1, 2, 4 and so on.
-}
+} where marks.size == bytes.size / block_size + 1
+  claim every i, mark in @marks { mark == crc.crc32c_of(0, @bytes[..i * block_size]) }
 
 pub fn Checksums.new(bytes: [u8]) -> Checksums {
+  claim result.bytes == bytes
+
   var marks: List<u32> = [0]
   for i in 0..bytes.size / block_size {
+    invariant marks.size == i + 1
+    invariant every k, mark in marks { mark == crc.crc32c_of(0, bytes[..k * block_size]) }
+
+    proof checksum_runs_on(bytes, i * block_size, (i + 1) * block_size)
     marks.push(crc.crc32c(marks[i], bytes[i * block_size..(i + 1) * block_size]))
   }
 
-  var leap = Leap.of(1, difference => crc.crc32c(difference, [0]) ^ crc.crc32c(0, [0]))
-  var leaps: List<Leap> = [leap]
-  while leap.size <= bytes.size / 2 {
-    leap = Leap.of(2 * leap.size, difference => leap.apply(leap.apply(difference)))
-    leaps.push(leap)
+  var leaps = List<Leap>(), size = 1
+  while size <= bytes.size {
+    invariant size >= 1
+    decreases 2 * bytes.size - size
+
+    leaps.push(Leap(size, leaps))
+    size *= 2
   }
 
   Checksums { bytes, marks, leaps }
 }
 
-// The same as `crc.crc32c(previous, bytes[start..end])`.
 pub fn Checksums.between(self, previous: u32, start: Size, end: Size) -> u32 {
   require start <= end <= @bytes.size
 
+  claim result == crc.crc32c_of(previous, @bytes[start..end])
+
   if end - start <= 8 * block_size { return crc.crc32c(previous, @bytes[start..end]) }
 
-  var difference = previous ^ @before(start), left = end - start
-  for leap in reverse @leaps {
-    while left >= leap.size {
-      difference = leap.apply(difference)
-      left -= leap.size
-    }
-  }
-
-  @before(end) ^ difference
+  proof checksum_runs_on(@bytes, start, end)
+  proof checksums_differ(previous, crc.crc32c_of(0, @bytes[..start]), @bytes[start..end])
+  @before(end) ^ carry(@leaps, previous ^ @before(start), end - start)
 }
 
 fn Checksums.before(self, end: Size) -> u32 {
   require end <= @bytes.size
 
+  claim result == crc.crc32c_of(0, @bytes[..end])
+
   block = end / block_size
+  proof checksum_runs_on(@bytes, block * block_size, end)
   crc.crc32c(@marks[block], @bytes[block * block_size..end])
 }
 
-fn Leap.of(size: Int, effect: fn(u32) -> u32) -> Leap {
+// Carries a difference past `size` bytes, by the longest leaps that fit.
+fn carry(leaps: [Leap], difference: u32, size: Size) -> u32 {
+  claim result == carried(difference, size)
+
+  var so_far = difference, done: Size = 0
+  for leap in reverse leaps {
+    invariant done <= size and so_far == carried(difference, done)
+
+    while size - done >= leap.size {
+      invariant done <= size and so_far == carried(difference, done)
+      decreases size - done
+
+      proof carries_add_up(difference, done, leap.size)
+      so_far = leap.apply(so_far)
+      done += leap.size
+    }
+  }
+
+  // Bytes are only left while the first leap is being made.
+  for at in done..size {
+    invariant so_far == carried(difference, at)
+
+    proof carries_add_up(difference, at, 1)
+    proof checksums_differ(so_far, 0, [0])
+    so_far = crc.crc32c(so_far, [0]) ^ crc.crc32c(0, [0])
+  }
+
+  so_far
+}
+
+fn Leap.new(size: Size, shorter: [Leap]) -> Leap {
+  require size >= 1
+
   var parts = [[u32(0); 256]; 4]
   for place in 0..4 {
-    for byte in 0..256 { parts[place][byte] = effect(u32(byte) << (8 * place)) }
+    for byte in 0..256 {
+      parts[place][byte] = carry(shorter, in_place(byte, place), size)
+    }
   }
 
   Leap { size, parts }
 }
 
+fn in_place(byte: Int, place: Int) -> u32 {
+  require 0 <= byte < 256, 0 <= place < 4
+
+  u32(byte) << (8 * place)
+}
+
 fn Leap.apply(self, difference: u32) -> u32 {
+  claim result == carried(difference, @size) by { carried_by_bytes(difference, @size) }
+
   @parts[0][difference % 256]
     ^ @parts[1][(difference >> 8) % 256]
     ^ @parts[2][(difference >> 16) % 256]
