@@ -12,6 +12,8 @@
 
 pub module
 
+part proofs/salvage
+
 // No bytes and no prices may crash the caller, here or in the modules that this imports.
 must not panic
 
@@ -250,10 +252,34 @@ pub data Salvage { frames: List<[u8]>, skipped: List<Stretch> }
 // each sound key frame, and the sound frames that follow on from it. At anything else it skips to
 // the next sound key frame, at whatever byte that begins.
 pub fn salvage_frames(recording: [u8]) -> Salvage {
+  claim terminates
+
+  // The stretches are in order, and are never empty or touching. The frames are all the rest.
+  claim are_apart(result.skipped, recording.size + 1)
+  claim result.frames.flat_map(frame => frame) == without(recording, result.skipped, recording.size)
+
+  // A new decoder that's given the frames in order finds each one's checksum good.
+  claim follow_on(result.frames)
+
+  // Nothing is skipped that could have been kept, and only a key frame ends a stretch early.
+  claim every stretch in result.skipped { is_lost(recording, stretch) }
+
   checksums = Checksums(recording)
   var frames = List<[u8]>(), skipped = List<Stretch>()
   var at: Size = 0, kept_end: Size = 0, last: u32? = none
   while at < recording.size {
+    invariant kept_end <= at <= recording.size and are_apart(skipped, kept_end)
+    invariant frames.flat_map(frame => frame) == without(recording, skipped, kept_end)
+    invariant follow_on(frames)
+    invariant if last is not none {
+      frames.size > 0 and last == checksum_of(frames[frames.size - 1])
+    }
+
+    invariant every stretch in skipped { is_lost(recording, stretch) }
+    invariant last == if at == kept_end { checksum_before(recording, at) } else { none }
+    invariant if kept_end < at { has_nothing_sound(recording, kept_end, at) }
+    decreases recording.size - at
+
     if sound_frame_at(checksums, at, last) is some((end, checksum)) {
       if kept_end < at { skipped.push(Stretch { start: kept_end, end: at }) }
       frames.push(recording[at..end])
@@ -271,6 +297,14 @@ pub fn salvage_frames(recording: [u8]) -> Salvage {
 // follows the frame whose checksum was `last`.
 fn sound_frame_at(checksums: Checksums, at: Size, last: u32?) -> (Size, u32)? {
   require at <= checksums.bytes.size
+
+  claim (result is not none) == is_sound_at(checksums.bytes, at, last)
+  claim if result is some((end, checksum)) {
+    at < end <= checksums.bytes.size
+      and can_follow(checksums.bytes[at..end], last)
+      and checksum_of(checksums.bytes[at..end]) == checksum
+      and checksum_before(checksums.bytes, end) == checksum
+  }
 
   end = at + try frame_size(checksums.bytes[at..])
   frame = try framing.read(checksums.bytes[at..end])

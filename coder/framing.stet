@@ -50,6 +50,9 @@ pub fn Frame.follows(self, previous: u32) -> Bool { crc.crc32c(previous, @body) 
 // It takes no longer for a large frame.
 pub fn Frame.follows_in(self, checksums: Checksums, end: Size, previous: u32) -> Bool {
   require @body.size + checksum_size <= end <= checksums.bytes.size
+  proved require @body == checksums.bytes[end - checksum_size - @body.size..end - checksum_size]
+
+  claim result == @follows(previous)
 
   body_end = end - checksum_size
   checksums.between(previous, body_end - @body.size, body_end) == @checksum
