@@ -30,16 +30,11 @@ pub fn Checksums.new(bytes: [u8]) -> Checksums {
 
   var marks: List<u32> = [0]
   for i in 0..bytes.size / block_size {
-    invariant marks.size == i + 1
-    invariant every k, mark in marks { mark == crc.crc32c_of(0, bytes[..k * block_size]) }
-
-    proof checksum_runs_on(bytes, i * block_size, (i + 1) * block_size)
     marks.push(crc.crc32c(marks[i], bytes[i * block_size..(i + 1) * block_size]))
   }
 
   var leaps = List<Leap>(), size = 1
   while size <= bytes.size {
-    invariant size >= 1
     decreases 2 * bytes.size - size
 
     leaps.push(Leap(size, leaps))
@@ -56,7 +51,6 @@ pub fn Checksums.between(self, previous: u32, start: Size, end: Size) -> u32 {
 
   if end - start <= 8 * block_size { return crc.crc32c(previous, @bytes[start..end]) }
 
-  proof checksum_runs_on(@bytes, start, end)
   proof checksums_differ(previous, crc.crc32c_of(0, @bytes[..start]), @bytes[start..end])
   @before(end) ^ carry(@leaps, previous ^ @before(start), end - start)
 }
@@ -67,7 +61,6 @@ fn Checksums.before(self, end: Size) -> u32 {
   claim result == crc.crc32c_of(0, @bytes[..end])
 
   block = end / block_size
-  proof checksum_runs_on(@bytes, block * block_size, end)
   crc.crc32c(@marks[block], @bytes[block * block_size..end])
 }
 

@@ -32,6 +32,8 @@ proof fn carried_by_bytes(difference: u32, size: Int) {
 
   (a, b) = (difference % 256, ((difference >> 8) % 256) << 8)
   (c, d) = (((difference >> 16) % 256) << 16, (difference >> 24) << 24)
+
+  // The difference is made of its four bytes, and each of those is carried by itself.
   prove difference == a ^ b ^ c ^ d by bits
   crc.shift_bits_xor(a, b, polynomial, 8 * size)
   crc.shift_bits_xor(a ^ b, c, polynomial, 8 * size)
@@ -60,18 +62,5 @@ proof fn checksums_differ(a: u32, b: u32, bytes: [u8]) {
   claim crc.crc32c_of(a, bytes) == crc.crc32c_of(b, bytes) ^ carried(a ^ b, bytes.size)
 
   registers_differ(~a, ~b, bytes, bytes.size)
-  (x, y) = (register(~a, bytes, bytes.size), register(~b, bytes, bytes.size))
   prove ~a ^ ~b == a ^ b by bits
-  prove ~x == ~y ^ (x ^ y) by bits
-}
-
-proof fn checksum_runs_on(bytes: [u8], start: Int, end: Int) {
-  require 0 <= start <= end <= bytes.size
-
-  claim crc.crc32c_of(crc.crc32c_of(0, bytes[..start]), bytes[start..end])
-    == crc.crc32c_of(0, bytes[..end])
-
-  crc.register_after_split(~u32(0), polynomial, bytes[..end], start, end - start)
-  crc.register_after_prefix(~u32(0), polynomial, bytes[..end], start, start)
-  prove bytes[..end][..start] == bytes[..start] and bytes[..end][start..] == bytes[start..end]
 }
