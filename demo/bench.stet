@@ -12,6 +12,7 @@ fn main() {
   )
   measure("patchy", Settings { refresh_chance: 0.6 }, 2500)
   measure("wild", Settings { price_shock: 40.0, volatility_shock: 0.0008, quote_noise: 1.0 }, 2500)
+  measure("daily", Settings { price_shock: 500.0 }, 300)
   measure("small", Settings { expiries: 2, strikes: 10 }, 2500)
   measure("tiny", Settings { expiries: 1, strikes: 1 }, 25_000)
   measure("huge", Settings { expiries: 2500, strikes: 200 }, 10)

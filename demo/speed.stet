@@ -15,6 +15,7 @@ const ordinary_rate = 20e6
 const patience = 20s
 
 const in_first_format: [u8] = embed "../recordings/first/391.frames"
+const in_second_format: [u8] = embed "../recordings/lanes/391.frames"
 
 fn main() -> u8 {
   busy = snapshots_of(Settings {})
@@ -23,6 +24,7 @@ fn main() -> u8 {
     is_fast("a busy market", record(busy), ordinary_rate),
     is_fast("a quiet one", record(snapshots_of(Settings { refresh_chance: 0.1 })), ordinary_rate),
     is_fast("a wild one", record(wild)),
+    is_fast("moves of 1%", record(snapshots_of(Settings { price_shock: 500.0 }))),
     is_fast("40 contracts", record(snapshots_of(Settings { expiries: 2, strikes: 10 }, 2000))),
     is_fast(
       "400,000 contracts",
@@ -32,6 +34,7 @@ fn main() -> u8 {
     is_fast("only key frames", busy[..30].flat_map(snapshot => record([snapshot]))),
     is_fast("only absurd prices", record(with_noise(busy[..30]))),
     is_fast("the first format", in_first_format),
+    is_fast("the second format", in_second_format),
   ]
 
   if results.has(false) { 1 } else { 0 }

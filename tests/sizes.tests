@@ -4,6 +4,7 @@ import optiongrid { Contract, Decoder, Encoder, Quote, Snapshot }
 import random
 import ../demo/market { Market, Settings }
 import ../demo/straight
+import ../recordings/second { second_frames }
 
 // The bits that each quote takes after the first `skipped` snapshots. It checks that all of them
 // are restored.
@@ -29,6 +30,24 @@ test "the demo's market takes at most 5 bits a quote when it moves by 1% a snaps
   set_time_limit(120s)
   var market = Market(Settings { price_shock: 500.0 })
   expect cost(market.snapshots(300), skipped: 0) <= 5.0
+}
+
+// These are the first four markets in README.md's table, through one change of expiry.
+test "an ordinary market takes no more than 1% more bytes than in the second format" {
+  set_time_limit(120s)
+  var market = Market(
+    each(
+      Settings {},
+      Settings { refresh_chance: 0.6 },
+      Settings { price_shock: 1.0, volatility_shock: 0.00002, refresh_chance: 0.1 },
+      Settings { price_shock: 40.0, volatility_shock: 0.0008, quote_noise: 1.0 },
+    )
+  )
+
+  snapshots = market.snapshots(300)
+  bits_before = 8 * second_frames(snapshots).sum(frame => frame.size)
+  cost_before = F64(bits_before) / F64(snapshots.sum(snapshot => snapshot.quotes.size))
+  expect cost(snapshots, skipped: 0) <= 1.01 * cost_before
 }
 
 fn with_bad_price(take snapshots: List<Snapshot>, at: Size, price: Int) -> List<Snapshot> {
