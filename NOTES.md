@@ -21,7 +21,7 @@ There are none.
 - A new contract with no quoted strike in its expiry and right starts from a price of 0.
 - The caller gives the underlying price, and the shared move is its change. It may be missing, and may use other steps than the quotes. The move is 0 unless this snapshot and the last both have one. Beyond 2^20 steps, the forecasts see its move only to about a millionth of the price. They see no more than 32,767 of those steps or parts, which is about 3% of a large price.
 - A contract learns its sensitivity from moves of any size that the forecasts can see, but not from a change in which a side comes or goes. A lone odd quote doesn't replace a sensitivity that's well established.
-- One bad underlying price is stored as it was given, and costs little once 100 snapshots have passed.
+- One bad underlying price is stored as it was given, and costs little once 100 snapshots have passed. To that end, the encoder has every contract learn faster for a while whenever a sample of them seems stuck on wrong sensitivities, whatever the cause. They keep their prices and start from the sensitivities that they had.
 - Snapshots have no time. A caller that needs one keeps it beside the frame.
-- The encoder may write different bytes or a new format, and older readers may refuse those. But recordings have to stay readable, so any change to the forecasts needs a new flag in the frame. A decoder refuses a flag that it doesn't know, and a change of format anywhere but at a key frame.
+- The encoder may write different bytes or a new format, and older readers may refuse those. But recordings have to stay readable, so any change to the forecasts has to be marked in the frame. A decoder refuses a flag or a pace that it doesn't know, and a change of format anywhere but at a key frame.
 - `salvage_frames` skips a frame whose body is empty or begins with four bytes of 0xff, even if its size and checksum are good. No encoder writes one, and repeated or erased bytes can make one by accident, which would break rule 8.

@@ -37,9 +37,20 @@ A snapshot has a quote for every listed contract. To list or expire a contract, 
 | `encoder.restart()` | Makes the next frame a key frame, as the first one is. Decoding can start at any key frame, to seek or to recover from damage. |
 | `is_key_frame(frame)` | Says whether decoding can start there. |
 | `split_frames(recording)` | Splits frames that were stored end to end. It fails with `BadFrame`, and returns none of them, unless their sizes add up to the whole recording. |
-| `frame_size(bytes)` | Says where a stream's next frame ends, once all of it has come. |
+| `salvage_frames(recording)` | Saves what it can of a recording that's cut short or damaged. It returns the frames that it keeps and the stretches of bytes that it skipped, and never fails. |
+| `frame_size(bytes)` | Says where a stream's next frame ends, once all of it has come. A damaged size can look like a frame that hasn't all come, so limit how much of a stream you'll buffer. |
 
-To save what you can of a recording that's cut short or damaged, take one frame at a time with `frame_size`. After a bad frame, move on a byte at a time until `frame_size` finds one that `is_key_frame` accepts. A damaged size can look like a frame that hasn't all come, so limit how much of a stream you'll buffer.
+A recorder that's killed leaves part of a frame, which `split_frames` refuses. To replay what's left:
+
+```stet
+saved = optiongrid.salvage_frames(recording)
+for stretch in saved.skipped { Log.line("lost bytes {stretch.start} up to {stretch.end}") }
+
+var decoder = Decoder()
+for frame in saved.frames { Console.print("{decoder.decode(frame).quotes.size} quotes") }
+```
+
+It keeps each key frame whose size and checksum are good, and the frames that follow on from it. At anything else it skips to the next such key frame, so call `restart` often enough that you can afford to lose the frames in between. A stretch's `end` is the first byte after it. Whole frames that are missing just before a key frame, or at the end, leave no stretch.
 
 demo/main.stet records a made-up market and replays it from the middle. To build and run it: `stet build demo/main.stet -o tmp/demo && tmp/demo`.
 
@@ -47,33 +58,40 @@ demo/main.stet records a made-up market and replays it from the middle. To build
 1. A frame begins with the underlying's move. Each contract multiplies that by the sensitivity that it has learned (lanes/tracks.stet).
 2. That forecast is corrected by the errors just seen at lower strikes and in the paired contract.
 3. The difference from the forecast becomes one symbol (lanes/changes.stet), which is entropy coded with odds that adapt (lanes/odds.stet and lanes/streams.stet).
-4. A change that has no symbol, such as a side that comes or goes or an absurd price, escapes. It's coded by itself afterward (coder/residuals.stet).
+4. A change that has no symbol, such as a side that comes or goes or an absurd price, escapes. It's coded by itself afterward (coder/residuals.stet). A contract that escapes by missing a large move learns its sensitivity from that.
 5. A new contract starts from the prices and sensitivity of its nearest quoted strike (lanes/book.stet and coder/nearest.stet).
+6. While most quotes keep moving a long way, the contracts forget sooner and follow their neighbors more closely (lanes/watch.stet).
+7. If the sensitivities are stuck on wrong values, as after a bad underlying price, the encoder has both ends learn them again (lanes/audit.stet).
 
 For speed, the list of contracts is cut into as many as 32 runs, which go through the first three steps side by side, one in each lane of a vector (lanes/layout.stet). The coder uses no floats and one core, and writes the same bytes on any processor. The frame's layout is at the top of optiongrid.stet, lanes/chain.stet and coder/framing.stet.
 
-The package's first format coded one quote after another. Its recordings are still read, at their old speed (coder/serial.stet), but nothing writes it now. A program that was built before the lanes refuses the new frames as `:malformed`, so update readers before writers.
+The encoder writes the package's third format, and the decoder reads all three. The first coded one quote after another, and is read at its old speed (coder/serial.stet). The second was in lanes, but didn't learn from escapes or have the last two steps. An older program refuses the new frames as `:malformed`, so update readers before writers.
 
-Every detail of the forecasts is part of the format. So a change to them needs a new flag in the frame, and a new folder of recordings, which recordings/store.stet writes. Never write the old folders again.
+Every detail of the forecasts is part of the format. So a change to them has to be marked in the frame, where paces 6 and 7 are still free. It also needs a new folder of recordings, which recordings/store.stet writes. Never write the old folders again.
 
 ## Size and speed
-These are from demo/bench.stet, on one core of an AMD EPYC server with AVX-512. A quote is a bid and an ask, and the first format's figures are in parentheses. The markets are simulated, and the coder hasn't been tried on an exchange's data.
+These are from demo/bench.stet, as the best of seven runs on one core of an Intel Xeon server with AVX-512. A quote is a bid and an ask, and the first format's figures are in parentheses. The markets are simulated, and the coder hasn't been tried on an exchange's data.
 
 | Market | Contracts | Bits a quote | Million quotes encoded a second | Decoded |
 |-|-:|-:|-:|-:|
-| Every quote is refreshed each time | 4,000 | 1.8 (1.8) | 187 (20) | 327 (20) |
-| Six in ten are | 4,000 | 2.1 (2.4) | 191 (24) | 347 (23) |
-| A tenth are | 4,000 | 0.8 (0.7) | 187 (40) | 355 (48) |
-| Large moves and noisy quotes | 4,000 | 4.2 (4.0) | 139 (18) | 221 (18) |
-| Just the first ten snapshots | 1,000,000 | 5.1 (4.1) | 29 (15) | 42 (14) |
-| A small grid | 40 | 4.1 (4.0) | 24 (19) | 31 (18) |
-| One pair | 2 | 41 (40) | 7 (13) | 8 (14) |
+| Every quote is refreshed each time | 4,000 | 1.8 (1.8) | 126 (17) | 225 (17) |
+| Six in ten are | 4,000 | 2.1 (2.4) | 126 (20) | 217 (20) |
+| A tenth are | 4,000 | 0.8 (0.7) | 135 (34) | 236 (45) |
+| Large moves and noisy quotes | 4,000 | 4.2 (4.0) | 85 (16) | 137 (16) |
+| Moves of 1%, as from day to day, for 300 snapshots | 4,000 | 4.4 (3.9) | 47 (15) | 66 (14) |
+| Just the first ten snapshots | 1,000,000 | 5.1 (4.1) | 20 (12) | 35 (12) |
+| A small grid | 40 | 4.1 (4.0) | 16 (18) | 26 (16) |
+| One pair | 2 | 41 (40) | 5 (12) | 8 (13) |
 
-With only AVX2, the first market decodes at 130 million a second, and the small grid at 10 million. Nine other simulated markets took from 3% fewer bytes than in the first format to 21% more. The worst had noisy spreads, or prices that move by hundreds of steps at a time.
+With only AVX2, the first market decodes at 86 million a second, and the small grid at 7 million.
 
-Large moves can cost much more than that. The demo's market takes 9.1 bits a quote (5.6) when its underlying moves by about 1% a snapshot, as it might from day to day. And nothing is learned from an escape, so a contract that always moves by more than about 128 steps never learns its sensitivity. A market that follows its underlying exactly, 1,000 steps up or down each time, takes 10.1 bits a quote (0.4). So give prices in their real steps, and not in a finer unit.
+The first four markets take within 0.2% of the bytes that they did in the second format, and the one with 1% moves takes 38% fewer. Some 30 other simulated markets took from 27% fewer to 6% more. The worst had stale quotes and a jump in every 50 snapshots, or prices that were nothing but noise.
 
-demo/load.stet records 10,000 snapshots of 4,000 contracts in 0.2 s, and replays them five times in 0.7 s, reading every price. It peaks at 10 MB, of which the recording is 8.3 MB.
+A market that follows its underlying exactly (demo/straight.stet) takes under 0.4 bits a quote once it's been learned, whether the underlying moves by 100 steps at a time or by 30,000. The forecasts can't see a move of more than 32,767 steps, so give prices in their real steps, and not in a finer unit.
+
+One bad underlying price costs little once 100 snapshots have passed. That exact market is back under 0.4 bits a quote. In 2,000 drawn markets, the snapshots from then on took 1% more bytes on average, and 19% more at worst.
+
+demo/load.stet records 10,000 snapshots of 4,000 contracts in 0.4 s, and replays them five times in 1 s, reading every price. It peaks at 10 MB, of which the recording is 8.3 MB. `salvage_frames` gets through 10 MB of the worst bytes that were tried in under a second.
 
 ## What's proved
 That every quote comes back exactly is only tested, though many of its steps are proved. No proof says that the decoder returns the right snapshot, or that it doesn't call a good frame `:malformed`.
@@ -85,7 +103,12 @@ That every quote comes back exactly is only tested, though many of its steps are
 - The decoder reads a frame only if it's a key frame with a good checksum, or its checksum runs on from the last frame's. The encoder's frames pass that test, in the order that they were written. How much damage the checksum notices is only tested.
 - A frame that's refused leaves the decoder as it was, unless it's `:malformed`. Then the decoder waits for a key frame.
 
-**Listing and expiry, in both formats**
+**Saving a damaged recording**
+- `salvage_frames` returns for any bytes. Its stretches are in order, and are never empty or touching, and its frames are all the other bytes, in order.
+- Each frame that it keeps is a sound key frame, or follows on from the one before it, by the test that the decoder uses. That they then decode to the right snapshots is only tested.
+- It never skips a sound key frame, or a sound frame that directly follows on, and a stretch only ends at a sound key frame or the end. NOTES.md names two kinds of frame that don't count as sound. How long it takes is only tested.
+
+**Listing and expiry, in every format**
 - The contracts that the encoder and the decoder hold are always in order. That's because each end checks every new list as it runs, and refuses one that isn't.
 - The step that replaces the list keeps the prices of each contract that stays, and all that was learned about it. In lanes, a new one gets nothing from a contract that has expired. That the code around that step loses nothing, and that the decoder reads the list that the encoder wrote, is only tested.
 - A new contract's starting prices are those of the nearest quoted strike with its expiry and right, and of the lower in a tie. Two ends that hold the same quotes make the same choice. It's only tested which strikes count as quoted (NOTES.md has the rule), that both ends do hold the same quotes, and that the forecast then uses those prices.
@@ -103,8 +126,10 @@ That every quote comes back exactly is only tested, though many of its steps are
 | Frames (coder/framing.stet) | A frame gives its body back. | Splitting a recording into frames |
 
 ## What's only tested
-- The whole round trip in both formats, on generated snapshots, extreme prices and simulated markets, and in lanes on grids of a million contracts. That includes everything in the table's last column. The lanes' bytes and the learning of odds for escapes are compared with plain versions.
-- That stored recordings are still read. recordings/ has 14 in each format, with huge moves and absurd prices, and those in the first format were written by the package as it was then. The encoder has to write the same bytes for those markets and 300 more. The forecasts and the odds are also pinned from thousands of drawn states, which reach limits that short recordings don't.
+- The whole round trip in every format, on generated snapshots, extreme prices and simulated markets, and in lanes on grids of a million contracts. That includes everything in the table's last column. The lanes' bytes and the learning of odds for escapes are compared with plain versions.
+- That stored recordings are still read. recordings/ has 14 in each format, with huge moves and absurd prices, which were written by the package as it was then. The second and third formats have to give the same bytes for those markets and 300 more. The forecasts and the odds are also pinned from thousands of drawn states, which reach limits that short recordings don't.
 - That damaged frames are refused, and misplaced ones unless they're key frames. Frames have a 32-bit checksum, which misses about one random change in four billion, and doesn't stop forgery.
-- That an optimized build decodes at least 2 million quotes a second, on grids of 40 to 400,000 contracts, key frames, absurd prices and the first format, and 20 million on an ordinary market (test/speed.sh). Nothing checks the speed of smaller grids, or of encoding.
+- That an optimized build decodes at least 2 million quotes a second, on grids of 40 to 400,000 contracts, key frames, absurd prices, 1% moves and the older formats, and 20 million on an ordinary market (test/speed.sh). Nothing checks the speed of smaller grids, or of encoding.
 - That the move, the neighbors and the pair each improve the forecast, and that an absurd quote costs little more than its own bits.
+- That contracts learn from moves of 2 to 16,384 steps, that a bad underlying price is got over, and that ordinary markets take at most 1% more bytes than in the second format (tests/sizes.tests).
+- That `salvage_frames` agrees with a plain version on drawn damage, and takes at most 10 seconds on 10 MB of random or hostile bytes (test/salvage.sh).
