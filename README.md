@@ -50,7 +50,7 @@ var decoder = Decoder()
 for frame in saved.frames { Console.print("{decoder.decode(frame).quotes.size} quotes") }
 ```
 
-It keeps each key frame whose size and checksum are good, and the frames that follow on from it. At anything else it skips to the next such key frame, so call `restart` often enough that you can afford to lose the frames in between. A stretch's `end` is the first byte after it. Whole frames that are missing just before a key frame, or at the end, leave no stretch.
+It keeps each key frame whose size and checksum are good, and the frames that follow on from it. At anything else it skips to the next such key frame, so call `restart` often enough that you can afford to lose the frames in between. A stretch's `end` is the first byte after it. Whole frames that are missing just before a key frame, or at the end, leave no stretch. And a checksum has only 32 bits, so random bytes pass for a key frame about once in 10 GB. The decoder will almost certainly call that one `:malformed`, and can carry on with the next.
 
 demo/main.stet records a made-up market and replays it from the middle. To build and run it: `stet build demo/main.stet -o tmp/demo && tmp/demo`.
 
