@@ -1,18 +1,24 @@
 # Notes
 
 ## Open questions about the spec
-There are none.
+- Do the 3 bytes a frame on a steady clock have to hold however close the key frames are? They can't: a key frame has to hold its whole time, which may take 64 bits. I took it as an average. A key frame's time and the next one take up to 11 bytes each, and the others take 1.
+- Does stepping by rising times have to cost one replay however the times are ordered? It can't without keeping the decoded day, if they run backward or are shuffled throughout. I took it to cover a clock that's sometimes set back, and recordings that are joined. At worst, a question decodes from its key frame.
 
 ## Rules that must always hold
-1. I get back exactly the snapshots that I put in, even where a quote is missing, crossed, negative or absurd. That holds for recordings that I've already stored, in any format.
+1. I get back exactly the snapshots that I put in, with their times, even where a quote is missing, crossed, negative or absurd. That holds for recordings that I've already stored, in any format.
 2. When contracts are listed or expire, the others keep their prices and all that was learned about them.
 3. A new contract starts from its nearest quoted strike, and the encoder and the decoder choose the same one. A tie goes to the lower strike.
 4. A frame that's damaged, repeated or out of order is refused, and isn't turned into wrong prices. But a sound key frame is always accepted, even if it's repeated or late, since that's how a replay seeks. Frames have no numbers.
-5. No bytes and no prices crash my program, and a small frame can't fill its memory.
+5. No bytes, prices, times or questions crash my program, and a small frame can't fill its memory.
 6. A snapshot that's refused doesn't spoil the recording.
 7. Decoding delivers millions of quotes a second.
 8. When I save a damaged recording, the frames that are kept and the stretches that are skipped make up all of it, each byte once. Unless a frame was forged, a new decoder turns those frames into the snapshots that they were made from.
-9. Saving never fails, and takes seconds at most on 10 MB of anything.
+9. Saving and opening never fail, and take seconds at most on 10 MB of anything. An opened recording has just the frames that saving keeps, and the same stretches.
+10. Unless a frame was forged, each answer is just what I'd get by decoding every kept frame in order and picking by the question's rule, whatever I asked before. It's marked just if bytes were skipped directly after its frame.
+11. A question that needs a frame that can't be decoded fails as decoding does, and spoils no later question.
+12. A time affects no price or listing, and a snapshot without one takes no bytes for it.
+13. With a period, a snapshot gets a key frame when its slot differs from that of the last accepted snapshot that had a time. Restarting forgets neither the period nor that slot.
+14. Opening decodes no quotes, and a question decodes nothing before its key frame. Stepping through by rising times costs about one replay in all.
 
 ## Other rules
 - A listed contract with no bid and no ask keeps what was learned about it. One that's left out of a snapshot has expired, and is new if it comes back.
@@ -22,6 +28,7 @@ There are none.
 - The caller gives the underlying price, and the shared move is its change. It may be missing, and may use other steps than the quotes. The move is 0 unless this snapshot and the last both have one. Beyond 2^20 steps, the forecasts see its move only to about a millionth of the price. They see no more than 32,767 of those steps or parts, which is about 3% of a large price.
 - A contract learns its sensitivity from moves of any size that the forecasts can see, but not from a change in which a side comes or goes. A lone odd quote doesn't replace a sensitivity that's well established.
 - One bad underlying price is stored as it was given, and costs little once 100 snapshots have passed. To that end, the encoder has every contract learn faster for a while whenever a sample of them seems stuck on wrong sensitivities, whatever the cause. They keep their prices and start from the sensitivities that they had.
-- Snapshots have no time. A caller that needs one keeps it beside the frame.
+- A forged frame whose time can't be read counts as a snapshot with no time. The times after it may be wrong until the next key frame, but a question that picks one of those fails.
+- When a snapshot from one time to another can't be decoded, asking again goes on to the next one.
 - The encoder may write different bytes or a new format, and older readers may refuse those. But recordings have to stay readable, so any change to the forecasts has to be marked in the frame. A decoder refuses a flag or a pace that it doesn't know, and a change of format anywhere but at a key frame.
 - `salvage_frames` skips a frame whose body is empty or begins with four bytes of 0xff, even if its size and checksum are good. No encoder writes one, and repeated or erased bytes can make one by accident, which would break rule 8.
