@@ -1,6 +1,7 @@
 // A lossless coder for snapshots of option prices. Each snapshot becomes one frame, which builds on
 // the frames before it. A frame's body is:
 //
+//   stamp     the snapshot's time, if it has one (coder/stamps.stet)
 //   1 byte    the flags below
 //   varint    the zigzag code of the underlying price against the last one or 0, if it has one
 //   edits     to the list of contracts, if that has changed (coder/listing.stet)
@@ -14,7 +15,7 @@ pub module
 
 part proofs/salvage
 
-// No bytes and no prices may crash the caller, here or in the modules that this imports.
+// No bytes, prices or times may crash the caller, here or in the modules that this imports.
 must not panic
 
 import cursor
@@ -24,6 +25,7 @@ import ./coder/framing
 import ./coder/listing
 import ./coder/quotes
 import ./coder/serial { Serial }
+import ./coder/stamps { Stamps }
 import ./coder/track
 import ./coder/zigzag
 import ./lanes/audit { Audit }
@@ -36,7 +38,7 @@ pub type Contract = quotes.Contract
 pub type Quote = quotes.Quote
 pub type Snapshot = quotes.Snapshot
 
-const is_key: u8 = 1  // The frame builds on no other.
+const is_key: u8 = 1  // The frame builds on no other. A stamp has this flag too.
 const has_underlying: u8 = 2
 const has_listing: u8 = 4
 const in_third_format: u8 = 8
@@ -67,11 +69,16 @@ BadFrame is Shown {
   }
 }
 
-pub type Encoder { chain: Chain, watch: Watch, audit: Audit, underlying: Int?, checksum: u32? }
-
-pub fn Encoder.new() -> Encoder {
-  Encoder { chain: Chain(), watch: Watch(), audit: Audit(), underlying: none, checksum: none }
+pub type Encoder {
+  chain: Chain = Chain(),
+  watch: Watch = Watch(),
+  audit: Audit = Audit(),
+  stamps: Stamps = Stamps(),
+  underlying: Int? = none,
+  checksum: u32? = none,
 }
+
+pub fn Encoder.new() -> Encoder { Encoder {} }
 
 // Returns the snapshot's frame. Its quotes have to be in the order of `Contract.sort_key`, with no
 // contract twice. If they aren't, the encoder is left as it was.
@@ -118,6 +125,11 @@ pub fn Encoder.encode(edit self, snapshot: Snapshot) -> List<u8> fails OutOfOrde
   body[0] |= u8(Int(pace)) << pace_shift
   @underlying = snapshot.underlying
 
+  if snapshot.time is some(time) {
+    body = @stamps.write(time) + body
+    if @checksum is none { body[0] |= is_key }
+  }
+
   var frame = List<u8>()
   @checksum = framing.write(body, @checksum else 0, edit frame)
   frame
@@ -138,7 +150,7 @@ spec fn Model.contract_count(self) -> Size {
   }
 }
 
-type History { model: Model = :empty, underlying: Int? = none }
+type History { model: Model = :empty, stamps: Stamps = Stamps(), underlying: Int? = none }
 
 pub type Decoder { history: History, checksum: u32? }
 
@@ -184,6 +196,7 @@ pub fn Decoder.decode(edit self, bytes: [u8]) -> Snapshot fails BadFrame {
 
 fn History.read_body(edit self, body: [u8]) -> Snapshot {
   var input = cursor.new(body)
+  time = @stamps.read(edit input)
   flags = input.u8()
   var underlying: Int? = none
   if flags & has_underlying != 0 {
@@ -201,7 +214,7 @@ fn History.read_body(edit self, body: [u8]) -> Snapshot {
     if flags & has_listing != 0 { model.relist(listing.read(model.book.contracts, edit input)) }
     if format == :third and flags & has_evidence_limit != 0 { model.relearn(input.le32()) }
     model.read(input.rest, pace, tracks.move_between(before, underlying))
-    return Snapshot { underlying, quotes: model.book.quotes }
+    return Snapshot { underlying, quotes: model.book.quotes, time }
   }
 
   if edit @model is :serial(model) and flags & ~shared_flags == 0 {
@@ -210,7 +223,7 @@ fn History.read_body(edit self, body: [u8]) -> Snapshot {
     }
 
     restored = model.read_quotes(input.rest, track.move_between(before, underlying))
-    return Snapshot { underlying, quotes: restored }
+    return Snapshot { underlying, quotes: restored, time }
   }
 
   fail BadFrame.malformed

@@ -198,6 +198,14 @@ test "a frame in lanes is malformed with an unknown pace, or the wrong bytes" {
   expect decoder.decode(sealed(body)) fails :malformed
 }
 
+test "a stamp has to be whole, and be followed by flags with a known pace" {
+  still = is_key | in_third_format | u8(Int(Pace.still)) << pace_shift
+  var decoder = Decoder()
+  expect decoder.decode(sealed([0xdf, 10, still])) == Snapshot { time: 5 }
+  body: [u8] = each([0xdf], [0xdf, 0x80], [0xdf, 10], [0xc1, 0xc9, still], [0xc1, 0xe9])
+  expect decoder.decode(sealed(body)) fails :malformed
+}
+
 test "a frame that says it has an evidence limit has to have one" {
   flags = is_key | in_third_format | has_evidence_limit | u8(Int(Pace.still)) << pace_shift
   var decoder = Decoder()

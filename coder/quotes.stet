@@ -24,8 +24,9 @@ pub fn Contract.is_before(self, other: Contract) -> Bool {
 // Prices are in whole steps. Either may be missing, and no value is ruled out.
 pub data Quote { contract: Contract, bid: Int? = none, ask: Int? = none }
 
-// The underlying price needn't be in the same steps as the quotes.
-pub data Snapshot { underlying: Int? = none, quotes: List<Quote> = [] }
+// The underlying price needn't be in the same steps as the quotes. The time is in any unit, and
+// needn't be later than the last snapshot's.
+pub data Snapshot { underlying: Int? = none, quotes: List<Quote> = [], time: Int? = none }
 
 pub spec fn is_ordered(contracts: [Contract]) -> Bool {
   every j in 0..contracts.size {
