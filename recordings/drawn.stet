@@ -47,6 +47,28 @@ pub fn snapshots(seed: Int, strikes: Size, count: Size) -> List<Snapshot> {
   })
 }
 
+// Gives most of the snapshots times, from a clock that may miss ticks, stall, run late, be set back
+// or be absurd.
+pub fn with_times(seed: Int, take untimed: List<Snapshot>) -> List<Snapshot> {
+  var rng = random.new(seed)
+  tick = pick(edit rng, [1, 10, 1_000_000_000])
+  oddness = pick(edit rng, [0.05, 0.2, 0.6])
+  var clock = pick(edit rng, [0, -20 * tick, 1_800_000_000_000_000_000])
+  for edit snapshot in untimed {
+    clock += tick * if rng.chance(oddness) { pick(edit rng, [0, 2, 14, 15, -1, -30]) } else { 1 }
+    odd_times: List<Int?> = [
+      none,
+      none,
+      clock + within(edit rng, tick),
+      Int.min_value(),
+      Int.max_value(),
+    ]
+    snapshot.time = if rng.chance(oddness) { pick(edit rng, odd_times) } else { clock }
+  }
+
+  untimed
+}
+
 fn draw_market(edit rng: random.Rng, strikes: Size) -> List<Series> {
   steepest = pick(edit rng, [2, 16, 4096, 4096, 1 << 16, 1 << 21])
   var market = List<Series>()

@@ -22,6 +22,8 @@ fn Market.file_name(self) -> Text { "{@seed}.frames" }
 
 fn Market.snapshots(self) -> List<Snapshot> { drawn.snapshots(@seed, @strikes, @count) }
 
+fn Market.timed_snapshots(self) -> List<Snapshot> { drawn.with_times(@seed, @snapshots()) }
+
 fn record(snapshots: [Snapshot]) -> List<u8> {
   var encoder = Encoder(), recording = List<u8>()
   for snapshot in snapshots { recording.extend(encoder.encode(snapshot)) }
@@ -36,7 +38,7 @@ fn main() -> u8 {
 
   io.make_folders("{folder}")
   for market in markets {
-    io.save_new("{folder}/{market.file_name()}", record(market.snapshots()))
+    io.save_new("{folder}/{market.file_name()}", record(market.timed_snapshots()))
   }
 
   0

@@ -6,6 +6,7 @@ import ./second { second_frames }
 const first_format = embed "first/"
 const second_format = embed "lanes/"
 const third_format = embed "third/"
+const third_format_with_times = embed "timed/"
 
 fn stored(files: [(Str, [u8])], market: Market) -> List<u8> {
   file = files.first_where(((name, _)) => name == market.file_name()) else panic("it was stored")
@@ -25,6 +26,14 @@ test "recordings that were stored in any format are still read" {
   var decoder = Decoder()
   frames = optiongrid.split_frames(recording)
   expect frames.map(frame => decoder.decode(frame)) == market.snapshots()
+}
+
+test "recordings that were stored with times are still read" {
+  market = each(markets)
+  var decoder = Decoder()
+  recording = stored(third_format_with_times, market)
+  frames = optiongrid.split_frames(recording)
+  expect frames.map(frame => decoder.decode(frame)) == market.timed_snapshots()
 }
 
 fn record_in_second_format(snapshots: [Snapshot]) -> List<u8> {
