@@ -25,6 +25,7 @@ import ./coder/framing
 import ./coder/listing
 import ./coder/quotes
 import ./coder/serial { Serial }
+import ./coder/slots { Period, Slots }
 import ./coder/stamps { Stamps }
 import ./coder/track
 import ./coder/zigzag
@@ -56,6 +57,12 @@ OutOfOrder is Shown {
   }
 }
 
+pub data BadPeriod { period: Int }
+
+BadPeriod is Shown {
+  fn text(self) -> Text { "the period has to be at least 1, but is {@period}" }
+}
+
 pub type BadFrame = wrong_size | needs_key_frame | wrong_checksum | malformed
 
 BadFrame is Shown {
@@ -76,9 +83,21 @@ pub type Encoder {
   stamps: Stamps = Stamps(),
   underlying: Int? = none,
   checksum: u32? = none,
+  slots: Slots = Slots(),
 }
 
 pub fn Encoder.new() -> Encoder { Encoder {} }
+
+// This encoder also makes a key frame of each snapshot whose time is in another slot than the last
+// time that it accepted. A time's slot is the time divided by the period, rounded down.
+pub fn Encoder.with_period(period: Int) -> Encoder fails BadPeriod {
+  claim fails == (period < 1)
+  claim if succeeds {
+    result.slots.period == period and result.slots.last_time is none
+  }
+
+  Encoder { slots: Slots(Period.of(period) else fail BadPeriod { period }) }
+}
 
 // Returns the snapshot's frame. Its quotes have to be in the order of `Contract.sort_key`, with no
 // contract twice. If they aren't, the encoder is left as it was.
@@ -86,8 +105,9 @@ pub fn Encoder.encode(edit self, snapshot: Snapshot) -> List<u8> fails OutOfOrde
   claim succeeds == quotes.is_ordered(snapshot.quotes.map(quote => quote.contract))
   claim if fails { identical(self, old self) }
 
-  // The first frame is a key frame, and each later one's checksum runs on from the last one's.
-  spec last = old @checksum
+  // The first frame is a key frame, and so is one in a new slot. Any other's checksum runs on from
+  // the last one's.
+  spec last = if (old @slots).is_new(snapshot.time) { none } else { old @checksum }
 
   claim if succeeds {
     if last is none { is_key_frame(result) } else { comes_after(result, last) }
@@ -95,6 +115,17 @@ pub fn Encoder.encode(edit self, snapshot: Snapshot) -> List<u8> fails OutOfOrde
 
   claim if succeeds {
     framing.read(result) is some(frame) and @checksum == frame.checksum
+  }
+
+  claim if succeeds {
+    @slots.period == (old @slots).period
+      and @slots.last_time == (snapshot.time else (old @slots).last_time)
+  }
+
+  // A snapshot that's about to be refused mustn't restart the encoder.
+  if @slots.is_new(snapshot.time) {
+    _ = ordered_contracts(snapshot)
+    @restart()
   }
 
   var body: List<u8> = [if @checksum is none { is_key } else { 0 }]
@@ -105,8 +136,7 @@ pub fn Encoder.encode(edit self, snapshot: Snapshot) -> List<u8> fails OutOfOrde
   }
 
   changes = @chain.changes_to(snapshot.quotes) else {
-    contracts = snapshot.quotes.map(quote => quote.contract)
-    if listing.find_disorder(contracts) is some(position) { fail OutOfOrder { position } }
+    contracts = ordered_contracts(snapshot)
     body[0] |= has_listing
     listing.write(@chain.book.contracts, contracts, edit body)
     @chain.relist(contracts)
@@ -124,6 +154,7 @@ pub fn Encoder.encode(edit self, snapshot: Snapshot) -> List<u8> fails OutOfOrde
   pace = @chain.write(snapshot.quotes, changes, move, edit body, @watch.is_wild())
   body[0] |= u8(Int(pace)) << pace_shift
   @underlying = snapshot.underlying
+  @slots.accept(snapshot.time)
 
   if snapshot.time is some(time) {
     body = @stamps.write(time) + body
@@ -135,9 +166,19 @@ pub fn Encoder.encode(edit self, snapshot: Snapshot) -> List<u8> fails OutOfOrde
   frame
 }
 
+fn ordered_contracts(snapshot: Snapshot) -> List<Contract> fails OutOfOrder {
+  contracts = snapshot.quotes.map(quote => quote.contract)
+  if listing.find_disorder(contracts) is some(position) { fail OutOfOrder { position } }
+  contracts
+}
+
 // Makes the next frame a key frame, where decoding can start. It forgets all that was learned, so
-// that frame and the next few are larger.
-pub fn Encoder.restart(edit self) { self = Encoder() }
+// that frame and the next few are larger. It keeps the period and the last slot.
+pub fn Encoder.restart(edit self) {
+  claim @checksum is none and identical(@slots, old @slots)
+
+  self = Encoder { slots: @slots }
+}
 
 // What a decoder has learned since the last key frame, in that frame's format.
 type Model = empty | serial(Serial) | lanes(Chain)

@@ -1,9 +1,9 @@
-// Snapshots with times, and what those cost.
+// Snapshots with times, what those cost, and key frames by the clock.
 
-import optiongrid { Decoder, Encoder, Snapshot }
+import optiongrid { BadPeriod, Decoder, Encoder, OutOfOrder, Snapshot, is_key_frame }
 import random
 import ../coder/framing
-import ../demo/market { Market }
+import ../demo/market { Market, Settings }
 import ../demo/straight
 import ../recordings/drawn
 
@@ -24,7 +24,8 @@ fn size_of(snapshots: [Snapshot]) -> Int { round_trip(snapshots).sum(frame => fr
 
 test "extreme, repeated and missing times come back exactly" {
   times: List<Int?> = [0, none, Int.max_value(), Int.min_value(), -1, -1, none]
-  _ = round_trip(with_times(straight.snapshots(1, 7), times))
+  encoder = each(Encoder(), Encoder.with_period(1), Encoder.with_period(Int.max_value()))
+  _ = round_trip(with_times(straight.snapshots(1, 7), times), encoder)
 }
 
 fn body_of(frame: [u8]) -> [u8] { (framing.read(frame) else panic("it's a whole frame")).body }
@@ -45,4 +46,70 @@ test "a steady clock costs at most 3 bytes a frame, and one that's up to 1 ms la
   snapshots = market.snapshots(300)
   times = List<Int?>.filled_by(300, i => (1_800_000_000 + i) * 1_000_000_000 + rng.below(lateness))
   expect size_of(with_times(snapshots, times)) <= size_of(snapshots) + allowed
+}
+
+fn eight_snapshots() -> List<Snapshot> {
+  var market = Market(Settings { expiries: 2, strikes: 10 })
+  with_times(market.snapshots(8), [-1, 0, 99, none, 100, 350, 299, 250])
+}
+
+// They're counted from 1.
+fn key_frame_numbers(frames: [List<u8>]) -> List<Int> {
+  List.filled_by(frames.size, i => i + 1).filter(number => is_key_frame(frames[number - 1]))
+}
+
+test "a snapshot in another slot gets a key frame" {
+  expect key_frame_numbers(round_trip(eight_snapshots(), Encoder.with_period(100)))
+    == [1, 2, 5, 6, 7]
+}
+
+test "without a period, times make no key frames" {
+  expect key_frame_numbers(round_trip(eight_snapshots())) == [1]
+}
+
+test "a restart makes a key frame, and forgets neither the period nor the slot" {
+  var encoder = Encoder.with_period(100), frames = List<List<u8>>()
+  for i, snapshot in eight_snapshots() {
+    if i == 3 { encoder.restart() }
+    frames.push(encoder.encode(snapshot))
+  }
+
+  expect key_frame_numbers(frames) == [1, 2, 4, 5, 6, 7]
+}
+
+test "a snapshot that's refused changes no byte, whatever its slot" {
+  (snapshots, before) = (eight_snapshots(), each(0..8))
+  quote = snapshots[0].quotes[0]
+  repeated = Snapshot { quotes: [quote, quote], time: each(900, 50) }
+  var encoder = Encoder.with_period(100)
+  for i, frame in round_trip(snapshots, encoder) {
+    if i == before {
+      expect encoder.encode(repeated) fails OutOfOrder { position: 1 }
+    }
+
+    expect encoder.encode(snapshots[i]) == frame
+  }
+}
+
+test "a period below 1 is refused" {
+  expect Encoder.with_period(each(0, -5, Int.min_value())) fails BadPeriod { .. }
+}
+
+test "the first time makes no key frame, even after snapshots without one" {
+  snapshots = with_times(straight.snapshots(1, 4), [none, 500, none, 600])
+  expect key_frame_numbers(round_trip(snapshots, Encoder.with_period(100))) == [1, 4]
+}
+
+test "a key frame by the clock is just a restart, in a slot that's worked out plainly" (seed: Int) {
+  period = each(1, 7, 100, 3_000_000_000, Int.max_value())
+  var clocked = Encoder.with_period(period), by_hand = Encoder(), last_start: i128? = none
+  for snapshot in drawn.with_times(seed, drawn.snapshots(seed, 1, 30)) {
+    if snapshot.time is some(time) {
+      start = i128(time) - (i128(time) % period + period) % period
+      if last_start is some(last) and last != start { by_hand.restart() }
+      last_start = start
+    }
+
+    expect clocked.encode(snapshot) == by_hand.encode(snapshot)
+  }
 }
