@@ -13,7 +13,7 @@
 
 pub module
 
-part proofs/salvage
+part proofs/salvage, replay/recording
 
 // No bytes, prices or times may crash the caller, here or in the modules that this imports.
 must not panic
@@ -33,6 +33,7 @@ import ./lanes/audit { Audit }
 import ./lanes/chain { Chain, Format, Pace }
 import ./lanes/tracks
 import ./lanes/watch { Watch }
+import ./replay/timeline { Timeline }
 
 pub type Right = quotes.Right
 pub type Contract = quotes.Contract
