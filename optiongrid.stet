@@ -13,9 +13,9 @@
 
 pub module
 
-part proofs/salvage, replay/recording
+part proofs/salvage, replay/player, replay/recording
 
-// No bytes, prices or times may crash the caller, here or in the modules that this imports.
+// No bytes, prices, times or questions may crash the caller, here or in what this imports.
 must not panic
 
 import cursor

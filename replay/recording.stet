@@ -3,13 +3,27 @@
 part of optiongrid
 
 // It borrows the bytes that it was opened from.
-pub type Recording { frames: List<[u8]>, pub readonly skipped: List<Stretch>, timeline: Timeline }
-  where timeline.times.size == frames.size
+pub type Recording {
+  pub readonly skipped: List<Stretch>,
+  timeline: Timeline,
+  gaps: List<Bool>,  // Whether bytes were skipped directly after each frame.
+  player: Player,
+} where timeline.times.size == player.frames.size and gaps.size == player.frames.size
+
+// If bytes were skipped directly after the snapshot's frame, later quotes may have been lost.
+pub data Answer { snapshot: Snapshot, has_gap_after: Bool }
+
+// The times from one to another, both included, and how far `Recording.next_in` has got with them.
+pub type Window { from: Int, to: Int, next: Size = 0 }
+
+pub fn Window.new(from: Int, to: Int) -> Window { Window { from, to } }
 
 // Opens any bytes, without decoding their quotes. It has the frames that `salvage_frames` keeps.
 pub fn Recording.open(bytes: [u8]) -> Recording {
   Salvage { frames, skipped } = take salvage_frames(bytes)
-  Recording { frames, skipped, timeline: Timeline(times_of(frames)) }
+  timeline = Timeline(times_of(frames))
+  gaps = gaps_after(frames, skipped)
+  Recording { skipped, timeline, gaps, player: Player(frames) }
 }
 
 // A stamp that can't be read was forged, and any question that needs its frame will fail.
@@ -23,10 +37,46 @@ fn times_of(frames: [[u8]]) -> List<Int?> {
   })
 }
 
+// The frames fill all the room between the stretches.
+fn gaps_after(frames: [[u8]], skipped: [Stretch]) -> List<Bool> {
+  var gaps = List.filled(frames.size, false), count: Size = 0, at = 0
+  for stretch in skipped {
+    while at < stretch.start and count < frames.size {
+      at += frames[count].size
+      count += 1
+    }
+
+    if count > 0 { gaps[count - 1] = true }
+    at = stretch.end
+  }
+
+  gaps
+}
+
 // This counts those without a time too.
-pub fn Recording.snapshot_count(self) -> Size { @frames.size }
+pub fn Recording.snapshot_count(self) -> Size { @player.frames.size }
 
 // It's none if no snapshot has a time, as `latest` is.
 pub fn Recording.earliest(self) -> Int? { @timeline.earliest() }
 
 pub fn Recording.latest(self) -> Int? { @timeline.latest() }
+
+// Returns the snapshot with the greatest time that isn't after this one, or the one stored last if
+// several have that time. It fails if it needs a frame that's `:malformed`.
+pub fn Recording.as_of(edit self, time: Int) -> Answer? fails BadFrame {
+  @answer_at(try @timeline.as_of(time))
+}
+
+// Returns the window's next snapshot in stored order, or none if it has no more. If that needs a
+// frame that's `:malformed` it fails, and the window still moves on.
+pub fn Recording.next_in(edit self, edit window: Window) -> Answer? fails BadFrame {
+  at = try @timeline.first_between(window.from, window.to, window.next)
+  window.next = at + 1
+  @answer_at(at)
+}
+
+fn Recording.answer_at(edit self, at: Size) -> Answer fails BadFrame {
+  require at < @gaps.size
+
+  Answer { snapshot: @player.snapshot_at(at), has_gap_after: @gaps[at] }
+}

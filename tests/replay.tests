@@ -1,6 +1,8 @@
 // Opening a recording, and asking it questions. Snapshots and frames are counted from 1.
 
-import optiongrid { Encoder, Recording, Snapshot, Stretch }
+import optiongrid { Answer, Decoder, Encoder, Recording, Snapshot, Stretch, Window }
+import random
+import ../coder/framing
 import ../demo/straight
 import ../recordings/drawn
 
@@ -19,12 +21,45 @@ fn summary(recording: Recording) -> (Size, Int?, Int?) {
   (recording.snapshot_count(), recording.earliest(), recording.latest())
 }
 
+fn between(edit recording: Recording, from: Int, to: Int) -> List<Answer> {
+  var window = Window(from, to), answers = List<Answer>()
+  while recording.next_in(edit window) is some(answer) { answers.push(answer) }
+  answers
+}
+
+fn unmarked(snapshots: [Snapshot], number: Int) -> Answer {
+  Answer { snapshot: snapshots[number - 1], has_gap_after: false }
+}
+
+fn marked(snapshots: [Snapshot], number: Int) -> Answer {
+  Answer { snapshot: snapshots[number - 1], has_gap_after: true }
+}
+
 fn six_snapshots() -> List<Snapshot> { snapshots_at([100, 200, 200, none, 150, 300]) }
 
 test "a whole recording opens with nothing skipped" {
   bytes = joined(frames_of(six_snapshots()))
   recording = Recording.open(bytes)
   expect summary(recording) == (6, 100, 300) and recording.skipped == []
+}
+
+test "as of a time gives the last snapshot with the greatest time that isn't after it" {
+  six = six_snapshots()
+  bytes = joined(frames_of(six))
+  var recording = Recording.open(bytes)
+  expect recording.as_of(300) == unmarked(six, 6)
+  expect recording.as_of(99) is none
+  for (time, number) in [(160, 5), (299, 3), (100, 1), (200, 3)] {
+    expect recording.as_of(time) == unmarked(six, number)
+  }
+}
+
+test "a window gives the snapshots between its times, in stored order" {
+  six = six_snapshots()
+  bytes = joined(frames_of(six))
+  var recording = Recording.open(bytes)
+  expect between(edit recording, 150, 200) == [2, 3, 5].map(number => unmarked(six, number))
+  expect between(edit recording, 201, 299) == [] and between(edit recording, 300, 100) == []
 }
 
 fn thirty_snapshots() -> List<Snapshot> { snapshots_at(List<Int?>.filled_by(30, i => 10 * i)) }
@@ -46,9 +81,21 @@ test "a damaged recording opens without the frames up to the next key frame" {
   expect recording.skipped == [Stretch { start: start_of(14), end: start_of(21) }]
 }
 
-test "one that has lost its last byte opens without its last snapshot" {
+test "just the snapshot before the damage is marked" {
+  (bytes, thirty) = (with_frame_14_damaged(), thirty_snapshots())
+  var recording = Recording.open(bytes)
+  expect recording.as_of(119) == unmarked(thirty, 12)
+  expect recording.as_of(120) == marked(thirty, 13) and recording.as_of(199) == marked(thirty, 13)
+  expect recording.as_of(200) == unmarked(thirty, 21)
+  expect between(edit recording, 110, 210)
+    == [unmarked(thirty, 12), marked(thirty, 13), unmarked(thirty, 21), unmarked(thirty, 22)]
+}
+
+test "a recording that has lost its last byte ends with a marked snapshot" {
   bytes = joined(thirty_frames())
-  expect summary(Recording.open(bytes[..bytes.size - 1])) == (29, 0, 280)
+  var recording = Recording.open(bytes[..bytes.size - 1])
+  expect summary(recording) == (29, 0, 280)
+  expect recording.as_of(1000) == marked(thirty_snapshots(), 29)
 }
 
 const stored_in_first_format: [u8] = embed "../recordings/first/16.frames"
@@ -67,17 +114,126 @@ fn three_recordings() -> List<u8> {
 }
 
 test "recordings that are joined open as one" {
-  bytes = three_recordings()
-  expect summary(Recording.open(bytes)) == (7, 400, 600)
+  (bytes, seven) = (three_recordings(), seven_snapshots())
+  var recording = Recording.open(bytes)
+  expect summary(recording) == (7, 400, 600)
+  for (time, number) in [(450, 6), (599, 4), (600, 7)] {
+    expect recording.as_of(time) == unmarked(seven, number)
+  }
+
+  expect between(edit recording, 0, 1000) == [4, 5, 6, 7].map(number => unmarked(seven, number))
 }
 
-test "a recording without times has no earliest or latest" {
+test "a recording without times has no earliest or latest, and no answers" {
   (bytes, count) = each((three_in_first_format(), 3), (List<u8>(), 0))
-  expect summary(Recording.open(bytes)) == (count, none, none)
+  var recording = Recording.open(bytes)
+  expect summary(recording) == (count, none, none)
+  expect recording.as_of(Int.max_value()) is none
+  expect between(edit recording, Int.min_value(), Int.max_value()) == []
 }
 
 test "any bytes open with what salvage_frames gives" (noise: List<u8>) {
   bytes = concat([noise, three_in_first_format(), noise])
   (recording, saved) = (Recording.open(bytes), optiongrid.salvage_frames(bytes))
   expect recording.snapshot_count() == saved.frames.size and recording.skipped == saved.skipped
+}
+
+// Replaces one frame's body, and gives it and the frames that build on it good checksums.
+fn forged(frames: [List<u8>], number: Int, forge: fn([u8]) -> List<u8>) -> List<u8> {
+  var bytes = List<u8>(), checksum: u32 = 0
+  for i, frame in frames {
+    body = (framing.read(frame) else panic("it's a whole frame")).body
+    if optiongrid.is_key_frame(frame) { checksum = 0 }
+    checksum = framing.write(if i + 1 == number { forge(body) } else { body }, checksum, edit bytes)
+  }
+
+  bytes
+}
+
+test "a question that needs a malformed frame fails, and spoils no other" {
+  thirty = thirty_snapshots()
+
+  // These have too many bytes, an unknown pace, and a stamp that's cut short.
+  bytes = forged(thirty_frames(), 14, body => each(concat([body, [0, 0]]), [0xe8], [0xde, 0x80]))
+  var recording = Recording.open(bytes)
+  expect summary(recording) == (30, 0, 290) and recording.skipped == []
+  for _ in 0..2 {
+    for time in [130, 199, 140] { expect recording.as_of(time) fails :malformed }
+    expect recording.as_of(120) == unmarked(thirty, 13)
+    expect between(edit recording, 110, 210) fails :malformed
+    expect recording.as_of(210) == unmarked(thirty, 22)
+  }
+}
+
+test "a window can go on after a snapshot that fails" {
+  bytes = forged(thirty_frames(), 19, body => concat([body, [0, 0]]))
+  var recording = Recording.open(bytes), window = Window(180, 200)
+  for _ in 0..2 { expect recording.next_in(edit window) fails :malformed }
+  expect recording.next_in(edit window) == unmarked(thirty_snapshots(), 21)
+  expect recording.next_in(edit window) is none
+}
+
+// The plain version decodes every kept frame in order, and picks by the words of the rules.
+fn every_answer(bytes: [u8]) -> List<Answer> {
+  saved = optiongrid.salvage_frames(bytes)
+  var decoder = Decoder(), at = 0
+  saved.frames.map(frame => {
+    if saved.skipped.first_where(stretch => stretch.start == at) is some(gap) { at = gap.end }
+    at += frame.size
+    has_gap_after = saved.skipped.any(stretch => stretch.start == at)
+    Answer { snapshot: decoder.decode(frame), has_gap_after }
+  })
+}
+
+fn plainly_between(all: [Answer], from: Int, to: Int) -> List<Answer> {
+  all.filter(answer => answer.snapshot.time is some(time) and from <= time <= to)
+}
+
+fn plainly_as_of(all: [Answer], time: Int) -> Answer? {
+  earlier = plainly_between(all, Int.min_value(), time)
+  greatest = try earlier.filter_map(answer => answer.snapshot.time).max()
+  plainly_between(all, greatest, greatest).last()
+}
+
+// Joins a few recordings, and damages them.
+fn drawn_bytes(edit rng: random.Rng) -> List<u8> {
+  var bytes = List<u8>()
+  for _ in 0..rng.between(1, 3) {
+    seed = rng.below(1_000_000)
+    period = [3, 100, 5_000_000_000, Int.max_value()][rng.below(4)]
+    encoder = if rng.chance(0.5) { Encoder() } else { Encoder.with_period(period) }
+    bytes += joined(frames_of(drawn.with_times(seed, drawn.snapshots(seed, 2, 50)), encoder))
+    if rng.chance(0.2) { bytes += three_in_first_format() }
+  }
+
+  for _ in 0..rng.below(4) {
+    at = [0, bytes.size - 1, rng.below(bytes.size), rng.below(bytes.size)][rng.below(4)]
+    if rng.chance(0.5) { bytes[at] ^= 0x10 } else { _ = bytes.remove(at) }
+  }
+
+  bytes
+}
+
+test "each answer is the plain version's, whatever was asked before" (seed: Int) {
+  set_time_limit(120s)
+  var rng = random.new(seed)
+  bytes = drawn_bytes(edit rng)
+  all = every_answer(bytes)
+  known = all.filter_map(answer => answer.snapshot.time)
+  var recording = Recording.open(bytes)
+  expect summary(recording) == (all.size, known.min(), known.max())
+
+  // A window stays open while other questions are asked, and may be dropped before its end.
+  times = known + [0]
+  var window = Window(1, 0), expected = List<Answer>()
+  for _ in 0..60 {
+    time = times[rng.below(times.size)] +% rng.between(-1, 1)
+    if rng.chance(0.5) { expect recording.as_of(time) == plainly_as_of(all, time) }
+    if rng.chance(0.15) {
+      to = times[rng.below(times.size)]
+      (window, expected) = (Window(time, to), plainly_between(all, time, to).reversed())
+    }
+
+    expect recording.next_in(edit window) == expected.pop()
+  }
 }
