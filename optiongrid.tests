@@ -320,3 +320,25 @@ test "the second format hasn't changed, and is still read" {
   expect fingerprint(second_frames(pinned_wide_snapshots())) == (20_765, 1_945_793_124)
   _ = round_trip(pinned_wide_snapshots())
 }
+
+// Returns the positions of the bookmarks, once each of the times has been asked for.
+fn bookmarks_after(times: [Int], asked: [Int], quote_count: Size = 1) -> List<Size> {
+  given = List.filled_by(quote_count, strike => call(strike, 1, 2))
+  var encoder = Encoder()
+  bytes = times.flat_map(time => encoder.encode(Snapshot { quotes: given, time }))
+  var recording = Recording.open(bytes)
+  for time in asked { expect recording.as_of(time)?.snapshot.time == time }
+  recording.player.bookmarks.map(bookmark => bookmark.at)
+}
+
+test "rising times move one bookmark, and one more where the clock was set back" {
+  expect bookmarks_after([10, 20, 20, 30, 40, 50], [10, 20, 20, 40]) == [4]
+  expect bookmarks_after([10, 20, 30, 11, 21, 31], [10, 11, 20, 21]) == [1, 4]
+}
+
+test "bookmarks can't fill the memory" {
+  set_time_limit(120s)
+  falling = List.filled_by(40, i => 40 - i)
+  expect bookmarks_after(falling, falling.reversed()).size == max_bookmarks
+  expect bookmarks_after([4, 3, 2, 1], [1, 2, 3, 4], quote_count: 130_000) == [1, 0]
+}

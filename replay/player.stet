@@ -1,10 +1,23 @@
-// Decodes any one frame of an opened recording.
+// Decodes any one frame of an opened recording. It carries on from the nearest place that an
+// earlier question got to, or else starts at the key frame.
 
 part of optiongrid
+
+// The bookmarks that were used longest ago are dropped to stay within these, which is about 50 MB.
+// But two are kept, however large the grid is.
+const max_bookmarks = 32
+const max_bookmarked_quotes = 250_000
+
+// A decoder that has got as far as the frame at this position, and that frame's snapshot.
+type Bookmark { at: Size, decoder: Box<Decoder>, snapshot: Snapshot }
 
 type Player {
   frames: List<[u8]>,
   keys: List<Size>,  // For each frame, the position of the key frame that it builds on.
+  bookmarks: List<Bookmark> = [],  // The one that was used last is at the end.
+
+  // For a key frame's position, that of the first frame from there on that couldn't be decoded.
+  malformed: Map<Size, Size> = Map(),
 } where keys.size == frames.size
 
 fn Player.new(take frames: List<[u8]>) -> Player {
@@ -17,10 +30,44 @@ fn Player.new(take frames: List<[u8]>) -> Player {
   Player { frames, keys }
 }
 
-fn Player.snapshot_at(edit self, target: Size) -> Snapshot fails BadFrame {
+// The nearest bookmark moves to the target, unless `is_worth_keeping` says that its position is.
+// That only affects how long later calls take.
+fn Player.snapshot_at(edit self, target: Size, is_worth_keeping: fn(Size) -> Bool) -> Snapshot
+    fails BadFrame {
   require target < @frames.size
 
-  var decoder = Decoder()
-  for at in @keys[target]..target { _ = decoder.decode(@frames[at]) }
-  decoder.decode(@frames[target])
+  key = @keys[target]
+  if @malformed.get(key) is some(at) and at <= target { fail :malformed }
+
+  var (next, decoder, snapshot) = match take @take_nearest(target, is_worth_keeping) {
+    some(bookmark) if bookmark.at >= key => (bookmark.at + 1, bookmark.decoder, bookmark.snapshot)
+    else => (key, Box.of(Decoder()), Snapshot {})
+  }
+
+  for at in next..target + 1 {
+    snapshot = decoder.decode(@frames[at]) catch problem {
+      @malformed[key] = at
+      fail problem
+    }
+  }
+
+  @bookmarks.push(Bookmark { at: target, decoder, snapshot })
+  while are_too_many(@bookmarks) { _ = @bookmarks.remove(0) }
+  snapshot
+}
+
+// Takes out the nearest bookmark that isn't past the target, or a copy of it if it's worth keeping.
+fn Player.take_nearest(edit self, target: Size, is_worth_keeping: fn(Size) -> Bool) -> Bookmark? {
+  nearest = try @bookmarks.find_max_by(bookmark => (bookmark.at <= target, bookmark.at))
+  if @bookmarks[nearest].at > target { return none }
+
+  bookmark = @bookmarks.remove(nearest)
+  if is_worth_keeping(bookmark.at) { @bookmarks.push(bookmark) }
+  bookmark
+}
+
+fn are_too_many(bookmarks: [Bookmark]) -> Bool {
+  bookmarks.size > max_bookmarks
+    or bookmarks.size > 2
+      and bookmarks.sum(bookmark => i128(bookmark.snapshot.quotes.size)) > max_bookmarked_quotes
 }

@@ -14,7 +14,7 @@ pub type Recording {
 pub data Answer { snapshot: Snapshot, has_gap_after: Bool }
 
 // The times from one to another, both included, and how far `Recording.next_in` has got with them.
-pub type Window { from: Int, to: Int, next: Size = 0 }
+pub type Window { from: Int, to: Int, first: Size? = none, next: Size = 0 }
 
 pub fn Window.new(from: Int, to: Int) -> Window { Window { from, to } }
 
@@ -72,11 +72,16 @@ pub fn Recording.as_of(edit self, time: Int) -> Answer? fails BadFrame {
 pub fn Recording.next_in(edit self, edit window: Window) -> Answer? fails BadFrame {
   at = try @timeline.first_between(window.from, window.to, window.next)
   window.next = at + 1
-  @answer_at(at)
+
+  // The next window may overlap this one, so it should be able to start where this one did.
+  first = window.first
+  window.first = first else at
+  @answer_at(at, returns_to: first)
 }
 
-fn Recording.answer_at(edit self, at: Size) -> Answer fails BadFrame {
+fn Recording.answer_at(edit self, at: Size, returns_to: Size? = none) -> Answer fails BadFrame {
   require at < @gaps.size
 
-  Answer { snapshot: @player.snapshot_at(at), has_gap_after: @gaps[at] }
+  snapshot = @player.snapshot_at(at, last => last == returns_to or @timeline.passes_later(last, at))
+  Answer { snapshot, has_gap_after: @gaps[at] }
 }

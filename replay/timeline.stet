@@ -56,3 +56,12 @@ pub fn Timeline.first_between(self, from: Int, to: Int, start: Size) -> Size? {
 
   none
 }
+
+// Whether going from one position to another passes over a snapshot that's later than that other.
+// The clock was set back then, and questions by rising times will return for it.
+pub fn Timeline.passes_later(self, start: Size, end: Size) -> Bool {
+  require start < @times.size, end < @times.size
+
+  later = (@times[end] else return false).checked_add(1) else return false
+  @first_between(later, Int.max_value(), start + 1) is some(at) and at < end
+}
