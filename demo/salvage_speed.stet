@@ -1,7 +1,8 @@
-// Fails unless a recording is soon found after 10 MB of the worst bytes. test/salvage.sh runs it in
-// an optimized build. A search that worked out each checksum in full would take hours.
+// Fails unless a recording is soon found after 10 MB of the worst bytes, both by saving and by
+// opening. test/salvage.sh runs it in an optimized build. A search that worked out each checksum in
+// full would take hours.
 
-import optiongrid { Encoder, Snapshot, Stretch }
+import optiongrid { Encoder, Recording, Snapshot, Stretch }
 import random
 import ./straight
 
@@ -19,6 +20,7 @@ fn main() -> u8 {
     is_saved("a key frame of up to 2 MB at each byte", repeated([0xff, 0xff, 0x7f])),
     is_saved("a key frame of up to 4 MB at each byte", repeated([0xff, 0xff, 0xff, 1])),
     is_saved_between(small_key_frame),
+    are_small_frames_opened(edit rng),
   ]
 
   if results.has(false) { 1 } else { 0 }
@@ -44,6 +46,7 @@ fn is_saved(name: Str, junk: [u8]) -> Bool {
   is_in_time(name, Clock.monotonic() - start)
     and saved.frames.map(frame => copy frame) == frames
     and saved.skipped == [Stretch { start: 0, end: junk_size }]
+    and is_opened(recording, frames.size)
 }
 
 // Each key frame is followed by the start of a frame of 2 MB, which might have followed on from it.
@@ -56,9 +59,28 @@ fn is_saved_between(key_frame: [u8]) -> Bool {
   is_in_time("small key frames between false sizes", Clock.monotonic() - start)
     and saved.frames.size == count
     and saved.skipped.size == count
+    and is_opened(recording, count)
+}
+
+// Opening has to sort these by their times.
+fn are_small_frames_opened(edit rng: random.Rng) -> Bool {
+  var encoder = Encoder(), recording = List<u8>(), count: Size = 0
+  while recording.size < junk_size {
+    recording.extend(encoder.encode(Snapshot { time: rng.below(4000) }))
+    count += 1
+  }
+
+  Console.print("{count.with_commas()} empty snapshots with drawn times:")
+  is_opened(recording, count)
+}
+
+fn is_opened(recording: [u8], snapshot_count: Size) -> Bool {
+  start = Clock.monotonic()
+  opened = Recording.open(recording)
+  is_in_time("  opening", Clock.monotonic() - start) and opened.snapshot_count() == snapshot_count
 }
 
 fn is_in_time(name: Str, time: Duration) -> Bool {
-  Console.print("{name}: searched in {time.ms()} ms, and has {time_limit}")
+  Console.print("{name}: took {time.ms()} ms, and has {time_limit}")
   time <= time_limit
 }
