@@ -158,8 +158,9 @@ pub fn Encoder.encode(edit self, snapshot: Snapshot) -> List<u8> fails OutOfOrde
   @slots.accept(snapshot.time)
 
   if snapshot.time is some(time) {
-    body = @stamps.write(time) + body
-    if @checksum is none { body[0] |= is_key }
+    var stamp = @stamps.write(time)
+    stamp[0] |= body[0] & is_key
+    body = stamp + body
   }
 
   var frame = List<u8>()

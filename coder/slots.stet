@@ -10,7 +10,18 @@ pub type Slots {
 
 pub fn Slots.new(period: Period? = none) -> Slots { Slots { period } }
 
+// The greatest multiple of the period that isn't after the time.
+spec fn slot_start(time: Int, period: Period) -> Int { time - (time % period + period) % period }
+
 pub fn Slots.is_new(self, time: Int?) -> Bool {
+  // It's new just if a multiple of the period is after one of the two times, and not after the
+  // other.
+  claim result
+    == (@period is some(period)
+      and @last_time is some(last)
+      and time is some(now)
+      and slot_start(max(last, now), period) > min(last, now))
+
   (some(period), some(last), some(now)) = (@period, @last_time, time) else return false
   now.floor_div(period) != last.floor_div(period)
 }

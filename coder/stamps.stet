@@ -22,6 +22,8 @@ pub type Stamps { last: Int? = none, tick: Int = 0 }
 pub fn Stamps.new() -> Stamps { Stamps {} }
 
 pub fn Stamps.write(edit self, time: Int) -> List<u8> {
+  claim result.size >= 1 and result[0] & 1 == 0
+
   for count in 0..irregular {
     if @after_ticks(count) == time {
       @last = time
@@ -60,4 +62,17 @@ fn Stamps.after_ticks(self, count: Int) -> Int { (@last else 0) +% count *% @tic
 fn Stamps.learn_tick(edit self, time: Int) {
   if @last is some(last) { @tick = time -% last }
   @last = time
+}
+
+// A reader that knows what the writer did gets the time back, leaves the rest of the body, and then
+// knows what the writer does again.
+pub fn is_read_back(known: Stamps, time: Int, is_key: Bool, rest: [u8]) -> Bool {
+  claim succeeds and result
+
+  var writer = known, reader = known
+  var body = writer.write(time)
+  body[0] |= u8(is_key)
+  body.extend(rest)
+  var input = cursor.new(body)
+  reader.read(edit input) == time and input.rest == rest and reader == writer
 }

@@ -14,10 +14,46 @@ pub type Timeline {
   by_time: List<Timed>,  // Those with the same time are in stored order.
   blocks: List<Bounds>,
 } where blocks.size == times.size / block_size + 1
+  claim lists_each_time(@by_time, @times)
+  claim every j in 0..@by_time.size {
+    every i in 0..j { @by_time[i].is_before(@by_time[j]) }
+  }
+
+  claim are_bounds_of(@blocks, @times)
+
+spec fn Timed.is_before(self, other: Timed) -> Bool {
+  @time < other.time or @time == other.time and @position <= other.position
+}
+
+spec fn lists_each_time(listed: [Timed], times: [Int?]) -> Bool {
+  (every timed in listed {
+    timed.position < times.size and times[timed.position] == timed.time
+  })
+    and every at in 0..times.size {
+      times[at] is none or any timed in listed { timed.position == at }
+    }
+}
+
+spec fn are_bounds_of(blocks: [Bounds], times: [Int?]) -> Bool {
+  every at in 0..times.size {
+    if times[at] is some(time) {
+      blocks.get(at / block_size) is some(bounds) and bounds.low <= time <= bounds.high
+    }
+  }
+}
 
 pub fn Timeline.new(take times: List<Int?>) -> Timeline {
+  claim result.times == old times
+
   var by_time = List<Timed>(), blocks = List.filled(times.size / block_size + 1, Bounds {})
   for position in 0..times.size {
+    invariant lists_each_time(by_time, times[..position])
+    invariant every j in 0..by_time.size {
+      every i in 0..j { by_time[i].position < by_time[j].position }
+    }
+
+    invariant are_bounds_of(blocks, times[..position])
+
     time = times[position] else continue
     by_time.push(Timed { time, position })
     edit bounds = blocks[position / block_size]
@@ -28,20 +64,64 @@ pub fn Timeline.new(take times: List<Int?>) -> Timeline {
   Timeline { times, by_time, blocks }
 }
 
-pub fn Timeline.earliest(self) -> Int? { @by_time.first()?.time }
+pub fn Timeline.earliest(self) -> Int? {
+  claim result is none or @times.has(result)
+  claim every at in 0..@times.size {
+    if @times[at] is some(time) { result is some(least) and least <= time }
+  }
 
-pub fn Timeline.latest(self) -> Int? { @by_time.last()?.time }
+  @by_time.first()?.time
+}
+
+pub fn Timeline.latest(self) -> Int? {
+  claim result is none or @times.has(result)
+  claim every at in 0..@times.size {
+    if @times[at] is some(time) { result is some(greatest) and greatest >= time }
+  }
+
+  @by_time.last()?.time
+}
 
 // The position with the greatest time that isn't after this one, and the last of them in a tie.
 pub fn Timeline.as_of(self, time: Int) -> Size? {
+  claim if result is some(at) {
+    at < @times.size and @times[at] is some(found) and found <= time
+  }
+
+  // No other snapshot that isn't after the time is later, or as late and stored after it.
+  claim every other in 0..@times.size {
+    if @times[other] is some(rival) and rival <= time {
+      result is some(at)
+        and @times[at] is some(found)
+        and (rival < found or rival == found and other <= at)
+    }
+  }
+
   count = @by_time.partition_point(timed => timed.time <= time)
   @by_time[..count].last()?.position
 }
 
+spec fn is_between(time: Int?, from: Int, to: Int) -> Bool {
+  time is some(known) and from <= known <= to
+}
+
 // The first position from `start` on whose time is between these two, both included.
 pub fn Timeline.first_between(self, from: Int, to: Int, start: Size) -> Size? {
+  claim if result is some(at) {
+    start <= at < @times.size and is_between(@times[at], from, to)
+  }
+
+  claim every passed in start..(result else @times.size) {
+    not is_between(@times[passed], from, to)
+  }
+
   var at = start
   while at < @times.size {
+    invariant start <= at
+    invariant every passed in start..min(at, @times.size) {
+      not is_between(@times[passed], from, to)
+    }
+
     decreases @times.size - at
 
     bounds = @blocks[at / block_size]
