@@ -13,7 +13,7 @@
 
 pub module
 
-part proofs/salvage, replay/player, replay/recording
+part proofs/replay, proofs/salvage, replay/player, replay/recording
 
 // No bytes, prices, times or questions may crash the caller, here or in what this imports.
 must not panic

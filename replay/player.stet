@@ -19,8 +19,15 @@ type Player {
   // For a key frame's position, that of the first frame from there on that couldn't be decoded.
   malformed: Map<Size, Size> = Map(),
 } where keys.size == frames.size
+  claim every at in 0..@keys.size { @keys[at] == key_for(@frames, at) }
+  claim every bookmark in @bookmarks { bookmark.is_right(@frames) }
+  claim every key, at in @malformed {
+    at < @frames.size and key_for(@frames, at) == key and replayed(@frames, at) is none
+  }
 
 fn Player.new(take frames: List<[u8]>) -> Player {
+  claim result.frames == old frames
+
   var keys = List<Size>(), key: Size = 0
   for at, bytes in frames {
     if framing.read(bytes) is some(frame) and has_key_flag(frame.body) { key = at }
@@ -36,8 +43,17 @@ fn Player.snapshot_at(edit self, target: Size, is_worth_keeping: fn(Size) -> Boo
     fails BadFrame {
   require target < @frames.size
 
+  claim @frames == old @frames
+  claim succeeds == (replayed(@frames, target) is not none)
+  claim if succeeds {
+    replayed(@frames, target) is some((_, expected)) and result == expected
+  }
+
   key = @keys[target]
-  if @malformed.get(key) is some(at) and at <= target { fail :malformed }
+  if @malformed.get(key) is some(at) and at <= target {
+    proof failure_carries_on(@frames, at, target)
+    fail :malformed
+  }
 
   var (next, decoder, snapshot) = match take @take_nearest(target, is_worth_keeping) {
     some(bookmark) if bookmark.at >= key => (bookmark.at + 1, bookmark.decoder, bookmark.snapshot)
@@ -45,7 +61,14 @@ fn Player.snapshot_at(edit self, target: Size, is_worth_keeping: fn(Size) -> Boo
   }
 
   for at in next..target + 1 {
+    invariant if at == key {
+      identical(decoder.value, Decoder())
+    } else {
+      Bookmark { at: at - 1, decoder, snapshot }.is_right(@frames)
+    }
+
     snapshot = decoder.decode(@frames[at]) catch problem {
+      proof failure_carries_on(@frames, at, target)
       @malformed[key] = at
       fail problem
     }
@@ -58,6 +81,9 @@ fn Player.snapshot_at(edit self, target: Size, is_worth_keeping: fn(Size) -> Boo
 
 // Takes out the nearest bookmark that isn't past the target, or a copy of it if it's worth keeping.
 fn Player.take_nearest(edit self, target: Size, is_worth_keeping: fn(Size) -> Bool) -> Bookmark? {
+  claim @frames == old @frames and @keys == old @keys
+  claim if result is some(bookmark) { bookmark.at <= target and bookmark.is_right(@frames) }
+
   nearest = try @bookmarks.find_max_by(bookmark => (bookmark.at <= target, bookmark.at))
   if @bookmarks[nearest].at > target { return none }
 

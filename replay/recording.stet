@@ -20,6 +20,9 @@ pub fn Window.new(from: Int, to: Int) -> Window { Window { from, to } }
 
 // Opens any bytes, without decoding their quotes. It has the frames that `salvage_frames` keeps.
 pub fn Recording.open(bytes: [u8]) -> Recording {
+  claim result.player.frames == salvage_frames(bytes).frames
+  claim result.skipped == salvage_frames(bytes).skipped
+
   Salvage { frames, skipped } = take salvage_frames(bytes)
   timeline = Timeline(times_of(frames))
   gaps = gaps_after(frames, skipped)
@@ -64,12 +67,26 @@ pub fn Recording.latest(self) -> Int? { @timeline.latest() }
 // Returns the snapshot with the greatest time that isn't after this one, or the one stored last if
 // several have that time. It fails if it needs a frame that's `:malformed`.
 pub fn Recording.as_of(edit self, time: Int) -> Answer? fails BadFrame {
+  spec picked = old @timeline.as_of(time)
+
+  claim @has_same_contents(old self)
+  claim succeeds == @can_answer(picked)
+  claim if succeeds { result == @answer_for(picked) }
+
   @answer_at(try @timeline.as_of(time))
 }
 
 // Returns the window's next snapshot in stored order, or none if it has no more. If that needs a
 // frame that's `:malformed` it fails, and the window still moves on.
 pub fn Recording.next_in(edit self, edit window: Window) -> Answer? fails BadFrame {
+  spec picked = old @timeline.first_between(window.from, window.to, window.next)
+
+  claim @has_same_contents(old self)
+  claim succeeds == @can_answer(picked)
+  claim if succeeds { result == @answer_for(picked) }
+  claim window.from == old window.from and window.to == old window.to
+  claim window.next == if picked is some(at) { at + 1 } else { old window.next }
+
   at = try @timeline.first_between(window.from, window.to, window.next)
   window.next = at + 1
 

@@ -1,0 +1,61 @@
+// Defines the terms in the claims of an opened recording.
+
+part of optiongrid
+
+// The last key frame that isn't after this one.
+spec fn key_for(frames: [[u8]], at: Int) -> Int {
+  claim 0 <= result <= max(at, 0) and (result == 0 or starts_over_at(frames, result))
+  claim every later in result + 1..at + 1 { not starts_over_at(frames, later) }
+
+  if at <= 0 { 0 } else if starts_over_at(frames, at) { at } else { key_for(frames, at - 1) }
+}
+
+spec fn starts_over_at(frames: [[u8]], at: Int) -> Bool {
+  frames.get(at) is some(bytes) and framing.read(bytes) is some(frame) and has_key_flag(frame.body)
+}
+
+// What a new decoder becomes and gives for this frame, if it's given each one from the key frame
+// on. It's none if that fails.
+spec fn replayed(frames: [[u8]], at: Int) -> (Decoder, Snapshot)? {
+  bytes = try frames.get(at)
+  decoder = if key_for(frames, at) == at { Decoder() } else { (try replayed(frames, at - 1)).0 }
+  decoded(decoder, bytes)
+}
+
+fn decoded(take decoder: Decoder, bytes: [u8]) -> (Decoder, Snapshot)? {
+  snapshot = decoder.decode(bytes) catch _ { return none }
+  (decoder, snapshot)
+}
+
+// A frame can't be decoded if one that it builds on can't.
+proof fn failure_carries_on(frames: [[u8]], failed: Int, at: Int) {
+  require key_for(frames, at) <= failed <= at, replayed(frames, failed) is none
+
+  claim replayed(frames, at) is none
+
+  if failed < at { failure_carries_on(frames, failed, at - 1) }
+}
+
+spec fn Bookmark.is_right(self, frames: [[u8]]) -> Bool {
+  @at < frames.size
+    and replayed(frames, @at) is some((decoder, snapshot))
+    and identical(@decoder.value, decoder)
+    and @snapshot == snapshot
+}
+
+// A question changes nothing but the bookmarks, and the notes of which frames are malformed.
+spec fn Recording.has_same_contents(self, other: Recording) -> Bool {
+  @player.frames == other.player.frames
+    and @timeline.times == other.timeline.times
+    and @gaps == other.gaps
+    and @skipped == other.skipped
+}
+
+spec fn Recording.answer_for(self, picked: Size?) -> Answer? {
+  at = try picked
+  Answer { snapshot: (try replayed(@player.frames, at)).1, has_gap_after: try @gaps.get(at) }
+}
+
+spec fn Recording.can_answer(self, picked: Size?) -> Bool {
+  picked is none or @answer_for(picked) is not none
+}
