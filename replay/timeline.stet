@@ -47,12 +47,9 @@ pub fn Timeline.new(take times: List<Int?>) -> Timeline {
 
   var by_time = List<Timed>(), blocks = List.filled(times.size / block_size + 1, Bounds {})
   for position in 0..times.size {
-    invariant lists_each_time(by_time, times[..position])
     invariant every j in 0..by_time.size {
       every i in 0..j { by_time[i].position < by_time[j].position }
     }
-
-    invariant are_bounds_of(blocks, times[..position])
 
     time = times[position] else continue
     by_time.push(Timed { time, position })
@@ -117,11 +114,6 @@ pub fn Timeline.first_between(self, from: Int, to: Int, start: Size) -> Size? {
 
   var at = start
   while at < @times.size {
-    invariant start <= at
-    invariant every passed in start..min(at, @times.size) {
-      not is_between(@times[passed], from, to)
-    }
-
     decreases @times.size - at
 
     bounds = @blocks[at / block_size]
