@@ -34,6 +34,7 @@ A snapshot has a quote for every listed contract. To list or expire a contract, 
 |-|-|
 | `encoder.encode(snapshot)` | Returns a frame. It fails with `OutOfOrder` if a contract is out of order or repeated. |
 | `decoder.decode(frame)` | Returns the snapshot. Each frame builds on the last, so it fails with `BadFrame` if one is damaged, skipped or repeated. But a sound key frame is always accepted, even if it's a repeat, comes late or follows a gap. |
+| `Encoder.with_period(period)` | Makes an encoder that also writes key frames by the clock. It fails with `BadPeriod` if the period is below 1. |
 | `encoder.restart()` | Makes the next frame a key frame, as the first one is. Decoding can start at any key frame, to seek or to recover from damage. |
 | `is_key_frame(frame)` | Says whether decoding can start there. |
 | `split_frames(recording)` | Splits frames that were stored end to end. It fails with `BadFrame`, and returns none of them, unless their sizes add up to the whole recording. |
@@ -52,7 +53,60 @@ for frame in saved.frames { Console.print("{decoder.decode(frame).quotes.size} q
 
 It keeps each key frame whose size and checksum are good, and the frames that follow on from it. At anything else it skips to the next such key frame, so call `restart` often enough that you can afford to lose the frames in between. A stretch's `end` is the first byte after it. Whole frames that are missing just before a key frame, or at the end, leave no stretch. And a checksum has only 32 bits, so random bytes pass for a key frame about once in 10 GB. The decoder will almost certainly call that one `:malformed`, and can carry on with the next.
 
-demo/main.stet records a made-up market and replays it from the middle. To build and run it: `stet build demo/main.stet -o tmp/demo && tmp/demo`.
+## Times, and replaying from any moment
+A snapshot may have a time, which is any Int in a unit of your choice. Times may repeat, go backward or be missing.
+
+```stet
+import market/optiongrid { Contract, Encoder, Quote, Recording, Snapshot, Window }
+
+fn main() {
+  call = Contract { expiry: 20270319, strike: 50_000, right: :call }
+
+  // These times are in seconds, so each new minute begins with a key frame.
+  var encoder = Encoder.with_period(60), bytes = List<u8>()
+  for (time, bid) in [(30, 750), (50, 755), (70, 752), (90, 749)] {
+    quotes: List<Quote> = [Quote { contract: call, bid, ask: bid + 4 }]
+    bytes.extend(encoder.encode(Snapshot { time, quotes }))
+  }
+
+  var recording = Recording.open(bytes)
+  if recording.as_of(65) is some(answer) {
+    if answer.snapshot.quotes[0].bid is some(bid) { Console.print("{bid}") }  // 755
+    if answer.has_gap_after { Log.line("later quotes may have been lost") }
+  }
+
+  var window = Window(from: 50, to: 70)
+  while recording.next_in(edit window) is some(answer) {
+    if answer.snapshot.quotes[0].bid is some(bid) { Console.print("{bid}") }  // 755, 752
+  }
+}
+```
+
+| Call | What it does |
+|-|-|
+| `Recording.open(bytes)` | Opens any bytes without decoding their quotes, and never fails. It borrows them, and has the frames that `salvage_frames` keeps. |
+| `recording.snapshot_count()`, `.skipped` | Say how many snapshots it has, with or without times, and which stretches were skipped. |
+| `recording.earliest()`, `.latest()` | Return its least and greatest times, or none if no snapshot has one. |
+| `recording.as_of(time)` | Returns the snapshot with the greatest time that isn't after this one, or none. In a tie it's the one stored last. |
+| `recording.next_in(edit window)` | Returns the next snapshot, in stored order, whose time is in the window, or none at the end. Both of the window's times are included. You can stop early, or ask other questions in between. |
+
+Neither question gives a snapshot that has no time. An answer's `has_gap_after` says that bytes were skipped directly after its frame. A question fails with `BadFrame` if it needs a `:malformed` frame, and that spoils no later question.
+
+A time's slot is the time divided by the period, rounded down. A snapshot gets a key frame when its slot differs from that of the last accepted snapshot that had a time, even if there was a restart in between. A question decodes at most from its key frame, and damage loses the frames up to the next one. But a key frame lists every contract and forgets all that was learned, so a shorter period costs size. This is demo/day.stet's 10,000 snapshots of 4,000 contracts:
+
+| Snapshots in a period | MB | Bits a quote | The slowest question, in ms |
+|-|-:|-:|-:|
+| No period | 8.0 | 1.6 | 150 |
+| 1,000 | 8.3 | 1.7 | 15 |
+| 100 | 10.5 | 2.1 | 2 |
+| 10 | 24 | 4.8 | 0.5 |
+| 1 | 96 | 19 | 0.5 |
+
+On a steady clock a time takes 1 byte, and with up to a million units of jitter it takes about 4. A key frame's time and the next one take up to 11 each. So times in nanoseconds that are a second apart average under 3 bytes, if there are at least 8 snapshots to a key frame.
+
+A recording carries on from where earlier questions got to, so stepping through that day by rising times takes about 1.2 replays, even with no period. It takes 1.5 if the clock was set back to the start halfway through. For that it keeps up to 32 decoders, which hold at most 250,000 quotes in all unless there are just two. If times run backward or are shuffled throughout, or more stretches overlap than it has decoders, each question may decode from its key frame.
+
+demo/main.stet records a made-up market and asks it both questions. To build and run it: `stet build demo/main.stet -o tmp/demo && tmp/demo`.
 
 ## How it works
 1. A frame begins with the underlying's move. Each contract multiplies that by the sensitivity that it has learned (lanes/tracks.stet).
@@ -65,9 +119,9 @@ demo/main.stet records a made-up market and replays it from the middle. To build
 
 For speed, the list of contracts is cut into as many as 32 runs, which go through the first three steps side by side, one in each lane of a vector (lanes/layout.stet). The coder uses no floats and one core, and writes the same bytes on any processor. The frame's layout is at the top of optiongrid.stet, lanes/chain.stet and coder/framing.stet.
 
-The encoder writes the package's third format, and the decoder reads all three. The first coded one quote after another, and is read at its old speed (coder/serial.stet). The second was in lanes, but didn't learn from escapes or have the last two steps. An older program refuses the new frames as `:malformed`, so update readers before writers.
+The encoder writes the package's third format, and the decoder reads all three. The first coded one quote after another, and is read at its old speed (coder/serial.stet). The second was in lanes, but didn't learn from escapes or have the last two steps. A snapshot's time goes in front of the rest of its frame (coder/stamps.stet), and one without a time has no extra bytes. An older program refuses a newer format, or a frame with a time, as `:malformed`. So update readers before writers.
 
-Every detail of the forecasts is part of the format. So a change to them has to be marked in the frame, where paces 6 and 7 are still free. It also needs a new folder of recordings, which recordings/store.stet writes. Never write the old folders again.
+Every detail of the forecasts is part of the format. So a change to them has to be marked in the frame, where pace 7 is still free. It also needs a new folder of recordings, which recordings/store.stet writes. Never write the old folders again.
 
 ## Size and speed
 These are from demo/bench.stet, as the best of seven runs on one core of an Intel Xeon server with AVX-512. A quote is a bid and an ask, and the first format's figures are in parentheses. The markets are simulated, and the coder hasn't been tried on an exchange's data.
@@ -91,13 +145,13 @@ A market that follows its underlying exactly (demo/straight.stet) takes under 0.
 
 One bad underlying price costs little once 100 snapshots have passed. That exact market is back under 0.4 bits a quote. In 2,000 drawn markets, the snapshots from then on took 1% more bytes on average, and 19% more at worst.
 
-demo/load.stet records 10,000 snapshots of 4,000 contracts in 0.4 s, and replays them five times in 1 s, reading every price. It peaks at 10 MB, of which the recording is 8.3 MB. `salvage_frames` gets through 10 MB of the worst bytes that were tried in under a second.
+demo/load.stet records 10,000 snapshots of 4,000 contracts in 0.4 s, and replays them five times in 1 s, reading every price. It peaks at 10 MB, of which the recording is 8.3 MB. `salvage_frames` and `Recording.open` each get through 10 MB of the worst bytes that were tried in under a second. Opening the day takes 6 ms. One window over all of it takes 1.2 replays, and peaks at 11 MB.
 
 ## What's proved
 That every quote comes back exactly is only tested, though many of its steps are proved. No proof says that the decoder returns the right snapshot, or that it doesn't call a good frame `:malformed`.
 
 **Bad input**
-- No bytes and no prices make the package panic, short of running out of memory.
+- No bytes, prices, times or questions make the package panic, short of running out of memory.
 - A frame adds at most one contract to the grid for each of its bytes. Memory itself is only measured: a frame of 1 MB can take over 120 MB to decode.
 - The encoder accepts just the snapshots that are in order, and one that it refuses leaves it as it was.
 - The decoder reads a frame only if it's a key frame with a good checksum, or its checksum runs on from the last frame's. The encoder's frames pass that test, in the order that they were written. How much damage the checksum notices is only tested.
@@ -107,6 +161,12 @@ That every quote comes back exactly is only tested, though many of its steps are
 - `salvage_frames` returns for any bytes. Its stretches are in order, and are never empty or touching, and its frames are all the other bytes, in order.
 - Each frame that it keeps is a sound key frame, or follows on from the one before it, by the test that the decoder uses. That they then decode to the right snapshots is only tested.
 - It never skips a sound key frame, or a sound frame that directly follows on, and a stretch only ends at a sound key frame or the end. NOTES.md names two kinds of frame that don't count as sound. How long it takes is only tested.
+
+**Times and replay**
+- The encoder writes a key frame just when it's new or restarted, or the snapshot's slot differs from that of the last accepted time. Restarting keeps the period and that time. Just the periods below 1 are refused.
+- An opened recording has the frames and the stretches that `salvage_frames` gives.
+- Given the times that opening found, the earliest and latest are right, and each question picks just the frames that its rule says. That those are the times that the frames decode to is only tested, and so are the marks.
+- An answer's snapshot is what a new decoder gives for that frame, starting from its key frame, whatever was asked before. The question fails just if that decoder would. That decoding from the start of the recording gives the same is only tested.
 
 **Listing and expiry, in every format**
 - The contracts that the encoder and the decoder hold are always in order. That's because each end checks every new list as it runs, and refuses one that isn't.
@@ -123,13 +183,16 @@ That every quote comes back exactly is only tested, though many of its steps are
 | Slots to states (lanes/proofs/streams.stet) | For every code that the encoder makes, one step of the decoder's arithmetic lands on the symbol's slots, asks for as many bits as were shed, and with them gets the old state back. | Packing those bits into bytes, and reading them out |
 | Escapes (lanes/escapes.stet) | The escapes that were noted all come out, once each and in order, and no others do. | That both ends note the same ones |
 | Escaped quotes, and the first format | A difference's code gives the number back, the prices that are kept give the quote back, and one step of the entropy decoder undoes the encoder's. | The order of a quote's symbols, and whole streams |
+| Times (coder/stamps.stet) | A reader that knows what the writer did gets any time back, and then agrees with the writer again. | That both ends start afresh at the same frames, and that a frame without a time isn't taken for one with |
 | Frames (coder/framing.stet) | A frame gives its body back. | Splitting a recording into frames |
 
 ## What's only tested
 - The whole round trip in every format, on generated snapshots, extreme prices and simulated markets, and in lanes on grids of a million contracts. That includes everything in the table's last column. The lanes' bytes and the learning of odds for escapes are compared with plain versions.
-- That stored recordings are still read. recordings/ has 14 in each format, with huge moves and absurd prices, which were written by the package as it was then. The second and third formats have to give the same bytes for those markets and 300 more. The forecasts and the odds are also pinned from thousands of drawn states, which reach limits that short recordings don't.
+- That stored recordings are still read. recordings/ has 14 in each format and 14 with times, with huge moves and absurd prices, which were written by the package as it was then. The second and third formats have to give the same bytes for those markets and 300 more. The forecasts and the odds are also pinned from thousands of drawn states, which reach limits that short recordings don't.
 - That damaged frames are refused, and misplaced ones unless they're key frames. Frames have a 32-bit checksum, which misses about one random change in four billion, and doesn't stop forgery.
 - That an optimized build decodes at least 2 million quotes a second, on grids of 40 to 400,000 contracts, key frames, absurd prices, 1% moves and the older formats, and 20 million on an ordinary market (test/speed.sh). Nothing checks the speed of smaller grids, or of encoding.
 - That the move, the neighbors and the pair each improve the forecast, and that an absurd quote costs little more than its own bits.
 - That contracts learn from moves of 2 to 16,384 steps, that a bad underlying price is got over, and that ordinary markets take at most 1% more bytes than in the second format (tests/sizes.tests).
-- That `salvage_frames` agrees with a plain version on drawn damage, and takes at most 10 seconds on 10 MB of random or hostile bytes (test/salvage.sh).
+- That `salvage_frames` agrees with a plain version on drawn damage, and that it and `Recording.open` take at most 10 seconds on 10 MB of random or hostile bytes (test/salvage.sh).
+- That a time changes no other byte of its frame's body, and what it costs (tests/times.tests).
+- That drawn questions about joined and damaged recordings get the answers and marks that decoding every frame gives (tests/replay.tests), and how long questions take (test/replay.sh). The number of decoders that a recording keeps is tested, but its memory is only measured.

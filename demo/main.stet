@@ -1,41 +1,38 @@
-// Records a made-up market, and then replays it from a key frame in the middle.
+// Records a made-up market with a snapshot each second, and then replays it from the middle.
 
-import optiongrid { Contract, Decoder, Encoder }
+import optiongrid { Contract, Encoder, Recording, Snapshot, Window }
 import ./market { Market, Settings }
 
 const snapshot_count = 200
 const key_frame_period = 100
 
 fn main() {
-  recording = record()
-  Console.print("{snapshot_count} snapshots took {recording.size.with_commas()} bytes")
+  bytes = record()
+  Console.print("{snapshot_count} snapshots took {bytes.size.with_commas()} bytes")
 
-  // To show snapshot 150, start decoding at the last key frame that isn't after it.
-  frames = optiongrid.split_frames(recording)
-  start = frames[..=150].find_last_where(frame => optiongrid.is_key_frame(frame))
-    else panic("the first frame is a key frame")
-  watched = Contract { expiry: 14, strike: 50_000, right: :call }
-  var decoder = Decoder()
-  for i in start..155 {
-    snapshot = decoder.decode(frames[i])
-    if i >= 150 and snapshot.quotes.first_where(quote => quote.contract == watched) is some(quote) {
-      prices = "bid {dollars(quote.bid)}, ask {dollars(quote.ask)}"
-      Console.print(
-        "{i}: with the fund at {dollars(snapshot.underlying)}, the $500 call is {prices}"
-      )
-    }
-  }
+  var recording = Recording.open(bytes), window = Window(150, 154)
+  while recording.next_in(edit window) is some(answer) { show(answer.snapshot) }
+  if recording.as_of(42) is some(answer) { show(answer.snapshot) }
 }
 
 fn record() -> List<u8> {
   var market = Market(Settings { expiries: 4, strikes: 50 })
-  var encoder = Encoder(), recording = List<u8>()
-  for i in 0..snapshot_count {
-    if i % key_frame_period == 0 { encoder.restart() }
-    recording.extend(encoder.encode(market.next_snapshot()))
+  var encoder = Encoder.with_period(key_frame_period), bytes = List<u8>()
+  for time in 0..snapshot_count {
+    bytes.extend(encoder.encode(Snapshot { ..market.next_snapshot(), time }))
   }
 
-  recording
+  bytes
+}
+
+fn show(snapshot: Snapshot) {
+  watched = Contract { expiry: 14, strike: 50_000, right: :call }
+  time = snapshot.time else panic("an answer always has a time")
+  quote = snapshot.quotes.first_where(quote => quote.contract == watched) else return
+  prices = "bid {dollars(quote.bid)}, ask {dollars(quote.ask)}"
+  Console.print(
+    "{time} s: with the fund at {dollars(snapshot.underlying)}, the $500 call is {prices}"
+  )
 }
 
 fn dollars(price: Int?) -> Text {
