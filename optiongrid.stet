@@ -94,7 +94,7 @@ pub fn Encoder.new() -> Encoder { Encoder {} }
 pub fn Encoder.with_period(period: Int) -> Encoder fails BadPeriod {
   claim fails == (period < 1)
   claim if succeeds {
-    result.slots.period == period and result.slots.last_time is none
+    result.checksum is none and result.slots.period == period and result.slots.last_time is none
   }
 
   Encoder { slots: Slots(Period.of(period) else fail BadPeriod { period }) }

@@ -37,8 +37,8 @@ fn Player.new(take frames: List<[u8]>) -> Player {
   Player { frames, keys }
 }
 
-// The nearest bookmark moves to the target, unless `is_worth_keeping` says that its position is.
-// That only affects how long later calls take.
+// This moves the nearest bookmark up to the target. If `is_worth_keeping` is true of the bookmark's
+// position, it moves a copy instead. That only affects how long later calls take.
 fn Player.snapshot_at(edit self, target: Size, is_worth_keeping: fn(Size) -> Bool) -> Snapshot
     fails BadFrame {
   require target < @frames.size
