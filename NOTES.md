@@ -1,24 +1,25 @@
 # Notes
 
 ## Open questions about the spec
-- Do the 3 bytes a frame on a steady clock have to hold however close the key frames are? They can't: a key frame has to hold its whole time, which may take 64 bits. I took it as an average. A key frame's time and the next one take up to 11 bytes each, and the others take 1.
-- Does stepping by rising times have to cost one replay however the times are ordered? It can't without keeping the decoded day, if they run backward or are shuffled throughout. I took it to cover a clock that's sometimes set back, and recordings that are joined. At worst, a question decodes from its key frame.
+None.
 
 ## Rules that must always hold
 1. I get back exactly the snapshots that I put in, with their times, even where a quote is missing, crossed, negative or absurd. That holds for recordings that I've already stored, in any format.
 2. When contracts are listed or expire, the others keep their prices and all that was learned about them.
 3. A new contract starts from its nearest quoted strike, and the encoder and the decoder choose the same one. A tie goes to the lower strike.
 4. A frame that's damaged, repeated or out of order is refused, and isn't turned into wrong prices. But a sound key frame is always accepted, even if it's repeated or late, since that's how a replay seeks. Frames have no numbers.
-5. No bytes, prices, times or questions crash my program, and a small frame can't fill its memory.
-6. A snapshot that's refused doesn't spoil the recording.
-7. Decoding delivers millions of quotes a second.
+5. No bytes, prices, times, limits or questions crash my program, and a small frame can't fill its memory.
+6. A snapshot that's refused, for its order or its size, doesn't spoil the recording. Later frames are the same as if I'd never offered it.
+7. Decoding delivers millions of quotes a second. So does encoding the demo's market with a limit, and encoding without one pays nothing for limits.
 8. When I save a damaged recording, the frames that are kept and the stretches that are skipped make up all of it, each byte once. Unless a frame was forged, a new decoder turns those frames into the snapshots that they were made from.
 9. Saving and opening never fail, and take seconds at most on 10 MB of anything. An opened recording has just the frames that saving keeps, and the same stretches.
 10. Unless a frame was forged, each answer is just what I'd get by decoding every kept frame in order and picking by the question's rule, whatever I asked before. It's marked just if bytes were skipped directly after its frame.
 11. A question that needs a frame that can't be decoded fails as decoding does, and spoils no later question.
-12. A time affects no price or listing, and a snapshot without one takes no bytes for it.
+12. A time affects no price or listing, and a snapshot without one takes no bytes for it. On a steady clock a time takes at most 3 bytes a frame on average, though a key frame's and the next one may take more.
 13. With a period, a snapshot gets a key frame when its slot differs from that of the last accepted snapshot that had a time. Restarting forgets neither the period nor that slot.
-14. Opening decodes no quotes, and a question decodes nothing before its key frame. Stepping through by rising times costs about one replay in all.
+14. Opening decodes no quotes, and a question decodes nothing before its key frame. Stepping through by rising times costs about one replay in all, where the clock is seldom set back or recordings are joined. If times run backward or are shuffled throughout, each question may decode from its key frame.
+15. No frame is larger than the limit that I gave for it, counting its size, time and checksum. If the frame that I'd get without a limit fits, I get just that frame. Otherwise the snapshot is refused with that frame's exact size and the limit, even if it's a key frame. No quote is dropped or changed to make it fit.
+16. A snapshot that's out of order is refused for that, whatever the limit.
 
 ## Other rules
 - A listed contract with no bid and no ask keeps what was learned about it. One that's left out of a snapshot has expired, and is new if it comes back.
