@@ -15,7 +15,7 @@ pub module
 
 part proofs/replay, proofs/salvage, replay/player, replay/recording
 
-// No bytes, prices, times or questions may crash the caller, here or in what this imports.
+// No bytes, prices, times, limits or questions may crash the caller, here or in what this imports.
 must not panic
 
 import cursor
@@ -55,6 +55,15 @@ pub data OutOfOrder { position: Size }
 OutOfOrder is Shown {
   fn text(self) -> Text {
     "quote {@position} doesn't come after the one before it, by expiry, strike and then right"
+  }
+}
+
+// The snapshot's whole frame would have taken `size` bytes, which is more than the limit.
+pub data TooLarge { size: Size, limit: Int }
+
+TooLarge is Shown {
+  fn text(self) -> Text {
+    "the frame would take {@size} bytes, but the limit is {@limit}"
   }
 }
 
@@ -165,6 +174,19 @@ pub fn Encoder.encode(edit self, snapshot: Snapshot) -> List<u8> fails OutOfOrde
 
   var frame = List<u8>()
   @checksum = framing.write(body, @checksum else 0, edit frame)
+  frame
+}
+
+// The same as `encode`, but it refuses a snapshot whose whole frame would take more than `limit`
+// bytes. That leaves the encoder as it was too.
+pub fn Encoder.encode_within(edit self, snapshot: Snapshot, limit: Int) -> List<u8>
+    fails OutOfOrder | TooLarge {
+  // A frame's size isn't known until the encoder has learned from its snapshot, and no decoder will
+  // see one that's refused. So it's tried on a copy.
+  var trial = copy self
+  frame = trial.encode(snapshot)
+  if frame.size > limit { fail TooLarge { size: frame.size, limit } }
+  self = trial
   frame
 }
 
