@@ -1,13 +1,13 @@
-// Round-trips the hardest grids of a million contracts. A search that took quadratic time would
-// never finish here.
+// Round-trips the hardest grids of a million contracts, with and without a limit. A search that
+// took quadratic time would never finish here.
 
-import optiongrid { Contract, Decoder, Encoder, Quote, Snapshot }
+import optiongrid { Contract, Decoder, Encoder, Quote, Snapshot, TooLarge }
 import random
 
 const contract_count = 1_000_000
 
 fn main() {
-  var rng = random.new(1), encoder = Encoder(), decoder = Decoder()
+  var rng = random.new(1), encoder = Encoder(), limited = Encoder(), decoder = Decoder()
   snapshots = [
     ("nothing is quoted", grid(0, _ => none)),
     (
@@ -25,7 +25,18 @@ fn main() {
     frame = encoder.encode(snapshot)
     if decoder.decode(frame) != snapshot { panic("a snapshot wasn't restored") }
     Console.print("{name}: {frame.size.with_commas()} bytes in {Clock.monotonic() - start}")
+    check_limits(edit limited, snapshot, frame)
   }
+}
+
+fn check_limits(edit encoder: Encoder, snapshot: Snapshot, frame: [u8]) {
+  _ = encoder.encode_within(snapshot, frame.size - 1) catch TooLarge(refusal) {
+    if refusal.size != frame.size { panic("a refusal has the wrong size") }
+    if encoder.encode_within(snapshot, frame.size) != frame { panic("a limit changed a frame") }
+    return
+  }
+
+  panic("a frame over its limit wasn't refused")
 }
 
 // The odd strikes are moved up by `shift`.
