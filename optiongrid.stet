@@ -13,7 +13,7 @@
 
 pub module
 
-part proofs/replay, proofs/salvage, replay/player, replay/recording
+part proofs/limits, proofs/replay, proofs/salvage, replay/player, replay/recording
 
 // No bytes, prices, times, limits or questions may crash the caller, here or in what this imports.
 must not panic
@@ -181,6 +181,19 @@ pub fn Encoder.encode(edit self, snapshot: Snapshot) -> List<u8> fails OutOfOrde
 // bytes. That leaves the encoder as it was too.
 pub fn Encoder.encode_within(edit self, snapshot: Snapshot, limit: Int) -> List<u8>
     fails OutOfOrder | TooLarge {
+  // No frame is too large to send, and a refusal leaves no trace in later ones.
+  claim if succeeds { result.size <= limit }
+  claim if fails { identical(self, old self) }
+
+  // It does just what `encode` would, unless that frame is over the limit.
+  claim match encoded(old self, snapshot) {
+    :disordered(position) => fails OutOfOrder(refusal) and refusal.position == position
+    :framed(frame, after) if frame.size <= limit =>
+      succeeds and result == frame and identical(self, after)
+    :framed(frame, _) =>
+      fails TooLarge(refusal) and refusal.size == frame.size and refusal.limit == limit
+  }
+
   // A frame's size isn't known until the encoder has learned from its snapshot, and no decoder will
   // see one that's refused. So it's tried on a copy.
   var trial = copy self
