@@ -33,6 +33,7 @@ A snapshot has a quote for every listed contract. To list or expire a contract, 
 | Call | What it does |
 |-|-|
 | `encoder.encode(snapshot)` | Returns a frame. It fails with `OutOfOrder` if a contract is out of order or repeated. |
+| `encoder.encode_within(snapshot, limit)` | Does the same, but fails with `TooLarge` if the frame would take more than `limit` bytes. |
 | `decoder.decode(frame)` | Returns the snapshot. Each frame builds on the last, so it fails with `BadFrame` if one is damaged, skipped or repeated. But a sound key frame is always accepted, even if it's a repeat, comes late or follows a gap. |
 | `Encoder.with_period(period)` | Makes an encoder that also writes key frames by the clock. It fails with `BadPeriod` if the period is below 1. |
 | `encoder.restart()` | Makes the next frame a key frame, as the first one is. Decoding can start at any key frame, to seek or to recover from damage. |
@@ -52,6 +53,37 @@ for frame in saved.frames { Console.print("{decoder.decode(frame).quotes.size} q
 ```
 
 It keeps each key frame whose size and checksum are good, and the frames that follow on from it. At anything else it skips to the next such key frame, so call `restart` often enough that you can afford to lose the frames in between. A stretch's `end` is the first byte after it. Whole frames that are missing just before a key frame, or at the end, leave no stretch. And a checksum has only 32 bits, so random bytes pass for a key frame about once in 10 GB. The decoder will almost certainly call that one `:malformed`, and can carry on with the next.
+
+## Limiting a frame's size
+If each frame has to fit in a message, give a limit with each snapshot. It's any Int, and counts the whole frame, with its size, time and checksum.
+
+```stet
+import market/optiongrid { Contract, Encoder, Quote, Snapshot, TooLarge }
+
+const message_size = 24
+
+fn main() {
+  call = Contract { expiry: 20270319, strike: 50_000, right: :call }
+
+  var encoder = Encoder()
+  for (bid, ask) in [(750, 754), (Int.max_value() / 3, Int.min_value() / 5), (752, 756)] {
+    snapshot = Snapshot { quotes: [Quote { contract: call, bid, ask }] }
+    frame = encoder.encode_within(snapshot, message_size) catch TooLarge(refusal) {
+      Log.line("left out a snapshot of {refusal.size} bytes, which is over {refusal.limit}")
+      continue
+    }
+
+    Console.print("sending {frame.size} bytes")  // The first and the third are sent.
+  }
+}
+```
+
+A frame that fits is just the one that `encode` would give, and you can mix the two calls. A snapshot that's out of order fails with `OutOfOrder`, whatever the limit. Either refusal leaves the encoder as it was, so carry on with the next snapshot, or offer the same one with a larger limit.
+
+- Leave room for a key frame, which takes about 9,600 bytes for demo/market.stet's 4,000 contracts. One that's refused is still due, so a limit that's too small for it goes on refusing snapshots.
+- A frame builds on the last one that was accepted. If that had junk prices, good snapshots take as many bytes as junk, and may all be refused. After `encoder.restart()`, the next takes only what a key frame does.
+
+Each call works on a copy of the encoder, so it needs memory for a second one. On that market it runs at about 70% of the speed of `encode`.
 
 ## Times, and replaying from any moment
 A snapshot may have a time, which is any Int in a unit of your choice. Times may repeat, go backward or be missing.
@@ -151,11 +183,16 @@ demo/load.stet records 10,000 snapshots of 4,000 contracts in 0.4 s, and replays
 That every quote comes back exactly is only tested, though many of its steps are proved. No proof says that the decoder returns the right snapshot, or that it doesn't call a good frame `:malformed`.
 
 **Bad input**
-- No bytes, prices, times or questions make the package panic, short of running out of memory.
+- No bytes, prices, times, limits or questions make the package panic, short of running out of memory.
 - A frame adds at most one contract to the grid for each of its bytes. Memory itself is only measured: a frame of 1 MB can take over 120 MB to decode.
-- The encoder accepts just the snapshots that are in order, and one that it refuses leaves it as it was.
+- `encode` accepts just the snapshots that are in order, and one that it refuses leaves it as it was.
 - The decoder reads a frame only if it's a key frame with a good checksum, or its checksum runs on from the last frame's. The encoder's frames pass that test, in the order that they were written. How much damage the checksum notices is only tested.
 - A frame that's refused leaves the decoder as it was, unless it's `:malformed`. Then the decoder waits for a key frame.
+
+**Limits**
+- No frame is larger than its limit. If the frame that `encode` would give fits, `encode_within` gives it, and leaves the encoder as `encode` would.
+- Otherwise it fails with that frame's size and the limit. A snapshot that's out of order is refused at the same position as by `encode`, whatever the limit.
+- Either refusal leaves the encoder as it was.
 
 **Saving a damaged recording**
 - `salvage_frames` returns for any bytes. Its stretches are in order, and are never empty or touching, and its frames are all the other bytes, in order.
@@ -190,7 +227,7 @@ That every quote comes back exactly is only tested, though many of its steps are
 - The whole round trip in every format, on generated snapshots, extreme prices and simulated markets, and in lanes on grids of a million contracts. That includes everything in the table's last column. The lanes' bytes and the learning of odds for escapes are compared with plain versions.
 - That stored recordings are still read. recordings/ has 14 in each format and 14 with times, with huge moves and absurd prices, which were written by the package as it was then. The second and third formats have to give the same bytes for those markets and 300 more. The forecasts and the odds are also pinned from thousands of drawn states, which reach limits that short recordings don't.
 - That damaged frames are refused, and misplaced ones unless they're key frames. Frames have a 32-bit checksum, which misses about one random change in four billion, and doesn't stop forgery.
-- That an optimized build decodes at least 2 million quotes a second, on grids of 40 to 400,000 contracts, key frames, absurd prices, 1% moves and the older formats, and 20 million on an ordinary market (test/speed.sh). Nothing checks the speed of smaller grids, or of encoding.
+- That an optimized build decodes at least 2 million quotes a second, on grids of 40 to 400,000 contracts, key frames, absurd prices, 1% moves and the older formats, and 20 million on an ordinary market (test/speed.sh). It also has to encode 2 million a second with a limit on that market, and refuse absurd prices as fast. Nothing checks the speed of smaller grids, or of encoding without a limit.
 - That the move, the neighbors and the pair each improve the forecast, and that an absurd quote costs little more than its own bits.
 - That contracts learn from moves of 2 to 16,384 steps, that a bad underlying price is got over, and that ordinary markets take at most 1% more bytes than in the second format (tests/sizes.tests).
 - That `salvage_frames` agrees with a plain version on drawn damage, and that it and `Recording.open` take at most 10 seconds on 10 MB of random or hostile bytes (test/salvage.sh).
