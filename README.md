@@ -180,7 +180,7 @@ One bad underlying price costs little once 100 snapshots have passed. That exact
 demo/load.stet records 10,000 snapshots of 4,000 contracts in 0.4 s, and replays them five times in 1 s, reading every price. It peaks at 10 MB, of which the recording is 8.3 MB. `salvage_frames` and `Recording.open` each get through 10 MB of the worst bytes that were tried in under a second. Opening the day takes 6 ms. One window over all of it takes 1.2 replays, and peaks at 11 MB.
 
 ## What's proved
-That every quote comes back exactly is only tested, though many of its steps are proved. No proof says that the decoder returns the right snapshot, or that it doesn't call a good frame `:malformed`.
+That every quote comes back exactly is only tested, though many of its steps are proved. No proof says that the decoder returns the right snapshot, or that it doesn't call a good frame `:malformed`. Nor does any say how long a call takes, and REVIEWS.md has windows that take minutes.
 
 **Bad input**
 - No bytes, prices, times, limits or questions make the package panic, short of running out of memory.
@@ -194,23 +194,24 @@ That every quote comes back exactly is only tested, though many of its steps are
 - Otherwise it fails with that frame's size and the limit. A snapshot that's out of order is refused at the same position as by `encode`, whatever the limit.
 - Either refusal leaves the encoder as it was.
 
-**Saving a damaged recording**
+**Saving a damaged recording.** A frame is *sound* if its size and checksum are good, apart from two kinds that no encoder writes (NOTES.md).
 - `salvage_frames` returns for any bytes. Its stretches are in order, and are never empty or touching, and its frames are all the other bytes, in order.
 - Each frame that it keeps is a sound key frame, or follows on from the one before it, by the test that the decoder uses. That they then decode to the right snapshots is only tested.
-- It never skips a sound key frame, or a sound frame that directly follows on, and a stretch only ends at a sound key frame or the end. NOTES.md names two kinds of frame that don't count as sound. How long it takes is only tested.
+- It should keep every sound key frame, and the sound frames that follow on. It's proved that no sound key frame begins in a skipped stretch, and that a stretch never begins with a sound frame that follows on. A stretch ends only at a sound key frame, or at the end.
+- That leaves out a key frame that begins inside a kept frame. If a cut frame lacks just the bytes that the next key frame begins with, the cut one is kept, and the rest is lost up to the key frame after that. It's rare, but it happens (REVIEWS.md).
 
 **Times and replay**
 - The encoder writes a key frame just when it's new or restarted, or the snapshot's slot differs from that of the last accepted time. Restarting keeps the period and that time. Just the periods below 1 are refused.
 - An opened recording has the frames and the stretches that `salvage_frames` gives.
-- Given the times that opening found, the earliest and latest are right, and each question picks just the frames that its rule says. That those are the times that the frames decode to is only tested, and so are the marks.
+- Given the times that opening found, the earliest and latest are right, and each question picks just the frames that its rule says. That those are the times that the frames decode to is only tested, and so is `has_gap_after`.
 - An answer's snapshot is what a new decoder gives for that frame, starting from its key frame, whatever was asked before. The question fails just if that decoder would. That decoding from the start of the recording gives the same is only tested.
 
 **Listing and expiry, in every format**
-- The contracts that the encoder and the decoder hold are always in order. That's because each end checks every new list as it runs, and refuses one that isn't.
-- The step that replaces the list keeps the prices of each contract that stays, and all that was learned about it. In lanes, a new one gets nothing from a contract that has expired. That the code around that step loses nothing, and that the decoder reads the list that the encoder wrote, is only tested.
-- A new contract's starting prices are those of the nearest quoted strike with its expiry and right, and of the lower in a tie. Two ends that hold the same quotes make the same choice. It's only tested which strikes count as quoted (NOTES.md has the rule), that both ends do hold the same quotes, and that the forecast then uses those prices.
+- The contracts that the encoder and the decoder hold are always in order. That's because each of them checks every new list as it runs, and refuses one that isn't.
+- The step that replaces the list keeps the prices of each contract that stays, and all that was learned about it. In the second and third formats, a new one gets nothing from a contract that has expired. That the code around that step loses nothing, and that the decoder reads the list that the encoder wrote, is only tested.
+- A new contract's starting prices are those of the nearest quoted strike with its expiry and right, and of the lower in a tie. If the encoder and the decoder hold the same quotes, they make the same choice. It's only tested which strikes count as quoted (NOTES.md has the rule), that the two do hold the same quotes, and that the forecast then uses those prices.
 
-**Pieces of the round trip.** Each of these is about one step, and none is about a whole frame.
+**Pieces of the round trip.** Each of these is about one step, and none is about a whole frame. The two *ends* are the encoder and the decoder.
 
 | The step | What's proved | Where it stops |
 |-|-|-|
