@@ -1,7 +1,8 @@
 import crc
 import leb128
-import optiongrid { Decoder, Encoder, Snapshot, Stretch, salvage_frames }
+import optiongrid { Decoder, Encoder, Recording, Snapshot, Stretch, salvage_frames }
 import random
+import ../demo/market { Market }
 import ../demo/straight
 import ../recordings/drawn
 
@@ -93,6 +94,37 @@ test "nor does a 4 that's followed by erased bytes, though its checksum is good"
   recording = concat([first, [4], List.filled(8, u8(0xff))])
   expect optiongrid.is_key_frame(recording[first.size..])
   expect saved(recording) == ([first], [(first.size, first.size + 9)])
+}
+
+// One recorder writes the market's first snapshots, and another writes the next hundred.
+fn two_recorders(count: Size) -> (List<Snapshot>, List<List<u8>>) {
+  var market = Market()
+  snapshots = market.snapshots(count + 100)
+  (snapshots, frames_of(snapshots, count))
+}
+
+// The byte that's lost is the one that the second recorder begins with.
+test "a recorder that's killed one byte short loses nothing that the next one appends" {
+  set_time_limit(120s)
+  (count, stretch) = each((278, (276_261, 277_088)), (524, (497_386, 498_205)))
+  (snapshots, frames) = two_recorders(count)
+  var recording = joined(frames)
+  _ = recording.remove(start_of(frames, count) - 1)
+  (kept, skipped) = saved(recording)
+  expect skipped == [stretch]
+  expect kept == frames[..count - 1] + frames[count..]
+  expect replayed(kept) == snapshots[..count - 1] + snapshots[count..]
+  expect Recording.open(recording).snapshot_count() == count + 99
+}
+
+test "a whole frame is kept, though it ends with the byte that a key frame begins with" {
+  set_time_limit(120s)
+  (_, frames) = two_recorders(278)
+  expect saved(joined(frames)) == (frames, [])
+
+  first = joined(frames[..278])
+  expect saved(first + List.filled(10, u8(0)))
+    == (copy frames[..278], [(first.size, first.size + 10)])
 }
 
 // The plain version follows the rule's words, and works out each checksum in full.
