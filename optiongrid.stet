@@ -355,6 +355,11 @@ pub fn salvage_frames(recording: [u8]) -> Salvage {
   // Nothing is skipped that could have been kept, and only a key frame ends a stretch early.
   claim every stretch in result.skipped { is_lost(recording, stretch) }
 
+  // No frame is kept at the cost of a key frame that cut it short.
+  claim every start in starts_of(result.frames, result.skipped, recording.size) {
+    not is_cut(recording, start)
+  }
+
   checksums = Checksums(recording)
   var frames = List<[u8]>(), skipped = List<Stretch>()
   var at: Size = 0, kept_end: Size = 0, last: u32? = none

@@ -37,6 +37,37 @@ spec fn is_sound_at(recording: [u8], at: Int, last: u32?) -> Bool {
     and not is_accident(frame.body)
 }
 
+// Where each of the frames begins, if they and the stretches fill the bytes before `end`.
+spec fn starts_of(frames: [[u8]], stretches: [Stretch], end: Int) -> [Int] {
+  claim result.size == frames.size
+
+  decreases frames.size + stretches.size
+
+  frame = frames.last() else return []
+  if stretches.last() is some(stretch) and stretch.end == end {
+    return starts_of(frames, stretches[..stretches.size - 1], stretch.start)
+  }
+
+  starts_of(frames[..frames.size - 1], stretches, end - frame.size) + [end - frame.size]
+}
+
+// The end of the frame that begins here, going by its size alone.
+spec fn end_of(recording: [u8], start: Int) -> Int {
+  start + (frame_size(recording.slice(start, recording.size) else []) else 0)
+}
+
+spec fn key_crosses(recording: [u8], at: Int, end: Int) -> Bool {
+  is_sound_at(recording, at, none) and end_of(recording, at) > end
+}
+
+// Nothing sound comes directly after the frame at `start`, and a sound key frame begins inside it
+// and ends after it.
+spec fn is_cut(recording: [u8], start: Int) -> Bool {
+  end = end_of(recording, start)
+  not is_sound_at(recording, end, checksum_before(recording, end))
+    and any at in start + 1..end { key_crosses(recording, at, end) }
+}
+
 // The frame at `start` doesn't follow on, and no sound key frame begins before `end`.
 spec fn has_nothing_sound(recording: [u8], start: Int, end: Int) -> Bool {
   not is_sound_at(recording, start, checksum_before(recording, start))

@@ -2,6 +2,7 @@ import crc
 import leb128
 import optiongrid { Decoder, Encoder, Recording, Snapshot, Stretch, salvage_frames }
 import random
+import ../coder/framing
 import ../demo/market { Market }
 import ../demo/straight
 import ../recordings/drawn
@@ -133,17 +134,39 @@ fn plainly_saved(recording: [u8]) -> Saved {
   while at < recording.size {
     start = at
     while at < recording.size and plain_frame(recording[at..], none) is none { at += 1 }
-    if at > start { skipped.push((start, at)) }
+    skip(edit skipped, start, at)
 
     var last: u32? = none
     while plain_frame(recording[at..], last) is some(frame) {
-      frames.push(frame)
-      at += frame.size
+      end = at + frame.size
       last = frame.le32(frame.size - 4)
+      is_before_damage = end < recording.size and plain_frame(recording[end..], last) is none
+      if is_before_damage and plain_keys_across(recording, at, end).first() is some(key) {
+        skip(edit skipped, at, key)
+        at = key
+      } else {
+        frames.push(frame)
+        at = end
+      }
     }
   }
 
   (frames, skipped)
+}
+
+fn skip(edit skipped: List<(Int, Int)>, start: Int, end: Int) {
+  if edit skipped.last() is some(before) and before.1 == start {
+    before.1 = end
+  } else if start < end {
+    skipped.push((start, end))
+  }
+}
+
+// The sound key frames that begin inside these bytes, and end after them.
+fn plain_keys_across(recording: [u8], start: Int, end: Int) -> List<Int> {
+  List
+    .filled_by(end - start, i => start + i)
+    .filter(at => plain_frame(recording[at..], none) is some(key) and at + key.size > end)
 }
 
 fn plain_frame(bytes: [u8], last: u32?) -> List<u8>? {
@@ -198,4 +221,57 @@ test "any damage gives what the plain version does, and frames that decode to th
 
 test "any bytes give what the plain version does" (bytes: List<u8>) {
   expect saved(bytes) == plainly_saved(bytes)
+}
+
+// A frame that has been begun, and still needs its checksum.
+data Unfinished { body_start: Size, body_end: Size, previous: u32 }
+
+// Sound frames that begin anywhere, so they hold, cross and follow each other in every way. Their
+// bodies are no snapshots.
+fn overlapping_frames(edit rng: random.Rng) -> List<u8> {
+  var bytes = List<u8>(), unfinished = List<Unfinished>(), is_after_frame = false
+  for _ in 0..rng.below(300) {
+    if unfinished.first_where(frame => frame.body_end == bytes.size) is some(frame) {
+      bytes.put_le32(crc.crc32c(frame.previous, bytes[frame.body_start..]))
+      is_after_frame = true
+      continue
+    }
+
+    if rng.chance(if is_after_frame { 0.6 } else { 0.1 }) {
+      (size, body_start) = (rng.between(2, 30), bytes.size + 1)
+      is_key = not is_after_frame or rng.chance(0.3)
+      previous = if is_key { 0 } else { bytes.load_le32(bytes.size - 4) }
+      unfinished.push(Unfinished { body_start, body_end: body_start + size, previous })
+      bytes.extend([u8(size), u8(is_key)])
+    } else {
+      bytes.push(u8.wrap(rng.next()))
+    }
+
+    is_after_frame = false
+  }
+
+  bytes
+}
+
+test "frames that overlap in any way give what the plain version does" (seed: Int) {
+  var rng = random.new(seed)
+  for _ in 0..10 {
+    recording = overlapping_frames(edit rng)
+    expect saved(recording) == plainly_saved(recording)
+  }
+}
+
+test "an undamaged recording is kept whole, though sound key frames cross its own" (seed: Int) {
+  var rng = random.new(seed), recording = List<u8>()
+  inner_body = concat([[1], List.filled_by(rng.below(20), _ => u8.wrap(rng.next()))])
+
+  // The inner frame begins in one frame's body, and ends in the next one's.
+  (inner_size, second_size) = (inner_body.size + 6, 5 + rng.below(20))
+  checksum = framing.write(concat([[1, u8(inner_size)], inner_body]), 0, edit recording)
+  first = copy recording
+  inner_checksum = crc.crc32c(0, concat([recording[3..], [u8(second_size), 0]]))
+  second_body = concat([[0], inner_checksum.le_bytes(), List.filled(second_size - 5, u8(0))])
+  _ = framing.write(second_body, checksum, edit recording)
+  expect plain_keys_across(recording, 0, first.size).has(2)
+  expect saved(recording) == ([first, copy recording[first.size..]], [])
 }
