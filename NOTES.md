@@ -11,7 +11,7 @@ None.
 5. No bytes, prices, times, limits or questions crash my program, and a small frame can't fill its memory.
 6. A snapshot that's refused, for its order or its size, doesn't spoil the recording. Later frames are the same as if I'd never offered it.
 7. Decoding delivers millions of quotes a second. So does encoding the demo's market with a limit, and encoding without one pays nothing for limits.
-8. When I save a damaged recording, the frames that are kept and the stretches that are skipped make up all of it, each byte once. Unless a frame was forged, a new decoder turns those frames into the snapshots that they were made from.
+8. An undamaged recording is kept whole, whatever its frames contain. When I save a damaged one, the frames that are kept and the stretches that are skipped make up all of it, each byte once. Unless a frame was forged, a new decoder turns those frames into the snapshots that they were made from.
 9. Saving and opening never fail, and take seconds at most on 10 MB of anything. An opened recording has just the frames that saving keeps, and the same stretches.
 10. Unless a frame was forged, each answer is just what I'd get by decoding every kept frame in order and picking by the question's rule, whatever I asked before. It's marked just if bytes were skipped directly after its frame.
 11. A question that needs a frame that can't be decoded fails as decoding does, and spoils no later question.
@@ -33,3 +33,4 @@ None.
 - When a snapshot from one time to another can't be decoded, asking again goes on to the next one.
 - The encoder may write different bytes or a new format, and older readers may refuse those. But recordings have to stay readable, so any change to the forecasts has to be marked in the frame. A decoder refuses a flag or a pace that it doesn't know, and a change of format anywhere but at a key frame.
 - `salvage_frames` skips a frame whose body is empty or begins with four bytes of 0xff, even if its size and checksum are good. No encoder writes one, and repeated or erased bytes can make one by accident, which would break rule 8.
+- A frame gives way to a key frame that crosses its end only if no sound frame comes directly after it. It stays if one does, even if that one then gives way itself. A key frame that's given way to can give way in turn, as when two recorders in a row are killed, and all that's skipped is then one stretch.

@@ -52,7 +52,9 @@ var decoder = Decoder()
 for frame in saved.frames { Console.print("{decoder.decode(frame).quotes.size} quotes") }
 ```
 
-It keeps each key frame whose size and checksum are good, and the frames that follow on from it. At anything else it skips to the next such key frame, so call `restart` often enough that you can afford to lose the frames in between. A stretch's `end` is the first byte after it. Whole frames that are missing just before a key frame, or at the end, leave no stretch. And a checksum has only 32 bits, so random bytes pass for a key frame about once in 10 GB. The decoder will almost certainly call that one `:malformed`, and can carry on with the next.
+It keeps each key frame whose size and checksum are good, and the frames that follow on from it. At anything else it skips to the next such key frame, so call `restart` often enough that you can afford to lose the frames in between. A frame that was cut short can look whole, if the next recorder begins with the bytes that it lost. So if a frame is directly followed by bytes that would be skipped, and a good key frame begins inside it and ends after it, the first such key frame is kept, and the earlier frame is skipped up to there.
+
+A stretch's `end` is the first byte after it. Whole frames that are missing just before a key frame, or at the end, leave no stretch. And a checksum has only 32 bits, so random bytes pass for a key frame about once in 10 GB. The decoder will almost certainly call that one `:malformed`, and can carry on with the next.
 
 ## Limiting a frame's size
 If each frame has to fit in a message, give a limit with each snapshot. It's any Int, and counts the whole frame, with its size, time and checksum.
@@ -197,8 +199,8 @@ That every quote comes back exactly is only tested, though many of its steps are
 **Saving a damaged recording.** A frame is *sound* if its size and checksum are good, apart from two kinds that no encoder writes (NOTES.md).
 - `salvage_frames` returns for any bytes. Its stretches are in order, and are never empty or touching, and its frames are all the other bytes, in order.
 - Each frame that it keeps is a sound key frame, or follows on from the one before it, by the test that the decoder uses. That they then decode to the right snapshots is only tested.
-- It should keep every sound key frame, and the sound frames that follow on. It's proved that no sound key frame begins in a skipped stretch, and that a stretch never begins with a sound frame that follows on. A stretch ends only at a sound key frame, or at the end.
-- That leaves out a key frame that begins inside a kept frame. If a cut frame lacks just the bytes that the next key frame begins with, the cut one is kept, and the rest is lost up to the key frame after that. It's rare, but it happens (REVIEWS.md).
+- It keeps no frame that was *cut*, which means that nothing sound comes directly after it, and a sound key frame begins inside it and ends after it.
+- A sound key frame that begins in a skipped stretch was cut, or lies wholly inside a frame there that was. The same goes for a sound frame that begins a stretch and follows on. A stretch ends only at a sound key frame, or at the end.
 
 **Times and replay**
 - The encoder writes a key frame just when it's new or restarted, or the snapshot's slot differs from that of the last accepted time. Restarting keeps the period and that time. Just the periods below 1 are refused.
@@ -231,6 +233,6 @@ That every quote comes back exactly is only tested, though many of its steps are
 - That an optimized build decodes at least 2 million quotes a second, on grids of 40 to 400,000 contracts, key frames, absurd prices, 1% moves and the older formats, and 20 million on an ordinary market (test/speed.sh). It also has to encode 2 million a second with a limit on that market, and refuse absurd prices as fast. Nothing checks the speed of smaller grids, or of encoding without a limit.
 - That the move, the neighbors and the pair each improve the forecast, and that an absurd quote costs little more than its own bits.
 - That contracts learn from moves of 2 to 16,384 steps, that a bad underlying price is got over, and that ordinary markets take at most 1% more bytes than in the second format (tests/sizes.tests).
-- That `salvage_frames` agrees with a plain version on drawn damage, and that it and `Recording.open` take at most 10 seconds on 10 MB of random or hostile bytes (test/salvage.sh).
+- That `salvage_frames` agrees with a plain version on drawn damage and overlapping frames, and that it and `Recording.open` take at most 10 seconds on 10 MB of random or hostile bytes (test/salvage.sh).
 - That a time changes no other byte of its frame's body, and what it costs (tests/times.tests).
 - That drawn questions about joined and damaged recordings get the answers and marks that decoding every frame gives (tests/replay.tests), and how long questions take (test/replay.sh). The number of decoders that a recording keeps is tested, but its memory is only measured.

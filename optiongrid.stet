@@ -342,6 +342,9 @@ pub data Salvage { frames: List<[u8]>, skipped: List<Stretch> }
 // Saves what it can of a recording that may be cut short or damaged, without decoding it. It keeps
 // each sound key frame, and the sound frames that follow on from it. At anything else it skips to
 // the next sound key frame, at whatever byte that begins.
+//
+// A frame that was cut short is sound if the next key frame begins with the bytes that it lost. So
+// one that's followed by nothing sound gives way to the first key frame that crosses its end.
 pub fn salvage_frames(recording: [u8]) -> Salvage {
   claim terminates
 
@@ -352,7 +355,8 @@ pub fn salvage_frames(recording: [u8]) -> Salvage {
   // A new decoder that's given the frames in order finds each one's checksum good.
   claim follow_on(result.frames)
 
-  // Nothing is skipped that could have been kept, and only a key frame ends a stretch early.
+  // Nothing sound is skipped but a cut frame and what's inside it, and only a key frame ends a
+  // stretch early.
   claim every stretch in result.skipped { is_lost(recording, stretch) }
 
   // No frame is kept at the cost of a key frame that cut it short.
@@ -362,7 +366,8 @@ pub fn salvage_frames(recording: [u8]) -> Salvage {
 
   checksums = Checksums(recording)
   var frames = List<[u8]>(), skipped = List<Stretch>()
-  var at: Size = 0, kept_end: Size = 0, last: u32? = none
+  var at: Size = 0, kept_end: Size = 0, found = sound_frame_at(checksums, 0, none)
+  spec var last: u32? = none
   while at < recording.size {
     invariant kept_end <= at <= recording.size and are_apart(skipped, kept_end)
     invariant frames.flat_map(frame => frame) == without(recording, skipped, kept_end)
@@ -372,17 +377,30 @@ pub fn salvage_frames(recording: [u8]) -> Salvage {
     }
 
     invariant every stretch in skipped { is_lost(recording, stretch) }
+    invariant every start in starts_of(frames, skipped, kept_end) { not is_cut(recording, start) }
     invariant last == if at == kept_end { checksum_before(recording, at) } else { none }
-    invariant if kept_end < at { has_nothing_sound(recording, kept_end, at) }
+    invariant is_frame_at(recording, at, last, found)
+    invariant has_nothing_to_keep(recording, kept_end, at)
     decreases recording.size - at
 
-    if sound_frame_at(checksums, at, last) is some((end, checksum)) {
-      if kept_end < at { skipped.push(Stretch { start: kept_end, end: at }) }
-      frames.push(recording[at..end])
-      (at, kept_end, last) = (end, end, checksum)
-    } else {
-      (at, last) = (at + 1, none)
+    (end, checksum) = found else {
+      at += 1
+      found = sound_frame_at(checksums, at, none)
+      spec last = none
+      continue
     }
+
+    found = sound_frame_at(checksums, end, checksum)
+    if found is none and first_key_across(checksums, at, end) is some(key) {
+      (at, found) = (key, sound_frame_at(checksums, key, none))
+      spec last = none
+      continue
+    }
+
+    if kept_end < at { skipped.push(Stretch { start: kept_end, end: at }) }
+    frames.push(recording[at..end])
+    (at, kept_end) = (end, end)
+    spec last = checksum
   }
 
   if kept_end < at { skipped.push(Stretch { start: kept_end, end: at }) }
@@ -394,19 +412,30 @@ pub fn salvage_frames(recording: [u8]) -> Salvage {
 fn sound_frame_at(checksums: Checksums, at: Size, last: u32?) -> (Size, u32)? {
   require at <= checksums.bytes.size
 
-  claim (result is not none) == is_sound_at(checksums.bytes, at, last)
-  claim if result is some((end, checksum)) {
-    at < end <= checksums.bytes.size
-      and can_follow(checksums.bytes[at..end], last)
-      and checksum_of(checksums.bytes[at..end]) == checksum
-      and checksum_before(checksums.bytes, end) == checksum
-  }
+  claim is_frame_at(checksums.bytes, at, last, result)
 
   end = at + try frame_size(checksums.bytes[at..])
   frame = try framing.read(checksums.bytes[at..end])
   if is_accident(frame.body) { return none }
   previous = if has_key_flag(frame.body) { 0 } else { try last }
   if frame.follows_in(checksums, end, previous) { (end, frame.checksum) } else { none }
+}
+
+// Finds the first sound key frame that begins inside these bytes and ends after them.
+fn first_key_across(checksums: Checksums, start: Size, end: Size) -> Size? {
+  require end <= checksums.bytes.size
+
+  claim if result is some(key) { start < key < end and key_crosses(checksums.bytes, key, end) }
+  claim every at in start + 1..(result else end) { not key_crosses(checksums.bytes, at, end) }
+
+  if end == checksums.bytes.size { return none }
+  for at in start + 1..end {
+    invariant every before in start + 1..at { not key_crosses(checksums.bytes, before, end) }
+
+    if sound_frame_at(checksums, at, none) is some((key_end, _)) and key_end > end { return at }
+  }
+
+  none
 }
 
 // No encoder writes these bodies, and damage can easily give them a good checksum. An empty one's

@@ -2,8 +2,10 @@
 // opening. test/salvage.sh runs it in an optimized build. A search that worked out each checksum in
 // full would take hours.
 
+import crc
 import optiongrid { Encoder, Recording, Snapshot, Stretch }
 import random
+import ../coder/framing
 import ./straight
 
 const junk_size = 10_000_000
@@ -21,6 +23,8 @@ fn main() -> u8 {
     is_saved("a key frame of up to 4 MB at each byte", repeated([0xff, 0xff, 0xff, 1])),
     is_saved_between(small_key_frame),
     are_small_frames_opened(edit rng),
+    is_one_frame_kept("a frame of false sizes, before damage", one_large_frame()),
+    is_one_frame_kept("key frames that each cut the last one short", crossing_key_frames()),
   ]
 
   if results.has(false) { 1 } else { 0 }
@@ -60,6 +64,35 @@ fn is_saved_between(key_frame: [u8]) -> Bool {
     and saved.frames.size == count
     and saved.skipped.size == count
     and is_opened(recording, count)
+}
+
+fn one_large_frame() -> List<u8> {
+  var recording = List<u8>()
+  _ = framing.write(repeated([0xff, 0xff, 0xff, 1]), 0, edit recording)
+  recording + [0]
+}
+
+// Each 9 bytes have the start of a key frame, the checksum of one that began 9,000 bytes earlier,
+// and a stray byte.
+fn crossing_key_frames() -> List<u8> {
+  body_size = 9002
+  var recording = List<u8>()
+  while recording.size < junk_size {
+    recording.extend([u8(0x80 + body_size % 128), u8(body_size / 128), 1, 0])
+    recording.put_le32(crc.crc32c(0, recording.last_items(body_size)))
+    recording.push(0)
+  }
+
+  recording
+}
+
+fn is_one_frame_kept(name: Str, recording: [u8]) -> Bool {
+  start = Clock.monotonic()
+  saved = optiongrid.salvage_frames(recording)
+  is_in_time(name, Clock.monotonic() - start)
+    and saved.frames.size == 1
+    and saved.skipped.last()?.start == recording.size - 1
+    and is_opened(recording, 1)
 }
 
 // Opening has to sort these by their times.

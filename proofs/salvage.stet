@@ -68,13 +68,37 @@ spec fn is_cut(recording: [u8], start: Int) -> Bool {
     and any at in start + 1..end { key_crosses(recording, at, end) }
 }
 
-// The frame at `start` doesn't follow on, and no sound key frame begins before `end`.
-spec fn has_nothing_sound(recording: [u8], start: Int, end: Int) -> Bool {
-  not is_sound_at(recording, start, checksum_before(recording, start))
-    and every at in start..end { not is_sound_at(recording, at, none) }
+// The frame at `at` is a sound key frame, or follows on from the last one before the stretch.
+spec fn is_sound_in(recording: [u8], start: Int, at: Int) -> Bool {
+  is_sound_at(recording, at, if at == start { checksum_before(recording, at) } else { none })
+}
+
+// Each sound frame that begins in these bytes was cut, or lies inside one there that was.
+spec fn has_nothing_to_keep(recording: [u8], start: Int, end: Int) -> Bool {
+  every at in start..end {
+    if is_sound_in(recording, start, at) {
+      any cut in start..at + 1 {
+        is_sound_in(recording, start, cut)
+          and is_cut(recording, cut)
+          and end_of(recording, at) <= end_of(recording, cut)
+      }
+    }
+  }
 }
 
 spec fn is_lost(recording: [u8], stretch: Stretch) -> Bool {
-  has_nothing_sound(recording, stretch.start, stretch.end)
+  has_nothing_to_keep(recording, stretch.start, stretch.end)
     and (stretch.end == recording.size or is_sound_at(recording, stretch.end, none))
+}
+
+// `found` is the end and the checksum of the sound frame at `at`, or none if there isn't one.
+spec fn is_frame_at(recording: [u8], at: Int, last: u32?, found: (Size, u32)?) -> Bool {
+  (found is not none) == is_sound_at(recording, at, last)
+    and if found is some((end, checksum)) {
+      at < end <= recording.size
+        and end == end_of(recording, at)
+        and can_follow(recording[at..end], last)
+        and checksum_of(recording[at..end]) == checksum
+        and checksum_before(recording, end) == checksum
+    }
 }
