@@ -52,4 +52,19 @@ for number in 1 2 3; do
   release "README.md's program $number" < program
 done
 
+# Each other call is tried with as little else as it can be, since that's what goes wrong.
+open='var recording = optiongrid.Recording.open([1, 2, 3])'
+release_lines 'optiongrid.Snapshot {}.quotes.size'
+release_lines 'optiongrid.is_key_frame([1, 2, 3])'
+release_lines 'optiongrid.frame_size([1, 2, 3]) is none'
+release_lines 'optiongrid.split_frames([1, 2, 3]).size'
+release_lines 'var decoder = optiongrid.Decoder()' 'decoder.decode([1, 2, 3]).quotes.size'
+release_lines 'var encoder = optiongrid.Encoder.with_period(9)' 'encoder.restart()' \
+  'encoder.encode_within(optiongrid.Snapshot {}, 99).size'
+release_lines "$open" '(recording.earliest() is none, recording.latest() is none)'
+release_lines "$open" 'recording.as_of(1) is none'
+release_lines "$open" 'var window = optiongrid.Window(1, 2)' 'recording.next_in(edit window) is none'
+
+# An importer may also rely on any claim, and not just those that a release needs.
+stet prove deps || failed=1
 exit $failed
