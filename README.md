@@ -236,3 +236,4 @@ That every quote comes back exactly is only tested, though many of its steps are
 - That `salvage_frames` agrees with a plain version on drawn damage and overlapping frames, and that it and `Recording.open` take at most 10 seconds on 10 MB of random or hostile bytes (test/salvage.sh).
 - That a time changes no other byte of its frame's body, and what it costs (tests/times.tests).
 - That drawn questions about joined and damaged recordings get the answers and marks that decoding every frame gives (tests/replay.tests), and how long questions take (test/replay.sh). The number of decoders that a recording keeps is tested, but its memory is only measured.
+- That a program which adds the package can be released, for this page's three programs and for each call by itself (slow/release.sh). The gate doesn't run the scripts in slow/, so run that one after changing a claim.

@@ -10,14 +10,23 @@ spec fn key_for(frames: [[u8]], at: Int) -> Int {
   if at <= 0 { 0 } else if starts_over_at(frames, at) { at } else { key_for(frames, at - 1) }
 }
 
+// A proof's lists may be too large to pass to code. No real frame is, but an importer's release has
+// to be shown that.
+spec fn frame_at(frames: [[u8]], at: Int) -> [u8]? {
+  bytes = try frames.get(at)
+  if bytes.size <= Size.max_items() { bytes } else { none }
+}
+
 spec fn starts_over_at(frames: [[u8]], at: Int) -> Bool {
-  frames.get(at) is some(bytes) and framing.read(bytes) is some(frame) and has_key_flag(frame.body)
+  frame_at(frames, at) is some(bytes)
+    and framing.read(bytes) is some(frame)
+    and has_key_flag(frame.body)
 }
 
 // What a new decoder becomes and gives for this frame, if it's given each one from the key frame
 // on. It's none if that fails.
 spec fn replayed(frames: [[u8]], at: Int) -> (Decoder, Snapshot)? {
-  bytes = try frames.get(at)
+  bytes = try frame_at(frames, at)
   decoder = if key_for(frames, at) == at { Decoder() } else { (try replayed(frames, at - 1)).0 }
   decoded(decoder, bytes)
 }
@@ -29,11 +38,11 @@ fn decoded(take decoder: Decoder, bytes: [u8]) -> (Decoder, Snapshot)? {
 
 // A frame can't be decoded if one that it builds on can't.
 proof fn failure_carries_on(frames: [[u8]], failed: Int, at: Int) {
-  require key_for(frames, at) <= failed <= at, replayed(frames, failed) is none
+  claim if key_for(frames, at) <= failed <= at and replayed(frames, failed) is none {
+    replayed(frames, at) is none
+  }
 
-  claim replayed(frames, at) is none
-
-  if failed < at { failure_carries_on(frames, failed, at - 1) }
+  if 0 <= failed < at { failure_carries_on(frames, failed, at - 1) }
 }
 
 spec fn Bookmark.is_right(self, frames: [[u8]]) -> Bool {
@@ -41,6 +50,15 @@ spec fn Bookmark.is_right(self, frames: [[u8]]) -> Bool {
     and replayed(frames, @at) is some((decoder, snapshot))
     and identical(@decoder.value, decoder)
     and @snapshot == snapshot
+}
+
+// All that earlier questions left behind is true. That holds for every recording, since opening
+// makes it so and each method keeps it so. But don't make it a claim on the type: one that names
+// the decoder stops the release of any importer that doesn't decode (slow/release.sh).
+spec fn Player.is_right(self) -> Bool {
+  (every bookmark in @bookmarks { bookmark.is_right(@frames) }) and every key, at in @malformed {
+    at < @frames.size and key_for(@frames, at) == key and replayed(@frames, at) is none
+  }
 }
 
 // A question changes nothing but the bookmarks, and the notes of which frames are malformed.

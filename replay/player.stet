@@ -20,13 +20,12 @@ type Player {
   malformed: Map<Size, Size> = Map(),
 } where keys.size == frames.size
   claim every at in 0..@keys.size { @keys[at] == key_for(@frames, at) }
-  claim every bookmark in @bookmarks { bookmark.is_right(@frames) }
-  claim every key, at in @malformed {
-    at < @frames.size and key_for(@frames, at) == key and replayed(@frames, at) is none
+  claim every method {
+    if (old self).is_right() { @is_right() }
   }
 
 fn Player.new(take frames: List<[u8]>) -> Player {
-  claim result.frames == old frames
+  claim result.frames == old frames and result.is_right()
 
   var keys = List<Size>(), key: Size = 0
   for at, bytes in frames {
@@ -43,9 +42,11 @@ fn Player.snapshot_at(edit self, target: Size, is_worth_keeping: fn(Size) -> Boo
     fails BadFrame {
   require target < @frames.size
 
+  spec was_right = (old self).is_right()
+
   claim @frames == old @frames
-  claim succeeds == (replayed(@frames, target) is not none)
-  claim if succeeds {
+  claim if was_right { succeeds == (replayed(@frames, target) is not none) }
+  claim if was_right and succeeds {
     replayed(@frames, target) is some((_, expected)) and result == expected
   }
 
@@ -63,7 +64,7 @@ fn Player.snapshot_at(edit self, target: Size, is_worth_keeping: fn(Size) -> Boo
   for at in next..target + 1 {
     invariant if at == key {
       identical(decoder.value, Decoder())
-    } else {
+    } else if was_right {
       Bookmark { at: at - 1, decoder, snapshot }.is_right(@frames)
     }
 
@@ -82,7 +83,9 @@ fn Player.snapshot_at(edit self, target: Size, is_worth_keeping: fn(Size) -> Boo
 // Takes out the nearest bookmark that isn't past the target, or a copy of it if it's worth keeping.
 fn Player.take_nearest(edit self, target: Size, is_worth_keeping: fn(Size) -> Bool) -> Bookmark? {
   claim @frames == old @frames and @keys == old @keys
-  claim if result is some(bookmark) { bookmark.at <= target and bookmark.is_right(@frames) }
+  claim if result is some(bookmark) {
+    bookmark.at <= target and if (old self).is_right() { bookmark.is_right(@frames) }
+  }
 
   nearest = try @bookmarks.find_max_by(bookmark => (bookmark.at <= target, bookmark.at))
   if @bookmarks[nearest].at > target { return none }

@@ -9,6 +9,9 @@ pub type Recording {
   gaps: List<Bool>,  // Whether bytes were skipped directly after each frame.
   player: Player,
 } where timeline.times.size == player.frames.size and gaps.size == player.frames.size
+  claim every method {
+    if (old @player).is_right() { @player.is_right() }
+  }
 
 // If bytes were skipped directly after the snapshot's frame, later quotes may have been lost.
 pub data Answer { snapshot: Snapshot, has_gap_after: Bool }
@@ -22,6 +25,7 @@ pub fn Window.new(from: Int, to: Int) -> Window { Window { from, to } }
 pub fn Recording.open(bytes: [u8]) -> Recording {
   claim result.player.frames == salvage_frames(bytes).frames
   claim result.skipped == salvage_frames(bytes).skipped
+  claim result.player.is_right()
 
   Salvage { frames, skipped } = take salvage_frames(bytes)
   timeline = Timeline(times_of(frames))
@@ -70,8 +74,9 @@ pub fn Recording.as_of(edit self, time: Int) -> Answer? fails BadFrame {
   spec picked = old @timeline.as_of(time)
 
   claim @has_same_contents(old self)
-  claim succeeds == @can_answer(picked)
-  claim if succeeds { result == @answer_for(picked) }
+  claim if (old @player).is_right() {
+    succeeds == @can_answer(picked) and if succeeds { result == @answer_for(picked) }
+  }
 
   @answer_at(try @timeline.as_of(time))
 }
@@ -82,8 +87,10 @@ pub fn Recording.next_in(edit self, edit window: Window) -> Answer? fails BadFra
   spec picked = old @timeline.first_between(window.from, window.to, window.next)
 
   claim @has_same_contents(old self)
-  claim succeeds == @can_answer(picked)
-  claim if succeeds { result == @answer_for(picked) }
+  claim if (old @player).is_right() {
+    succeeds == @can_answer(picked) and if succeeds { result == @answer_for(picked) }
+  }
+
   claim window.from == old window.from and window.to == old window.to
   claim window.next == if picked is some(at) { at + 1 } else { old window.next }
 
