@@ -98,6 +98,37 @@ test "a recording that has lost its last byte ends with a marked snapshot" {
   expect recording.as_of(1000) == marked(thirty_snapshots(), 29)
 }
 
+fn with_a_frame_damaged(snapshots: [Snapshot], number: Int) -> List<u8> {
+  var frames = frames_of(snapshots)
+  frames[number - 1][0] ^= u8(1) << each(0..8)
+  joined(frames)
+}
+
+test "an answer is marked if a snapshot without a time comes between it and the damage" {
+  four = snapshots_at([10, none, 20, 30])
+  bytes = with_a_frame_damaged(four, 3)
+  var recording = Recording.open(bytes)
+  expect recording.as_of(30) == marked(four, 1)
+  expect between(edit recording, 0, 30) == [marked(four, 1)]
+}
+
+test "so is it if one with an earlier time or the same time does" {
+  (third, latest) = each((15, 2), (20, 3))
+  five = snapshots_at([10, 20, third, 30, 40])
+  bytes = with_a_frame_damaged(five, 4)
+  var recording = Recording.open(bytes)
+  expect recording.as_of(40) == marked(five, latest)
+  expect between(edit recording, 0, 40) == [unmarked(five, 1), marked(five, 2), marked(five, 3)]
+}
+
+test "with no damage nothing is marked, whatever the times are" {
+  five = snapshots_at([10, 20, each(15, 20), 30, 40])
+  bytes = joined(frames_of(five))
+  var recording = Recording.open(bytes)
+  expect recording.as_of(40) == unmarked(five, 5)
+  expect between(edit recording, 0, 40) == [1, 2, 3, 4, 5].map(number => unmarked(five, number))
+}
+
 const stored_in_first_format: [u8] = embed "../recordings/first/16.frames"
 
 fn three_in_first_format() -> List<u8> {
