@@ -61,6 +61,17 @@ spec fn Player.is_right(self) -> Bool {
   }
 }
 
+// Bytes were skipped after this frame, and before the next one that has a greater time.
+spec fn may_be_stale(times: [Int?], gaps: [Bool], at: Int) -> Bool {
+  any gap in at..gaps.size {
+    gaps.get(gap) == true and every other in at + 1..gap + 1 { not is_later(times, other, at) }
+  }
+}
+
+spec fn is_later(times: [Int?], at: Int, other: Int) -> Bool {
+  times.get(at) is some(some(time)) and times.get(other) is some(some(earlier)) and time > earlier
+}
+
 // A question changes nothing but the bookmarks, and the notes of which frames are malformed.
 spec fn Recording.has_same_contents(self, other: Recording) -> Bool {
   @player.frames == other.player.frames

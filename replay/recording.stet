@@ -27,6 +27,13 @@ pub fn Recording.open(bytes: [u8]) -> Recording {
   claim result.skipped == salvage_frames(bytes).skipped
   claim result.player.is_right()
 
+  // Each snapshot that has a time is marked just if it may be stale.
+  claim every at, time in result.timeline.times {
+    time is none
+      or result.gaps[at]
+        == may_be_stale(result.timeline.times, gaps_after(result.player.frames, result.skipped), at)
+  }
+
   Salvage { frames, skipped } = take salvage_frames(bytes)
   timeline = Timeline(times_of(frames))
   gaps = gaps_after(frames, skipped)

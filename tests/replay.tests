@@ -208,12 +208,24 @@ test "a window can go on after a snapshot that fails" {
 fn every_answer(bytes: [u8]) -> List<Answer> {
   saved = optiongrid.salvage_frames(bytes)
   var decoder = Decoder(), at = 0
-  saved.frames.map(frame => {
+  stored = saved.frames.map(frame => {
     if saved.skipped.first_where(stretch => stretch.start == at) is some(gap) { at = gap.end }
     at += frame.size
-    has_gap_after = saved.skipped.any(stretch => stretch.start == at)
-    Answer { snapshot: decoder.decode(frame), has_gap_after }
+    Stored { snapshot: decoder.decode(frame), end: at }
   })
+
+  List.filled_by(stored.size, i => {
+    Stored { snapshot, end } = stored[i]
+    next = stored[i + 1..].first_where(other => is_later(other.snapshot, snapshot))
+    limit = next?.end else bytes.size
+    Answer { snapshot, has_gap_after: saved.skipped.any(gap => end <= gap.start < limit) }
+  })
+}
+
+data Stored { snapshot: Snapshot, end: Size }
+
+fn is_later(snapshot: Snapshot, other: Snapshot) -> Bool {
+  snapshot.time is some(time) and other.time is some(earlier) and time > earlier
 }
 
 fn plainly_between(all: [Answer], from: Int, to: Int) -> List<Answer> {
