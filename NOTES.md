@@ -13,7 +13,7 @@ None.
 7. Decoding delivers millions of quotes a second. So does encoding the demo's market with a limit, and encoding without one pays nothing for limits.
 8. An undamaged recording is kept whole, whatever its frames contain. When I save a damaged one, the frames that are kept and the stretches that are skipped make up all of it, each byte once. Unless a frame was forged, a new decoder turns those frames into the snapshots that they were made from.
 9. Saving and opening never fail, and take seconds at most on 10 MB of anything. An opened recording has just the frames that saving keeps, and the same stretches.
-10. Unless a frame was forged, each answer is just what I'd get by decoding every kept frame in order and picking by the question's rule, whatever I asked before. It's marked just if bytes were skipped directly after its frame.
+10. Unless a frame was forged, each answer is just what I'd get by decoding every kept frame in order and picking by the question's rule, whatever I asked before. For both questions, it's marked just if bytes were skipped after its frame, and before the next stored snapshot with a greater time, or before the end if there's none.
 11. A question that needs a frame that can't be decoded fails as decoding does, and spoils no later question.
 12. A time affects no price or listing, and a snapshot without one takes no bytes for it. On a steady clock a time takes at most 3 bytes a frame on average, though a key frame's and the next one may take more.
 13. With a period, a snapshot gets a key frame when its slot differs from that of the last accepted snapshot that had a time. Restarting forgets neither the period nor that slot.

@@ -124,7 +124,7 @@ fn main() {
 | `recording.as_of(time)` | Returns the snapshot with the greatest time that isn't after this one, or none. In a tie it's the one stored last. |
 | `recording.next_in(edit window)` | Returns the next snapshot, in stored order, whose time is in the window, or none at the end. Both of the window's times are included. You can stop early, or ask other questions in between. |
 
-Neither question gives a snapshot that has no time. An answer's `has_gap_after` says that bytes were skipped directly after its frame. A question fails with `BadFrame` if it needs a `:malformed` frame, and that spoils no later question.
+Neither question gives a snapshot that has no time. An answer's `has_gap_after` says that later quotes may have been lost: bytes were skipped after its frame, and before the next stored snapshot with a greater time, or before the end if there's none. A question fails with `BadFrame` if it needs a `:malformed` frame, and that spoils no later question.
 
 A time's slot is the time divided by the period, rounded down. A snapshot gets a key frame when its slot differs from that of the last accepted snapshot that had a time, even if there was a restart in between. A question decodes at most from its key frame, and damage loses the frames up to the next one. But a key frame lists every contract and forgets all that was learned, so a shorter period costs size. This is demo/day.stet's 10,000 snapshots of 4,000 contracts:
 
@@ -205,7 +205,8 @@ That every quote comes back exactly is only tested, though many of its steps are
 **Times and replay**
 - The encoder writes a key frame just when it's new or restarted, or the snapshot's slot differs from that of the last accepted time. Restarting keeps the period and that time. Just the periods below 1 are refused.
 - An opened recording has the frames and the stretches that `salvage_frames` gives.
-- Given the times that opening found, the earliest and latest are right, and each question picks just the frames that its rule says. That those are the times that the frames decode to is only tested, and so is `has_gap_after`.
+- Given the times that opening found, the earliest and latest are right, and each question picks just the frames that its rule says. That those are the times that the frames decode to is only tested.
+- Given those times, and which frames have a stretch directly after them, `has_gap_after` is just what its rule says. Finding those frames is only tested.
 - An answer's snapshot is what a new decoder gives for that frame, starting from its key frame, whatever was asked before. The question fails just if that decoder would. That decoding from the start of the recording gives the same is only tested.
 
 **Listing and expiry, in every format**

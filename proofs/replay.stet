@@ -76,13 +76,13 @@ spec fn is_later(times: [Int?], at: Int, other: Int) -> Bool {
 spec fn Recording.has_same_contents(self, other: Recording) -> Bool {
   @player.frames == other.player.frames
     and @timeline.times == other.timeline.times
-    and @gaps == other.gaps
+    and @marks == other.marks
     and @skipped == other.skipped
 }
 
 spec fn Recording.answer_for(self, picked: Size?) -> Answer? {
   at = try picked
-  Answer { snapshot: (try replayed(@player.frames, at)).1, has_gap_after: try @gaps.get(at) }
+  Answer { snapshot: (try replayed(@player.frames, at)).1, has_gap_after: try @marks.get(at) }
 }
 
 spec fn Recording.can_answer(self, picked: Size?) -> Bool {

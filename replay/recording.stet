@@ -6,14 +6,15 @@ part of optiongrid
 pub type Recording {
   pub readonly skipped: List<Stretch>,
   timeline: Timeline,
-  gaps: List<Bool>,  // Whether bytes were skipped directly after each frame.
+  marks: List<Bool>,  // Each frame's `has_gap_after`.
   player: Player,
-} where timeline.times.size == player.frames.size and gaps.size == player.frames.size
+} where timeline.times.size == player.frames.size and marks.size == player.frames.size
   claim every method {
     if (old @player).is_right() { @player.is_right() }
   }
 
-// If bytes were skipped directly after the snapshot's frame, later quotes may have been lost.
+// It has a gap after it if bytes were skipped between its frame and the next stored snapshot with a
+// greater time, or the end if there's none. Later quotes may have been lost there.
 pub data Answer { snapshot: Snapshot, has_gap_after: Bool }
 
 // The times from one to another, both included, and how far `Recording.next_in` has got with them.
@@ -30,14 +31,14 @@ pub fn Recording.open(bytes: [u8]) -> Recording {
   // Each snapshot that has a time is marked just if it may be stale.
   claim every at, time in result.timeline.times {
     time is none
-      or result.gaps[at]
+      or result.marks[at]
         == may_be_stale(result.timeline.times, gaps_after(result.player.frames, result.skipped), at)
   }
 
   Salvage { frames, skipped } = take salvage_frames(bytes)
   timeline = Timeline(times_of(frames))
-  gaps = gaps_after(frames, skipped)
-  Recording { skipped, timeline, gaps, player: Player(frames) }
+  marks = marks_for(timeline.times, gaps_after(frames, skipped))
+  Recording { skipped, timeline, marks, player: Player(frames) }
 }
 
 // A stamp that can't be read was forged, and any question that needs its frame will fail.
@@ -51,7 +52,8 @@ fn times_of(frames: [[u8]]) -> List<Int?> {
   })
 }
 
-// The frames fill all the room between the stretches.
+// Whether bytes were skipped directly after each frame. The frames fill all the room between the
+// stretches.
 fn gaps_after(frames: [[u8]], skipped: [Stretch]) -> List<Bool> {
   var gaps = List.filled(frames.size, false), count: Size = 0, at = 0
   for stretch in skipped {
@@ -65,6 +67,45 @@ fn gaps_after(frames: [[u8]], skipped: [Stretch]) -> List<Bool> {
   }
 
   gaps
+}
+
+fn marks_for(times: [Int?], gaps: [Bool]) -> List<Bool> {
+  require gaps.size == times.size
+
+  claim result.size == times.size
+  claim every at, time in times { time is none or result[at] == may_be_stale(times, gaps, at) }
+
+  // `latest` is the greatest time from here up to the next gap, or none if there's no gap.
+  var marks = List.filled(times.size, false), latest: Int? = none
+  spec var gap = times.size
+  for at in reverse 0..times.size {
+    invariant at <= gap <= times.size and (latest is none) == (gap == times.size)
+    invariant every before in at..gap { not gaps[before] }
+    invariant if latest is some(greatest) {
+      gaps[gap]
+        and (every other in at..gap + 1 {
+          if times[other] is some(time) { time <= greatest }
+        })
+        and (greatest == Int.min_value() or any other in at..gap + 1 { times[other] == greatest })
+    }
+
+    invariant every left in 0..at { not marks[left] }
+    invariant every done in at..times.size {
+      times[done] is none or marks[done] == may_be_stale(times, gaps, done)
+    }
+
+    if gaps[at] {
+      latest = Int.min_value()
+      spec gap = at
+    }
+
+    if times[at] is some(time) and latest is some(greatest) and time >= greatest {
+      marks[at] = true
+      latest = time
+    }
+  }
+
+  marks
 }
 
 // This counts those without a time too.
@@ -111,8 +152,8 @@ pub fn Recording.next_in(edit self, edit window: Window) -> Answer? fails BadFra
 }
 
 fn Recording.answer_at(edit self, at: Size, returns_to: Size? = none) -> Answer fails BadFrame {
-  require at < @gaps.size
+  require at < @marks.size
 
   snapshot = @player.snapshot_at(at, last => last == returns_to or @timeline.passes_later(last, at))
-  Answer { snapshot, has_gap_after: @gaps[at] }
+  Answer { snapshot, has_gap_after: @marks[at] }
 }
