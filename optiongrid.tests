@@ -342,3 +342,72 @@ test "bookmarks can't fill the memory" {
   expect bookmarks_after(falling, falling.reversed()).size == max_bookmarks
   expect bookmarks_after([4, 3, 2, 1], [1, 2, 3, 4], quote_count: 130_000) == [1, 0]
 }
+
+// How many frames a question about this position has to decode.
+fn Recording.distance_to(self, target: Size) -> Int {
+  ready = @player.bookmarks.map(bookmark => bookmark.at).filter(at => at <= target).max()
+  target - max(ready else -1, @player.keys[target] - 1)
+}
+
+// Reads windows that begin `step` apart, and counts their answers and the frames that are decoded.
+fn stepping_cost(edit recording: Recording, width: Int, step: Int) -> (Int, Int) {
+  var answers = 0, decodings = 0, from = 0
+  while from <= (recording.latest() else -1) {
+    var window = Window(from, from + width - 1)
+    while recording.timeline.first_between(window.from, window.to, window.next) is some(at) {
+      decodings += recording.distance_to(at)
+      answers += 1
+      expect recording.next_in(edit window)?.snapshot.underlying == at
+    }
+
+    expect recording.next_in(edit window) is none
+    from += step
+  }
+
+  (answers, decodings)
+}
+
+// Each recording's clock starts near 0, and stays at each time for `repeats` snapshots. A
+// snapshot's underlying price is its position.
+fn joined_recordings(edit rng: random.Rng, count: Size, repeats: Int) -> List<u8> {
+  var bytes = List<u8>(), position = 0
+  for _ in 0..count {
+    var encoder = Encoder.with_period(if rng.chance(0.2) { 70 } else { 1000 })
+    first_time = rng.below(5)
+    for i in 0..rng.between(150, 200) {
+      bytes += encoder.encode(Snapshot { underlying: position, time: first_time + i / repeats })
+      position += 1
+    }
+  }
+
+  bytes
+}
+
+test "windows that don't overlap decode each frame once, if each recording has a bookmark" (
+  seed: Int,
+) {
+  set_time_limit(120s)
+  var rng = random.new(seed)
+  count = if rng.chance(0.3) { max_bookmarks } else { rng.between(1, max_bookmarks) }
+  (repeats, width) = (rng.between(1, 3), rng.between(1, 40))
+  bytes = joined_recordings(edit rng, count, repeats)
+  var recording = Recording.open(bytes)
+
+  // One that begins at the last one's end needs no more, if that time is just one snapshot's.
+  step = if repeats == 1 and width > 1 { width - rng.below(2) } else { width }
+  (_, decodings) = stepping_cost(edit recording, width, step)
+  expect decodings == recording.snapshot_count()
+}
+
+test "windows that overlap decode about once for each answer, if there's a bookmark to spare" (
+  seed: Int,
+) {
+  set_time_limit(120s)
+  var rng = random.new(seed)
+  count = if rng.chance(0.3) { max_bookmarks - 1 } else { rng.between(1, max_bookmarks - 1) }
+  (repeats, step) = (rng.between(1, 3), rng.between(1, 8))
+  bytes = joined_recordings(edit rng, count, repeats)
+  var recording = Recording.open(bytes)
+  (answers, decodings) = stepping_cost(edit recording, step + rng.between(1, 3 * step), step)
+  expect decodings <= answers + 2 * recording.snapshot_count()
+}
