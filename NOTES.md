@@ -17,7 +17,7 @@ None.
 11. A question that needs a frame that can't be decoded fails as decoding does, and spoils no later question.
 12. A time affects no price or listing, and a snapshot without one takes no bytes for it. On a steady clock a time takes at most 3 bytes a frame on average, though a key frame's and the next one may take more.
 13. With a period, a snapshot gets a key frame when its slot differs from that of the last accepted snapshot that had a time. Restarting forgets neither the period nor that slot.
-14. Opening decodes no quotes, and a question decodes nothing before its key frame. Stepping through by rising times costs about one replay in all, where the clock is seldom set back or recordings are joined. If times run backward or are shuffled throughout, each question may decode from its key frame.
+14. Opening decodes no quotes, and a question decodes nothing before its key frame. Stepping through by rising times costs about one replay in all, where the clock is seldom set back or recordings are joined, and stepping by windows costs about one decoding for each answer. That's within a recording's limit of 32 decoders and 250,000 quotes, which leaves a large grid as few as two. If I follow more places than it has decoders, or times run backward or are shuffled throughout, each question may decode from its key frame.
 15. No frame is larger than the limit that I gave for it, counting its size, time and checksum. If the frame that I'd get without a limit fits, I get just that frame. Otherwise the snapshot is refused with that frame's exact size and the limit, even if it's a key frame. No quote is dropped or changed to make it fit.
 16. A snapshot that's out of order is refused for that, whatever the limit.
 
@@ -34,3 +34,4 @@ None.
 - The encoder may write different bytes or a new format, and older readers may refuse those. But recordings have to stay readable, so any change to the forecasts has to be marked in the frame. A decoder refuses a flag or a pace that it doesn't know, and a change of format anywhere but at a key frame.
 - `salvage_frames` skips a frame whose body is empty or begins with four bytes of 0xff, even if its size and checksum are good. No encoder writes one, and repeated or erased bytes can make one by accident, which would break rule 8.
 - A frame gives way to a key frame that crosses its end only if no sound frame comes directly after it. It stays if one does, even if that one then gives way itself. A key frame that's given way to can give way in turn, as when two recorders in a row are killed, and all that's skipped is then one stretch.
+- Windows that overlap follow one more place than those that don't, since each has to go back to where the last began. So they're slow on 32 joined recordings that have the same times, or on two of a large grid.

@@ -411,3 +411,11 @@ test "windows that overlap decode about once for each answer, if there's a bookm
   (answers, decodings) = stepping_cost(edit recording, step + rng.between(1, 3 * step), step)
   expect decodings <= answers + 2 * recording.snapshot_count()
 }
+
+test "the first window that goes back needn't decode from the key frame" {
+  var rng = random.new(1)
+  bytes = joined_recordings(edit rng, 1, repeats: 1)
+  var recording = Recording.open(bytes), window = Window(100, 110)
+  while recording.next_in(edit window) is not none {}
+  expect recording.distance_to(105) <= 10
+}

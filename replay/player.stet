@@ -3,8 +3,8 @@
 
 part of optiongrid
 
-// The bookmarks that were used longest ago are dropped to stay within these, which is about 50 MB.
-// But two are kept, however large the grid is.
+// Bookmarks are dropped to stay within these, which is about 50 MB. Those that can be spared go
+// first, and then those that were used longest ago. But two are kept, however large the grid is.
 const max_bookmarks = 32
 const max_bookmarked_quotes = 250_000
 
@@ -14,7 +14,7 @@ type Bookmark { at: Size, decoder: Box<Decoder>, snapshot: Snapshot }
 type Player {
   frames: List<[u8]>,
   keys: List<Size>,  // For each frame, the position of the key frame that it builds on.
-  bookmarks: List<Bookmark> = [],  // The one that was used last is at the end.
+  bookmarks: List<Bookmark> = [],  // In the order that they'd be dropped.
 
   // For a key frame's position, that of the first frame from there on that couldn't be decoded.
   malformed: Map<Size, Size> = Map(),
@@ -56,9 +56,9 @@ fn Player.snapshot_at(edit self, target: Size, is_worth_keeping: fn(Size) -> Boo
     fail :malformed
   }
 
-  var (next, decoder, snapshot) = match take @take_nearest(target, is_worth_keeping) {
-    some(bookmark) if bookmark.at >= key => (bookmark.at + 1, bookmark.decoder, bookmark.snapshot)
-    else => (key, Box.of(Decoder()), Snapshot {})
+  var (next, decoder, snapshot) = match take @take_nearest(key, target, is_worth_keeping) {
+    some(bookmark) => (bookmark.at + 1, bookmark.decoder, bookmark.snapshot)
+    none => (key, Box.of(Decoder()), Snapshot {})
   }
 
   for at in next..target + 1 {
@@ -76,27 +76,56 @@ fn Player.snapshot_at(edit self, target: Size, is_worth_keeping: fn(Size) -> Boo
   }
 
   @bookmarks.push(Bookmark { at: target, decoder, snapshot })
-  while are_too_many(@bookmarks) { _ = @bookmarks.remove(0) }
+  while are_too_many(@bookmarks.size, quotes_in(@bookmarks)) { _ = @bookmarks.remove(0) }
   snapshot
 }
 
 // Takes out the nearest bookmark that isn't past the target, or a copy of it if it's worth keeping.
-fn Player.take_nearest(edit self, target: Size, is_worth_keeping: fn(Size) -> Bool) -> Bookmark? {
+// One that's before the key frame is no use here, so it's just kept or dropped.
+fn Player.take_nearest(
+  edit self,
+  key: Size,
+  target: Size,
+  is_worth_keeping: fn(Size) -> Bool,
+) -> Bookmark? {
   claim @frames == old @frames and @keys == old @keys
   claim if result is some(bookmark) {
-    bookmark.at <= target and if (old self).is_right() { bookmark.is_right(@frames) }
+    key <= bookmark.at <= target and if (old self).is_right() { bookmark.is_right(@frames) }
   }
 
   nearest = try @bookmarks.find_max_by(bookmark => (bookmark.at <= target, bookmark.at))
   if @bookmarks[nearest].at > target { return none }
 
   bookmark = @bookmarks.remove(nearest)
+  if bookmark.at < key {
+    if is_worth_keeping(bookmark.at) { @bookmarks.push(bookmark) }
+    return none
+  }
+
   if is_worth_keeping(bookmark.at) { @bookmarks.push(bookmark) }
   bookmark
 }
 
-fn are_too_many(bookmarks: [Bookmark]) -> Bool {
-  bookmarks.size > max_bookmarks
-    or bookmarks.size > 2
-      and bookmarks.sum(bookmark => i128(bookmark.snapshot.quotes.size)) > max_bookmarked_quotes
+// Makes the bookmark at this position the first to be dropped.
+fn Player.spare(edit self, at: Size) {
+  claim @frames == old @frames
+
+  if @bookmarks.find_last_where(bookmark => bookmark.at == at) is some(i) {
+    bookmark = @bookmarks.remove(i)
+    @bookmarks.insert(0, bookmark)
+  }
+}
+
+// Whether the last bookmark could be copied without another being dropped.
+fn Player.has_room(self) -> Bool {
+  copied = @bookmarks.last()?.snapshot.quotes.size else 0
+  not are_too_many(@bookmarks.size + 1, quotes_in(@bookmarks) + copied)
+}
+
+fn quotes_in(bookmarks: [Bookmark]) -> i128 {
+  bookmarks.sum(bookmark => i128(bookmark.snapshot.quotes.size))
+}
+
+fn are_too_many(count: Int, quote_count: i128) -> Bool {
+  count > max_bookmarks or count > 2 and quote_count > max_bookmarked_quotes
 }

@@ -8,6 +8,7 @@ pub type Recording {
   timeline: Timeline,
   marks: List<Bool>,  // Each frame's `has_gap_after`.
   player: Player,
+  recent: RecentWindows = RecentWindows {},
 } where timeline.times.size == player.frames.size and marks.size == player.frames.size
   claim every method {
     if (old @player).is_right() { @player.is_right() }
@@ -16,11 +17,6 @@ pub type Recording {
 // It has a gap after it if bytes were skipped between its frame and the next stored snapshot with a
 // greater time, or the end if there's none. Later quotes may have been lost there.
 pub data Answer { snapshot: Snapshot, has_gap_after: Bool }
-
-// The times from one to another, both included, and how far `Recording.next_in` has got with them.
-pub type Window { from: Int, to: Int, first: Size? = none, next: Size = 0 }
-
-pub fn Window.new(from: Int, to: Int) -> Window { Window { from, to } }
 
 // Opens any bytes, without decoding their quotes. It has the frames that `salvage_frames` keeps.
 pub fn Recording.open(bytes: [u8]) -> Recording {
@@ -142,18 +138,24 @@ pub fn Recording.next_in(edit self, edit window: Window) -> Answer? fails BadFra
   claim window.from == old window.from and window.to == old window.to
   claim window.next == if picked is some(at) { at + 1 } else { old window.next }
 
-  at = try @timeline.first_between(window.from, window.to, window.next)
-  window.next = at + 1
+  at = @timeline.first_between(window.from, window.to, window.next) else {
+    _ = @end_run(edit window)
+    return none
+  }
 
-  // The next window may overlap this one, so it should be able to start where this one did.
-  first = window.first
-  window.first = first else at
-  @answer_at(at, returns_to: first)
+  run = @advance(edit window, at)
+  @answer_at(at, after: run)
 }
 
-fn Recording.answer_at(edit self, at: Size, returns_to: Size? = none) -> Answer fails BadFrame {
+// A bookmark is left behind wherever later questions will carry on from it. In a run that has an
+// anchor, that's just at its first answer.
+fn Recording.answer_at(edit self, at: Size, after: Run? = none) -> Answer fails BadFrame {
   require at < @marks.size
 
-  snapshot = @player.snapshot_at(at, last => last == returns_to or @timeline.passes_later(last, at))
+  snapshot = @player.snapshot_at(at, start => {
+    if after is some(run) and run.has_anchor and start == run.last { return start == run.first }
+    @timeline.has_later(start + 1, at)
+  })
+
   Answer { snapshot, has_gap_after: @marks[at] }
 }

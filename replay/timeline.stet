@@ -129,11 +129,11 @@ pub fn Timeline.first_between(self, from: Int, to: Int, start: Size) -> Size? {
   none
 }
 
-// Whether going from one position to another passes over a snapshot that's later than that other.
-// The clock was set back then, and questions by rising times will return for it.
-pub fn Timeline.passes_later(self, start: Size, end: Size) -> Bool {
-  require start < @times.size, end < @times.size
+// Whether a snapshot from `start` up to `end` is later than the one at `end`. The clock was set
+// back then, and questions by rising times will return for it.
+pub fn Timeline.has_later(self, start: Size, end: Size) -> Bool {
+  require end < @times.size
 
   later = (@times[end] else return false).checked_add(1) else return false
-  @first_between(later, Int.max_value(), start + 1) is some(at) and at < end
+  @first_between(later, Int.max_value(), start) is some(at) and at < end
 }
