@@ -11,6 +11,7 @@ const patience = 20s
 
 const ordinary = Settings { roll_period: Int.max_value() }
 const large = Settings { ..ordinary, expiries: 500 }
+const small = Settings { ..ordinary, expiries: 2, strikes: 10 }
 
 fn main() -> u8 {
   divisor = Env.args().first()?.to_int() else panic("the argument is a number")
@@ -18,6 +19,10 @@ fn main() -> u8 {
     are_steps_fast("two large grids", large, 2, 1000 / divisor, width: 2),
     are_steps_fast("32 recordings", ordinary, 32, 500 / divisor, width: 5),
     is_sliding_fast(5000 / divisor),
+    is_each_time_fast(4_000_000 / divisor),
+    are_lost_times_fast(1_000_000 / divisor),
+    is_one_window_fast("one window over a single time", 6_000_000 / divisor, _ => 7),
+    is_one_window_fast("one window over falling times", 2_000_000 / divisor, i => -i),
   ]
 
   if results.has(false) { 1 } else { 0 }
@@ -67,13 +72,56 @@ fn read_windows(bytes: [u8], first: Int, end: Int, width: Int, step: Int) -> Tal
 
 fn are_steps_fast(name: Str, settings: Settings, count: Size, length: Size, width: Int) -> Bool {
   bytes = joined(settings, count, length)
-  expected = Tally { count: count * length, total: day.replay(bytes) }
+  is_read_fast(name, bytes, count * length, 4.0, () => read_windows(bytes, 0, length, width, width))
+}
+
+fn is_each_time_fast(length: Size) -> Bool {
+  bytes = recorded(Market(small), Encoder.with_period(1000), length, i => i)
+  is_read_fast("a window for each time", bytes, length, 3.0, () => {
+    read_windows(bytes, 0, length, 1, 1)
+  })
+}
+
+fn are_lost_times_fast(length: Size) -> Bool {
+  first = 1_000_000
+  bytes = recorded(Market(small), Encoder.with_period(1000), length, i => {
+    if i % 1000 == 999 { 0 } else { first + i }
+  })
+
+  lost = read_windows(bytes, 0, 1, 1, 1)
+  is_read_fast("those with a 0 in each thousand", bytes, length, 3.0, () => {
+    tally = read_windows(bytes, first, first + length, 1, 1)
+    Tally { count: tally.count + length / 1000, total: tally.total + lost.total }
+  })
+}
+
+fn is_one_window_fast(name: Str, length: Size, time_of: fn(Size) -> Int) -> Bool {
+  bytes = recorded(Market(small), Encoder(), length, time_of)
+  (from, to) = (time_of(length - 1), time_of(0))
+  is_read_fast(
+    name,
+    bytes,
+    length,
+    3.0,
+    () => read_windows(bytes, from, from + 1, to - from + 1, 1),
+  )
+}
+
+// The windows have to give each snapshot once, within this many replays.
+fn is_read_fast(
+  name: Str,
+  bytes: [u8],
+  count: Size,
+  limit: F64,
+  read: fn() -> Tally fails BadFrame,
+) -> Bool {
+  expected = Tally { count, total: day.replay(bytes) }
   is_fast(
     "{name}, in replays",
-    4.0,
+    limit,
     () => _ = day.replay(bytes),
     () => {
-      if read_windows(bytes, 0, length, width, width) != expected { panic("the answers are wrong") }
+      if read() != expected { panic("the answers are wrong") }
     },
   )
 }
