@@ -17,7 +17,7 @@ None.
 11. A question that needs a frame that can't be decoded fails as decoding does, and spoils no later question.
 12. A time affects no price or listing, and a snapshot without one takes no bytes for it. On a steady clock a time takes at most 3 bytes a frame on average, though a key frame's and the next one may take more.
 13. With a period, a snapshot gets a key frame when its slot differs from that of the last accepted snapshot that had a time. Restarting forgets neither the period nor that slot.
-14. Opening decodes no quotes, and a question decodes nothing before its key frame. Stepping through by rising times costs about one replay in all, where the clock is seldom set back or recordings are joined, and stepping by windows costs about one decoding for each answer. That's within a recording's limit of 32 decoders and 250,000 quotes, which leaves a large grid as few as two. If I follow more places than it has decoders, or times run backward or are shuffled throughout, each question may decode from its key frame.
+14. Opening decodes no quotes, and a question decodes nothing before its key frame. Stepping through by rising times costs about one replay in all, where the clock is seldom set back or recordings are joined, and stepping by windows costs about one decoding for each answer. That's within a recording's limit of 32 decoders and 250,000 quotes, which leaves a large grid as few as two. If I follow more places than it has decoders, or times run backward or are shuffled throughout, each question may decode from its key frame. Apart from that, the time that windows take grows about in step with the recording's length, whatever its times are.
 15. No frame is larger than the limit that I gave for it, counting its size, time and checksum. If the frame that I'd get without a limit fits, I get just that frame. Otherwise the snapshot is refused with that frame's exact size and the limit, even if it's a key frame. No quote is dropped or changed to make it fit.
 16. A snapshot that's out of order is refused for that, whatever the limit.
 

@@ -138,7 +138,7 @@ A time's slot is the time divided by the period, rounded down. A snapshot gets a
 
 On a steady clock a time takes 1 byte, and with up to a million units of jitter it takes about 4. A key frame's time and the next one take up to 11 each. So times in nanoseconds that are a second apart average under 3 bytes, if there are at least 8 snapshots to a key frame.
 
-A recording carries on from where earlier questions got to, so stepping through that day by rising times takes about 1.2 replays, even with no period. It takes 1.5 if the clock was set back to the start halfway through. Stepping by windows costs about one decoding for each answer, and one more for each frame if they overlap.
+A recording carries on from where earlier questions got to, so stepping through that day by rising times takes about 1.2 replays, even with no period. It takes 1.5 if the clock was set back to the start halfway through. Stepping by windows costs about one decoding for each answer, and one more for each frame if they overlap. Finding those answers takes about as long in a recording of any length, whatever its times are.
 
 For that it keeps up to 32 decoders, which hold at most 250,000 quotes in all unless there are just two. It needs one for each place that it follows, such as each of the joined recordings that have the same times, and one more if windows overlap. If it has too few, or times run backward or are shuffled throughout, each question may decode from its key frame.
 
@@ -184,7 +184,7 @@ One bad underlying price costs little once 100 snapshots have passed. That exact
 demo/load.stet records 10,000 snapshots of 4,000 contracts in 0.4 s, and replays them five times in 1 s, reading every price. It peaks at 10 MB, of which the recording is 8.3 MB. `salvage_frames` and `Recording.open` each get through 10 MB of the worst bytes that were tried in under a second. Opening the day takes 6 ms. One window over all of it takes 1.2 replays, and peaks at 11 MB.
 
 ## What's proved
-That every quote comes back exactly is only tested, though many of its steps are proved. No proof says that the decoder returns the right snapshot, or that it doesn't call a good frame `:malformed`. Nor does any say how long a call takes, and REVIEWS.md has windows that take minutes.
+That every quote comes back exactly is only tested, though many of its steps are proved. No proof says that the decoder returns the right snapshot, or that it doesn't call a good frame `:malformed`. Nor does any say how long a call takes.
 
 **Bad input**
 - No bytes, prices, times, limits or questions make the package panic, short of running out of memory.
@@ -239,4 +239,5 @@ That every quote comes back exactly is only tested, though many of its steps are
 - That `salvage_frames` agrees with a plain version on drawn damage and overlapping frames, and that it and `Recording.open` take at most 10 seconds on 10 MB of random or hostile bytes (test/salvage.sh).
 - That a time changes no other byte of its frame's body, and what it costs (tests/times.tests).
 - That drawn questions about joined and damaged recordings get the answers and marks that decoding every frame gives (tests/replay.tests), and how long questions take (test/replay.sh, and test/windows.sh, which slow/windows.sh repeats at full length). The number of decoders that a recording keeps is tested, and so is the number of frames that windows decode on joined recordings (optiongrid.tests), but its memory is only measured.
+- That a window's answers take about as long in a recording that's 32 times as long, on eight kinds of clock (test/search.sh).
 - That a program which adds the package can be released, for this page's three programs and for each call by itself (slow/release.sh). The gate doesn't run the scripts in slow/, so run that one after changing a claim.

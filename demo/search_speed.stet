@@ -13,7 +13,7 @@ const answer_count = 10_000
 const growth_limit = 6.0
 
 // The machine may be busy, so the windows are read again until they're fast enough.
-const patience = 2s
+const patience = 10s
 
 type Clockwork =
   | steady
@@ -25,6 +25,8 @@ type Clockwork =
   | joined
   | two_clocks
 
+// A recording of either length has as many joins and future times, so that its answers need as much
+// decoding.
 fn Clockwork.time_of(self, i: Size, length: Size, edit rng: random.Rng) -> Int {
   match self {
     :steady => i
@@ -32,8 +34,8 @@ fn Clockwork.time_of(self, i: Size, length: Size, edit rng: random.Rng) -> Int {
     :falling => -i
     :shuffled => rng.below(long_length)
     :with_zeros => if rng.chance(0.01) { 0 } else { length + i }
-    :with_future => if rng.chance(0.01) { 10 * length } else { i }
-    :joined => i % 5000
+    :with_future => if rng.below(length) < 500 { 10 * length } else { i }
+    :joined => i % (length / 100)
     :two_clocks => i + i % 2 * length
   }
 }
@@ -69,8 +71,8 @@ fn main() -> u8 {
       start = Clock.monotonic()
       var in_short = F64.infinity(), in_long = F64.infinity()
       loop {
-        in_short = min(in_short, seconds_for(short_recording, short.sorted_times, stepping))
-        in_long = min(in_long, seconds_for(long_recording, long.sorted_times, stepping))
+        in_short = min(in_short, seconds_for(copy short_recording, short.sorted_times, stepping))
+        in_long = min(in_long, seconds_for(copy long_recording, long.sorted_times, stepping))
         if in_long < growth_limit * in_short or Clock.monotonic() - start > patience { break }
       }
 

@@ -1,64 +1,79 @@
 // Picks snapshots by their times, which may be missing, repeated or in any order. A snapshot's
 // position is its place in stored order.
 
-// A search in stored order passes over this many snapshots at a time, if it can.
-const block_size = 256
+import ./groups { Groups }
 
-data Timed { time: Int, position: Size }
-
-// All of a block's times are between these.
-data Bounds { low: Int = Int.max_value(), high: Int = Int.min_value() }
+// A search in stored order looks at this many snapshots one by one, which is usually enough.
+const nearby = 32
 
 pub type Timeline {
   pub readonly times: List<Int?>,
-  by_time: List<Timed>,  // Those with the same time are in stored order.
-  blocks: List<Bounds>,
-} where blocks.size == times.size / block_size + 1
-  claim lists_each_time(@by_time, @times)
-  claim every j in 0..@by_time.size {
-    every i in 0..j { @by_time[i].is_before(@by_time[j]) }
+
+  // The times that there are, in rising order, and each one's position. Those that are the same are
+  // in stored order.
+  sorted: List<Int>,
+  by_time: Groups,
+} where sorted.size == by_time.positions.size
+  claim lists_each_time(@sorted, @by_time.positions, @times)
+  claim every j in 0..@sorted.size {
+    every i in 0..j {
+      @sorted[i] < @sorted[j]
+        or @sorted[i] == @sorted[j] and @by_time.positions[i] <= @by_time.positions[j]
+    }
   }
 
-  claim are_bounds_of(@blocks, @times)
-
-spec fn Timed.is_before(self, other: Timed) -> Bool {
-  @time < other.time or @time == other.time and @position <= other.position
-}
-
-spec fn lists_each_time(listed: [Timed], times: [Int?]) -> Bool {
-  (every timed in listed {
-    timed.position < times.size and times[timed.position] == timed.time
+spec fn lists_each_time(sorted: [Int], positions: [Size], times: [Int?]) -> Bool {
+  (every i, position in positions {
+    position < times.size and i < sorted.size and times[position] == sorted[i]
   })
     and every at in 0..times.size {
-      times[at] is none or any timed in listed { timed.position == at }
+      times[at] is none or any i in 0..positions.size { positions[i] == at }
     }
 }
 
-spec fn are_bounds_of(blocks: [Bounds], times: [Int?]) -> Bool {
-  every at in 0..times.size {
-    if times[at] is some(time) {
-      blocks.get(at / block_size) is some(bounds) and bounds.low <= time <= bounds.high
-    }
-  }
-}
+data Timed { time: Int, position: Size }
 
 pub fn Timeline.new(take times: List<Int?>) -> Timeline {
   claim result.times == old times
 
-  var by_time = List<Timed>(), blocks = List.filled(times.size / block_size + 1, Bounds {})
+  all = in_time_order(times)
+  (sorted, positions) = (all.map(timed => timed.time), all.map(timed => timed.position))
+  prove every i in 0..all.size { sorted[i] == all[i].time and positions[i] == all[i].position }
+  prove every timed in all {
+    any i in 0..positions.size { positions[i] == timed.position }
+  }
+
+  Timeline { times, sorted, by_time: Groups(positions) }
+}
+
+fn in_time_order(times: [Int?]) -> List<Timed> {
+  claim every timed in result {
+    timed.position < times.size and times[timed.position] == timed.time
+  }
+
+  claim every at in 0..times.size {
+    times[at] is none or any timed in result { timed.position == at }
+  }
+
+  claim every j in 0..result.size {
+    every i in 0..j {
+      result[i].time < result[j].time
+        or result[i].time == result[j].time and result[i].position <= result[j].position
+    }
+  }
+
+  var all = List<Timed>()
   for position in 0..times.size {
-    invariant every j in 0..by_time.size {
-      every i in 0..j { by_time[i].position < by_time[j].position }
+    invariant every j in 0..all.size {
+      every i in 0..j { all[i].position < all[j].position }
     }
 
     time = times[position] else continue
-    by_time.push(Timed { time, position })
-    edit bounds = blocks[position / block_size]
-    bounds = Bounds { low: min(bounds.low, time), high: max(bounds.high, time) }
+    all.push(Timed { time, position })
   }
 
-  by_time.sort_by_int(timed => timed.time)
-  Timeline { times, by_time, blocks }
+  all.sort_by_int(timed => timed.time)
+  all
 }
 
 pub fn Timeline.earliest(self) -> Int? {
@@ -67,7 +82,7 @@ pub fn Timeline.earliest(self) -> Int? {
     if @times[at] is some(time) { result is some(least) and least <= time }
   }
 
-  @by_time.first()?.time
+  @sorted.first()
 }
 
 pub fn Timeline.latest(self) -> Int? {
@@ -76,7 +91,7 @@ pub fn Timeline.latest(self) -> Int? {
     if @times[at] is some(time) { result is some(greatest) and greatest >= time }
   }
 
-  @by_time.last()?.time
+  @sorted.last()
 }
 
 // The position with the greatest time that isn't after this one, and the last of them in a tie.
@@ -94,8 +109,8 @@ pub fn Timeline.as_of(self, time: Int) -> Size? {
     }
   }
 
-  count = @by_time.partition_point(timed => timed.time <= time)
-  @by_time[..count].last()?.position
+  count = @sorted.partition_point(other => other <= time)
+  @by_time.positions[..count].last()
 }
 
 spec fn is_between(time: Int?, from: Int, to: Int) -> Bool {
@@ -112,21 +127,13 @@ pub fn Timeline.first_between(self, from: Int, to: Int, start: Size) -> Size? {
     not is_between(@times[passed], from, to)
   }
 
-  var at = start
-  while at < @times.size {
-    decreases @times.size - at
-
-    bounds = @blocks[at / block_size]
-    if bounds.high < from or to < bounds.low {
-      at = min((at / block_size + 1) * block_size, @times.size)
-    } else if @times[at] is some(time) and from <= time <= to {
-      return at
-    } else {
-      at += 1
-    }
+  for at in start..min(start + nearby, @times.size) {
+    if @times[at] is some(time) and from <= time <= to { return at }
   }
 
-  none
+  low = @sorted.partition_point(time => time < from)
+  high = @sorted.partition_point(time => time <= to)
+  @by_time.least(low, high, start)
 }
 
 // Whether a snapshot from `start` up to `end` is later than the one at `end`. The clock was set
@@ -135,5 +142,9 @@ pub fn Timeline.has_later(self, start: Size, end: Size) -> Bool {
   require end < @times.size
 
   later = (@times[end] else return false).checked_add(1) else return false
+  if end - start <= nearby {
+    return @times[min(start, end)..end].any(other => other is some(time) and time >= later)
+  }
+
   @first_between(later, Int.max_value(), start) is some(at) and at < end
 }

@@ -26,15 +26,26 @@ test "any times are picked as the plain versions do" (times: List<Int?>, from: I
   expect_plain_answers(Timeline(times), from, to, each(0, 1, 3))
 }
 
-test "so are those of many blocks, from a clock that stalls and is set back" (seed: Int) {
+const stretch = 256  // One stretch of this many may have no times at all.
+
+test "so are many, from a clock that stalls and is set back" (seed: Int) {
   var rng = random.new(seed), clock = 0
-  timeline = Timeline(List<Int?>.filled_by(rng.between(2, 5) * block_size - rng.below(2), i => {
+  timeline = Timeline(List<Int?>.filled_by(rng.between(2, 5) * stretch - rng.below(2), i => {
     clock += if rng.chance(0.004) { -rng.below(300) } else { rng.below(3) }
-    if rng.chance(0.1) or i / block_size == seed % 8 { none } else { clock }
+    if rng.chance(0.1) or i / stretch == seed % 8 { none } else { clock }
   }))
 
   for _ in 0..10 {
     from = rng.between(-100, 1300)
-    expect_plain_answers(timeline, from, from + rng.between(-2, 20), rng.below(6 * block_size))
+    expect_plain_answers(timeline, from, from + rng.between(-2, 20), rng.below(6 * stretch))
+  }
+}
+
+test "and thousands that are shuffled, in windows of any width" (seed: Int) {
+  var rng = random.new(seed)
+  timeline = Timeline(List<Int?>.filled_by(5000, _ => rng.below(3000)))
+  for width in [0, 10, 100, 3000] {
+    from = rng.below(3000) - width / 2
+    expect_plain_answers(timeline, from, from + width, rng.below(5001))
   }
 }
