@@ -52,7 +52,9 @@ var decoder = Decoder()
 for frame in saved.frames { Console.print("{decoder.decode(frame).quotes.size} quotes") }
 ```
 
-It keeps each key frame whose size and checksum are good, and the frames that follow on from it. At anything else it skips to the next such key frame, so call `restart` often enough that you can afford to lose the frames in between. A frame that was cut short can look whole, if the next recorder begins with the bytes that it lost. So if a frame is directly followed by bytes that would be skipped, and a good key frame begins inside it and ends after it, the first such key frame is kept, and the earlier frame is skipped up to there.
+It keeps each key frame whose size and checksum are good, and the frames that follow on from it. At anything else it skips to the next such key frame, so call `restart` often enough that you can afford to lose the frames in between. A frame that's stored twice loses them too, unless it's a key frame, so drop repeated messages before you store them.
+
+A frame that was cut short can look whole, if the next recorder begins with the bytes that it lost. So if a frame is directly followed by bytes that would be skipped, and a good key frame begins inside it and ends after it, the first such key frame is kept, and the earlier frame is skipped up to there.
 
 A stretch's `end` is the first byte after it. Whole frames that are missing just before a key frame, or at the end, leave no stretch. And a checksum has only 32 bits, so random bytes pass for a key frame about once in 10 GB. The decoder will almost certainly call that one `:malformed`, and can carry on with the next.
 
@@ -83,7 +85,7 @@ fn main() {
 A frame that fits is just the one that `encode` would give, and you can mix the two calls. A snapshot that's out of order fails with `OutOfOrder`, whatever the limit. Either refusal leaves the encoder as it was, so carry on with the next snapshot, or offer the same one with a larger limit.
 
 - Leave room for a key frame, which takes about 9,600 bytes for demo/market.stet's 4,000 contracts. One that's refused is still due, so a limit that's too small for it goes on refusing snapshots.
-- A frame builds on the last one that was accepted. If that had junk prices, good snapshots take as many bytes as junk, and may all be refused. After `encoder.restart()`, the next takes only what a key frame does.
+- A frame builds on the last one that was accepted. If that had junk prices, good snapshots take as many bytes as junk, and may all be refused. A lasting jump in the underlying can do the same. So after repeated refusals for size, call `encoder.restart()`, and the next takes only what a key frame does.
 
 Each call works on a copy of the encoder, so it needs memory for a second one. On that market it runs at about 70% of the speed of `encode`.
 
@@ -124,7 +126,7 @@ fn main() {
 | `recording.as_of(time)` | Returns the snapshot with the greatest time that isn't after this one, or none. In a tie it's the one stored last. |
 | `recording.next_in(edit window)` | Returns the next snapshot, in stored order, whose time is in the window, or none at the end. Both of the window's times are included. You can stop early, or ask other questions in between. |
 
-Neither question gives a snapshot that has no time. An answer's `has_gap_after` says that later quotes may have been lost: bytes were skipped after its frame, and before the next stored snapshot with a greater time, or before the end if there's none. A question fails with `BadFrame` if it needs a `:malformed` frame, and that spoils no later question.
+Neither question gives a snapshot that has no time. An answer's `has_gap_after` says that later quotes may have been lost: bytes were skipped after its frame, and before the next stored snapshot with a greater time, or before the end if there's none. A window doesn't show that its start was lost, so ask as of its first time, and check that mark. A question fails with `BadFrame` if it needs a `:malformed` frame, and that spoils no later question.
 
 A time's slot is the time divided by the period, rounded down. A snapshot gets a key frame when its slot differs from that of the last accepted snapshot that had a time, even if there was a restart in between. A question decodes at most from its key frame, and damage loses the frames up to the next one. But a key frame lists every contract and forgets all that was learned, so a shorter period costs size. This is demo/day.stet's 10,000 snapshots of 4,000 contracts:
 
@@ -140,7 +142,9 @@ On a steady clock a time takes 1 byte, and with up to a million units of jitter 
 
 A recording carries on from where earlier questions got to, so stepping through that day by rising times takes about 1.2 replays, even with no period. It takes 1.5 if the clock was set back to the start halfway through. Stepping by windows costs about one decoding for each answer, and one more for each frame if they overlap. Finding those answers takes about as long in a recording of any length, whatever its times are.
 
-For that it keeps up to 32 decoders, which hold at most 250,000 quotes in all unless there are just two. It needs one for each place that it follows, such as each of the joined recordings that have the same times, and one more if windows overlap. If it has too few, or times run backward or are shuffled throughout, each question may decode from its key frame.
+For that it keeps up to 32 decoders, which hold at most 250,000 quotes in all unless there are just two. It needs one for each place that it follows, such as each of the joined recordings that have the same times, and one more if windows overlap. If it has too few, or times run backward or are shuffled throughout, each question may decode from its key frame. A large grid has as few as two, so following more places than that is slow, even on a steady clock.
+
+A question's time depends on the quotes that it decodes and not on their bytes, so a small recording of a huge grid can take long to answer.
 
 demo/main.stet records a made-up market and asks it both questions. To build and run it: `stet build demo/main.stet -o tmp/demo && tmp/demo`.
 
@@ -173,13 +177,15 @@ These are from demo/bench.stet, as the best of seven runs on one core of an Inte
 | A small grid | 40 | 4.1 (4.0) | 16 (18) | 26 (16) |
 | One pair | 2 | 41 (40) | 5 (12) | 8 (13) |
 
-With only AVX2, the first market decodes at 86 million a second, and the small grid at 7 million.
+With only AVX2, the first market decodes at 86 million a second, and the small grid at 7 million. All the speeds on this page are those of native builds.
 
 The first four markets take within 0.2% of the bytes that they did in the second format, and the one with 1% moves takes 38% fewer. Some 30 other simulated markets took from 27% fewer to 6% more. The worst had stale quotes and a jump in every 50 snapshots, or prices that were nothing but noise.
 
 A market that follows its underlying exactly (demo/straight.stet) takes under 0.4 bits a quote once it's been learned, whether the underlying moves by 100 steps at a time or by 30,000. The forecasts can't see a move of more than 32,767 steps, so give prices in their real steps, and not in a finer unit.
 
-One bad underlying price costs little once 100 snapshots have passed. That exact market is back under 0.4 bits a quote. In 2,000 drawn markets, the snapshots from then on took 1% more bytes on average, and 19% more at worst.
+One bad underlying price usually costs little once 100 snapshots have passed. That exact market is back under 0.4 bits a quote. In 2,000 drawn markets, the snapshots from then on took 1% more bytes on average, and 19% more at worst. But that isn't promised, and it can take many hundreds if snapshots repeat or quotes are stale or missing. `encoder.restart()` ends it.
+
+Contracts that are listed but unquoted can make the others cost more bytes.
 
 demo/load.stet records 10,000 snapshots of 4,000 contracts in 0.4 s, and replays them five times in 1 s, reading every price. It peaks at 10 MB, of which the recording is 8.3 MB. `salvage_frames` and `Recording.open` each get through 10 MB of the worst bytes that were tried in under a second. Opening the day takes 6 ms. One window over all of it takes 1.2 replays, and peaks at 11 MB.
 
@@ -235,7 +241,7 @@ That every quote comes back exactly is only tested, though many of its steps are
 - That damaged frames are refused, and misplaced ones unless they're key frames. Frames have a 32-bit checksum, which misses about one random change in four billion, and doesn't stop forgery.
 - That an optimized build decodes at least 2 million quotes a second, on grids of 40 to 400,000 contracts, key frames, absurd prices, 1% moves and the older formats, and 20 million on an ordinary market (test/speed.sh). It also has to encode 2 million a second with a limit on that market, and refuse absurd prices as fast. Nothing checks the speed of smaller grids, or of encoding without a limit.
 - That the move, the neighbors and the pair each improve the forecast, and that an absurd quote costs little more than its own bits.
-- That contracts learn from moves of 2 to 16,384 steps, that a bad underlying price is got over, and that ordinary markets take at most 1% more bytes than in the second format (tests/sizes.tests).
+- That contracts learn from moves of 2 to 16,384 steps, that some markets get over a bad underlying price within 100 snapshots, and that ordinary markets take at most 1% more bytes than in the second format (tests/sizes.tests).
 - That `salvage_frames` agrees with a plain version on drawn damage and overlapping frames, and that it and `Recording.open` take at most 10 seconds on 10 MB of random or hostile bytes (test/salvage.sh).
 - That a time changes no other byte of its frame's body, and what it costs (tests/times.tests).
 - That drawn questions about joined and damaged recordings get the answers and marks that decoding every frame gives (tests/replay.tests), and how long questions take (test/replay.sh, and test/windows.sh, which slow/windows.sh repeats at full length). The number of decoders that a recording keeps is tested, and so is the number of frames that windows decode on joined recordings (optiongrid.tests), but its memory is only measured.

@@ -1,4 +1,5 @@
 # Reviews
+Each review describes the package as it was then. All that the two below found has since been fixed, or settled by the owner as a limit that README.md gives.
 
 ## 2027-01-09, at 8ca29a8
 I found four bugs. One loses sound frames, and three make windows slow. No quote came back wrong, and nothing panicked.
