@@ -419,3 +419,11 @@ test "the first window that goes back needn't decode from the key frame" {
   while recording.next_in(edit window) is not none {}
   expect recording.distance_to(105) <= 10
 }
+
+test "on one clock, a window that begins after an earlier one's end carries on from there" {
+  var encoder = Encoder(), bytes = List<u8>()
+  for time in 0..2000 { bytes += encoder.encode(Snapshot { underlying: time, time }) }
+  var recording = Recording.open(bytes)
+  (answers, decodings) = stepping_cost(edit recording, width: each(20, 60), step: 10)
+  expect decodings <= answers + 100
+}

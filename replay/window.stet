@@ -19,6 +19,7 @@ pub type Window {
   to: Int,
   next: Size = 0,
   run: Run? = none,
+  has_several_runs: Bool = false,
   overlap_end: Int? = none,  // Its times up to this one were in a recent window too.
 }
 
@@ -55,6 +56,7 @@ fn Recording.advance(edit self, edit window: Window, at: Size) -> Run? {
     return Run { ..run, has_anchor }
   }
 
+  if window.run is not none { window.has_several_runs = true }
   ended = @end_run(edit window)
   window.run = Run { first: at, last: at }
   ended
@@ -72,6 +74,8 @@ fn Recording.needs_anchor(self, window: Window, second: Size) -> Bool {
 
 fn Recording.end_run(edit self, edit window: Window) -> Run? {
   run = try window.run.take()
-  if run.has_anchor { @player.spare(run.last) }
+
+  // A lone run has no others to make room for, and a later window may begin where it ended.
+  if run.has_anchor and window.has_several_runs { @player.spare(run.last) }
   run
 }
