@@ -11,17 +11,23 @@ type Group { start: Size, end: Size, sorted: List<Size> } where start < end
 
 pub type Groups {
   pub readonly positions: List<Size>,
+  is_rising: Bool,            // Then it needs no groups.
   levels: List<List<Group>>,  // The smallest groups come first.
 }
+  claim if @is_rising { rise(@positions) }
   claim every level in @levels {
     every group in level { group.is_from(@positions) }
   }
 
+spec fn rise(positions: [Size]) -> Bool {
+  every j in 0..positions.size {
+    every i in 0..j { positions[i] <= positions[j] }
+  }
+}
+
 spec fn Group.is_from(self, positions: [Size]) -> Bool {
   @end <= positions.size
-    and (every j in 0..@sorted.size {
-      every i in 0..j { @sorted[i] <= @sorted[j] }
-    })
+    and rise(@sorted)
     and (every i in @start..@end { @sorted.has(positions[i]) })
     and every position in @sorted {
       any i in @start..@end { positions[i] == position }
@@ -43,6 +49,8 @@ spec fn is_least(found: Size?, positions: [Size], low: Int, high: Int, start: Si
 pub fn Groups.new(take positions: List<Size>) -> Groups {
   claim result.positions == old positions
 
+  if positions.is_sorted() { return Groups { positions, is_rising: true, levels: [] } }
+
   var levels = List<List<Group>>(), size = branching
   while size < positions.size {
     invariant size >= 1
@@ -56,7 +64,7 @@ pub fn Groups.new(take positions: List<Size>) -> Groups {
     size *= branching
   }
 
-  Groups { positions, levels }
+  Groups { positions, is_rising: false, levels }
 }
 
 fn groups_of(positions: [Size], size: Size) -> List<Group> {
@@ -92,6 +100,8 @@ pub fn Groups.least(self, low: Size, high: Size, start: Size) -> Size? {
 
   claim is_least(result, @positions, low, high, start)
 
+  if @is_rising and low < high { return least_of(@positions[low..high], start) }
+
   var least: Size? = none, at = low
   while at < high {
     invariant low <= at
@@ -100,7 +110,7 @@ pub fn Groups.least(self, low: Size, high: Size, start: Size) -> Size? {
     decreases high - at
 
     (found, end) = if @largest_at(at, high) is some(group) {
-      (group.least(start), group.end)
+      (least_of(group.sorted, start), group.end)
     } else {
       (if @positions[at] >= start { @positions[at] } else { none }, at + 1)
     }
@@ -113,10 +123,10 @@ pub fn Groups.least(self, low: Size, high: Size, start: Size) -> Size? {
   least
 }
 
-fn Group.least(self, start: Size) -> Size? {
-  // Most groups of a steady clock are wholly after the start, and need no search.
-  if @sorted.first() is some(first) and first >= start { return first }
-  @sorted.get(@sorted.partition_point(position => position < start))
+fn least_of(sorted: [Size], start: Size) -> Size? {
+  // If the clock is seldom set back, most groups are wholly after the start, and need no search.
+  if sorted.first() is some(first) and first >= start { return first }
+  sorted.get(sorted.partition_point(position => position < start))
 }
 
 // The largest group that begins just here, and doesn't pass `high`.
