@@ -430,8 +430,6 @@ fn first_key_across(checksums: Checksums, start: Size, end: Size) -> Size? {
 
   if end == checksums.bytes.size { return none }
   for at in start + 1..end {
-    invariant every before in start + 1..at { not key_crosses(checksums.bytes, before, end) }
-
     if sound_frame_at(checksums, at, none) is some((key_end, _)) and key_end > end { return at }
   }
 

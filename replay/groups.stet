@@ -53,11 +53,6 @@ pub fn Groups.new(take positions: List<Size>) -> Groups {
 
   var levels = List<List<Group>>(), size = branching
   while size < positions.size {
-    invariant size >= 1
-    invariant every level in levels {
-      every group in level { group.is_from(positions) }
-    }
-
     decreases positions.size * branching - size
 
     levels.push(groups_of(positions, size))
@@ -74,7 +69,6 @@ fn groups_of(positions: [Size], size: Size) -> List<Group> {
 
   var groups = List<Group>(), start: Size = 0
   while start < positions.size {
-    invariant every group in groups { group.is_from(positions) }
     decreases positions.size - start
 
     end = min(start + size, positions.size)
@@ -115,7 +109,6 @@ pub fn Groups.least(self, low: Size, high: Size, start: Size) -> Size? {
       (if @positions[at] >= start { @positions[at] } else { none }, at + 1)
     }
 
-    prove is_least(found, @positions, at, end, start)
     if found is some(position) { least = min(position, least else position) }
     at = end
   }

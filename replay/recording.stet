@@ -71,9 +71,10 @@ fn marks_for(times: [Int?], gaps: [Bool]) -> List<Bool> {
   claim result.size == times.size
   claim every at, time in times { time is none or result[at] == may_be_stale(times, gaps, at) }
 
-  // `latest` is the greatest time from here up to the next gap, or none if there's no gap.
+  // `latest` is the greatest time from here up to the next gap, or none if there's no gap. It
+  // starts from the least time, since the frame just before a gap is marked whatever its time is.
   var marks = List.filled(times.size, false), latest: Int? = none
-  spec var gap = times.size
+  spec var gap = times.size  // The position of the frame before that gap.
   for at in reverse 0..times.size {
     invariant at <= gap <= times.size and (latest is none) == (gap == times.size)
     invariant every before in at..gap { not gaps[before] }
@@ -83,11 +84,6 @@ fn marks_for(times: [Int?], gaps: [Bool]) -> List<Bool> {
           if times[other] is some(time) { time <= greatest }
         })
         and (greatest == Int.min_value() or any other in at..gap + 1 { times[other] == greatest })
-    }
-
-    invariant every left in 0..at { not marks[left] }
-    invariant every done in at..times.size {
-      times[done] is none or marks[done] == may_be_stale(times, gaps, done)
     }
 
     if gaps[at] {

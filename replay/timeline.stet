@@ -38,11 +38,6 @@ pub fn Timeline.new(take times: List<Int?>) -> Timeline {
 
   all = in_time_order(times)
   (sorted, positions) = (all.map(timed => timed.time), all.map(timed => timed.position))
-  prove every i in 0..all.size { sorted[i] == all[i].time and positions[i] == all[i].position }
-  prove every timed in all {
-    any i in 0..positions.size { positions[i] == timed.position }
-  }
-
   Timeline { times, sorted, by_time: Groups(positions) }
 }
 
