@@ -1,7 +1,7 @@
 # Notes
 
 ## Open questions about the spec
-None.
+- Should windows that overlap get one decoder beyond the limit? Without it they're slow when the joined recordings alone use up the limit, as two of a large grid do (the last rule below). I kept the limit.
 
 ## Rules that must always hold
 1. I get back exactly the snapshots that I put in, with their times, even where a quote is missing, crossed, negative or absurd. That holds for recordings that I've already stored, in any format.

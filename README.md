@@ -140,7 +140,7 @@ A time's slot is the time divided by the period, rounded down. A snapshot gets a
 
 On a steady clock a time takes 1 byte, and with up to a million units of jitter it takes about 4. A key frame's time and the next one take up to 11 each. So times in nanoseconds that are a second apart average under 3 bytes, if there are at least 8 snapshots to a key frame.
 
-A recording carries on from where earlier questions got to, so stepping through that day by rising times takes about 1.2 replays, even with no period. It takes 1.5 if the clock was set back to the start halfway through. Stepping by windows costs about one decoding for each answer, and one more for each frame if they overlap. Finding those answers takes about as long in a recording of any length, whatever its times are.
+A recording carries on from where earlier questions got to, so stepping through that day by rising times takes about 1.2 replays, even with no period. It takes 1.5 if the clock was set back to the start halfway through. Stepping by windows costs about one decoding for each answer, and one more for each frame if they overlap. Finding each answer takes little longer in a long recording than in a short one, whatever its times are.
 
 For that it keeps up to 32 decoders, which hold at most 250,000 quotes in all unless there are just two. It needs one for each place that it follows, such as each of the joined recordings that have the same times, and one more if windows overlap. If it has too few, or times run backward or are shuffled throughout, each question may decode from its key frame. A large grid has as few as two, so following more places than that is slow, even on a steady clock.
 
@@ -245,5 +245,5 @@ That every quote comes back exactly is only tested, though many of its steps are
 - That `salvage_frames` agrees with a plain version on drawn damage and overlapping frames, and that it and `Recording.open` take at most 10 seconds on 10 MB of random or hostile bytes (test/salvage.sh).
 - That a time changes no other byte of its frame's body, and what it costs (tests/times.tests).
 - That drawn questions about joined and damaged recordings get the answers and marks that decoding every frame gives (tests/replay.tests), and how long questions take (test/replay.sh, and test/windows.sh, which slow/windows.sh repeats at full length). The number of decoders that a recording keeps is tested, and so is the number of frames that windows decode on joined recordings (optiongrid.tests), but its memory is only measured.
-- That a window's answers take about as long in a recording that's 32 times as long, on eight kinds of clock (test/search.sh).
+- That a window's answers take under 6 times as long in a recording that's 32 times as long, on eight kinds of clock (test/search.sh).
 - That a program which adds the package can be released, for this page's three programs and for each call by itself (slow/release.sh). The gate doesn't run the scripts in slow/, so run that one after changing a claim.
