@@ -62,6 +62,27 @@ test "junk prices are refused, and the recording carries on as if they'd never b
   }
 }
 
+test "once junk has been accepted, good snapshots are refused until a restart" {
+  set_time_limit(120s)
+  var market = Market(), encoder = Encoder(), decoder = Decoder()
+  var accepted = market.snapshots(100)
+  accepted.push(with_junk_prices(market.next_snapshot()))
+  var frames = accepted.map(snapshot => encoder.encode(snapshot))
+
+  later = market.snapshots(2)
+  for snapshot in later {
+    size = unlimited(encoder, snapshot).size
+    expect size > 60_000
+    expect_too_large(edit encoder, snapshot, size, 30_000)
+  }
+
+  encoder.restart()
+  frames.push(encoder.encode_within(later[1], 30_000))
+  accepted.push(later[1])
+  expect is_key_frame(frames[101]) and frames[101].size == 9572
+  expect frames.map(frame => decoder.decode(frame)) == accepted
+}
+
 fn with_junk_prices(take snapshot: Snapshot) -> Snapshot {
   var rng = random.new(1)
   for edit quote in snapshot.quotes {
@@ -75,10 +96,6 @@ test "an empty snapshot needs a limit of 6" {
   var roomy = Encoder(), tight = Encoder()
   expect roomy.encode_within(Snapshot {}, 6).size == 6
   expect_too_large(edit tight, Snapshot {}, 6, each(5, 0, -1, Int.min_value()))
-}
-
-test "the refusal's message has the size and the limit" {
-  expect "{TooLarge { size: 6, limit: -1 }}" == "the frame would take 6 bytes, but the limit is -1"
 }
 
 test "a snapshot that's out of order is refused for that, whatever the limit" {

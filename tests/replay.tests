@@ -98,6 +98,57 @@ test "a recording that has lost its last byte ends with a marked snapshot" {
   expect recording.as_of(1000) == marked(thirty_snapshots(), 29)
 }
 
+test "a recording that has lost its first bytes has no answers before its second key frame" {
+  (bytes, thirty) = (joined(thirty_frames()), thirty_snapshots())
+  var recording = Recording.open(bytes[3..])
+  expect summary(recording) == (20, 100, 290)
+  expect recording.as_of(99) is none
+  expect between(edit recording, 0, 110) == [unmarked(thirty, 11), unmarked(thirty, 12)]
+}
+
+test "a window doesn't show that its start was lost, but asking as of its first time does" {
+  (bytes, thirty) = (with_frame_14_damaged(), thirty_snapshots())
+  var recording = Recording.open(bytes)
+  expect between(edit recording, 150, 210) == [unmarked(thirty, 21), unmarked(thirty, 22)]
+  expect recording.as_of(150) == marked(thirty, 13)
+}
+
+test "whole frames that are missing just before a key frame leave no stretch and no mark" {
+  frames = thirty_frames()
+  bytes = joined(frames[..7] + frames[10..])
+  var recording = Recording.open(bytes)
+  expect recording.snapshot_count() == 27 and recording.skipped == []
+  expect recording.as_of(99) == unmarked(thirty_snapshots(), 7)
+}
+
+test "a whole frame that's missing any earlier loses those up to the key frame, and leaves a mark" {
+  frames = thirty_frames()
+  bytes = joined(frames[..6] + frames[7..])
+  var recording = Recording.open(bytes)
+  start = start_of(7)
+  expect recording.snapshot_count() == 26
+  expect recording.skipped == [Stretch { start, end: start + joined(frames[7..10]).size }]
+  expect recording.as_of(99) == marked(thirty_snapshots(), 6)
+}
+
+test "two windows can be read in turn" {
+  bytes = joined(thirty_frames())
+  var recording = Recording.open(bytes), windows = [Window(0, 20), Window(190, 200)]
+  times = List<Int?>.filled_by(8, i => recording.next_in(edit windows[i % 2])?.snapshot.time)
+  expect times == [0, 190, 10, 200, 20, none, none, none]
+}
+
+test "the least and the greatest times are answered and marked as any others are" {
+  (least, greatest) = (Int.min_value(), Int.max_value())
+  four = snapshots_at([least, greatest, 0, 5])
+  bytes = joined(frames_of(four))
+  var recording = Recording.open(bytes[..bytes.size - 1])
+  expect between(edit recording, least, greatest)
+    == [unmarked(four, 1), marked(four, 2), marked(four, 3)]
+  expect recording.as_of(least) == unmarked(four, 1)
+  expect recording.as_of(greatest) == marked(four, 2)
+}
+
 fn with_a_frame_damaged(snapshots: [Snapshot], number: Int) -> List<u8> {
   var frames = frames_of(snapshots)
   frames[number - 1][0] ^= u8(1) << each(0..8)

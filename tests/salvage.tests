@@ -118,6 +118,12 @@ test "a recorder that's killed one byte short loses nothing that the next one ap
   expect Recording.open(recording).snapshot_count() == count + 99
 }
 
+test "two recorders in a row that are killed one byte short leave one stretch" {
+  frames = [327, 425, 1000].map(underlying => frames_of([Snapshot { underlying }], 1)[0])
+  expect frames.map(frame => frame.size) == [8, 8, 8]
+  expect saved(concat([frames[0][..7], frames[1][..7], frames[2]])) == ([frames[2]], [(0, 14)])
+}
+
 test "a whole frame is kept, though it ends with the byte that a key frame begins with" {
   set_time_limit(120s)
   (_, frames) = two_recorders(278)
