@@ -244,6 +244,6 @@ That every quote comes back exactly is only tested, though many of its steps are
 - That contracts learn from moves of 2 to 16,384 steps, that some markets get over a bad underlying price within 100 snapshots, and that ordinary markets take at most 1% more bytes than in the second format (tests/sizes.tests).
 - That `salvage_frames` agrees with a plain version on drawn damage and overlapping frames, and that it and `Recording.open` take at most 10 seconds on 10 MB of random or hostile bytes (test/salvage.sh).
 - That a time changes no other byte of its frame's body, and what it costs (tests/times.tests).
-- That drawn questions about joined and damaged recordings get the answers and marks that decoding every frame gives (tests/replay.tests), and how long questions take (test/replay.sh, and test/windows.sh, which slow/windows.sh repeats at full length). The number of decoders that a recording keeps is tested, and so is the number of frames that windows decode on joined recordings (optiongrid.tests), but its memory is only measured.
+- That drawn questions about joined and damaged recordings get the answers and marks that decoding every frame gives (tests/replay.tests), and how long questions take (test/replay.sh, and test/windows.sh, which slow/windows.sh repeats at full length). The number of decoders that a recording keeps is tested, and so is the number of frames that windows decode on joined recordings (replay/bookmarks.tests), but its memory is only measured.
 - That a window's answers take under 6 times as long in a recording that's 32 times as long, on eight kinds of clock (test/search.sh).
 - That a program which adds the package can be released, for this page's three programs and for each call by itself (slow/release.sh). The gate doesn't run the scripts in slow/, so run that one after changing a claim.

@@ -13,7 +13,7 @@
 
 pub module
 
-part proofs/limits, proofs/replay, proofs/salvage, replay/player, replay/recording, replay/window
+part proofs/limits, proofs/replay, proofs/salvage, replay/bookmarks, replay/player, replay/recording
 
 // No bytes, prices, times, limits or questions may crash the caller, here or in what this imports.
 must not panic

@@ -56,9 +56,10 @@ spec fn Bookmark.is_right(self, frames: [[u8]]) -> Bool {
 // makes it so and each method keeps it so. But don't make it a claim on the type: one that names
 // the decoder stops the release of any importer that doesn't decode (slow/release.sh).
 spec fn Player.is_right(self) -> Bool {
-  (every bookmark in @bookmarks { bookmark.is_right(@frames) }) and every key, at in @malformed {
-    at < @frames.size and key_for(@frames, at) == key and replayed(@frames, at) is none
-  }
+  (every bookmark in @bookmarks.kept { bookmark.is_right(@frames) })
+    and every key, at in @malformed {
+      at < @frames.size and key_for(@frames, at) == key and replayed(@frames, at) is none
+    }
 }
 
 // Bytes were skipped after this frame, and before the next one that has a greater time.
@@ -72,7 +73,8 @@ spec fn is_later(times: [Int?], at: Int, other: Int) -> Bool {
   times.get(at) is some(some(time)) and times.get(other) is some(some(earlier)) and time > earlier
 }
 
-// A question changes nothing but the bookmarks, and the notes of which frames are malformed.
+// A question changes nothing but the bookmarks, the list of recent windows that's kept with them,
+// and the notes of which frames are malformed.
 spec fn Recording.has_same_contents(self, other: Recording) -> Bool {
   @player.frames == other.player.frames
     and @timeline.times == other.timeline.times

@@ -8,7 +8,6 @@ pub type Recording {
   timeline: Timeline,
   marks: List<Bool>,  // Each frame's `has_gap_after`.
   player: Player,
-  recent: RecentWindows = RecentWindows {},
 } where timeline.times.size == player.frames.size and marks.size == player.frames.size
   claim every method {
     if (old @player).is_right() { @player.is_right() }
@@ -17,6 +16,11 @@ pub type Recording {
 // It has a gap after it if bytes were skipped between its frame and the next stored snapshot with a
 // greater time, or the end if there's none. Later quotes may have been lost there.
 pub data Answer { snapshot: Snapshot, has_gap_after: Bool }
+
+// The times from one to another, both included, and how far `Recording.next_in` has got with them.
+pub type Window { from: Int, to: Int, next: Size = 0, runs: Runs = Runs {} }
+
+pub fn Window.new(from: Int, to: Int) -> Window { Window { from, to } }
 
 // Opens any bytes, without decoding their quotes. It has the frames that `salvage_frames` keeps.
 pub fn Recording.open(bytes: [u8]) -> Recording {
@@ -135,23 +139,22 @@ pub fn Recording.next_in(edit self, edit window: Window) -> Answer? fails BadFra
   claim window.next == if picked is some(at) { at + 1 } else { old window.next }
 
   at = @timeline.first_between(window.from, window.to, window.next) else {
-    _ = @end_run(edit window)
+    _ = @player.bookmarks.end_run(edit window.runs)
     return none
   }
 
-  run = @advance(edit window, at)
-  @answer_at(at, after: run)
+  if window.next == 0 {
+    window.runs = @player.bookmarks.start_window(window.from, window.to)
+  }
+
+  window.next = at + 1
+  key = @player.keys[at]
+  run = @player.bookmarks.follow(edit window.runs, key, at, @timeline)
+  @answer_at(at, run)
 }
 
-// A bookmark is left behind wherever later questions will carry on from it. In a run that has an
-// anchor, that's just at its first answer.
-fn Recording.answer_at(edit self, at: Size, after: Run? = none) -> Answer fails BadFrame {
+fn Recording.answer_at(edit self, at: Size, run: Run? = none) -> Answer fails BadFrame {
   require at < @marks.size
 
-  snapshot = @player.snapshot_at(at, start => {
-    if after is some(run) and run.has_anchor and start == run.last { return start == run.first }
-    @timeline.has_later(start + 1, at)
-  })
-
-  Answer { snapshot, has_gap_after: @marks[at] }
+  Answer { snapshot: @player.snapshot_at(at, @timeline, run), has_gap_after: @marks[at] }
 }

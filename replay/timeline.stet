@@ -131,8 +131,8 @@ pub fn Timeline.first_between(self, from: Int, to: Int, start: Size) -> Size? {
   @by_time.least(low, high, start)
 }
 
-// Whether a snapshot from `start` up to `end` is later than the one at `end`. The clock was set
-// back then, and questions by rising times will return for it.
+// Whether a snapshot from `start` up to `end` is later than the one at `end`, so that the clock was
+// set back in between.
 pub fn Timeline.has_later(self, start: Size, end: Size) -> Bool {
   require end < @times.size
 
