@@ -181,7 +181,7 @@ With only AVX2, the first market decodes at 86 million a second, and the small g
 
 The first four markets take within 0.2% of the bytes that they did in the second format, and the one with 1% moves takes 38% fewer. Some 30 other simulated markets took from 27% fewer to 6% more. The worst had stale quotes and a jump in every 50 snapshots, or prices that were nothing but noise.
 
-A market that follows its underlying exactly (demo/straight.stet) takes under 0.4 bits a quote once it's been learned, whether the underlying moves by 100 steps at a time or by 30,000. The forecasts can't see a move of more than 32,767 steps, so give prices in their real steps, and not in a finer unit.
+A market that follows its underlying exactly (samples/straight.stet) takes under 0.4 bits a quote once it's been learned, whether the underlying moves by 100 steps at a time or by 30,000. The forecasts can't see a move of more than 32,767 steps, so give prices in their real steps, and not in a finer unit.
 
 One bad underlying price usually costs little once 100 snapshots have passed. That exact market is back under 0.4 bits a quote. In 2,000 drawn markets, the snapshots from then on took 1% more bytes on average, and 19% more at worst. But that isn't promised, and it can take many hundreds if snapshots repeat or quotes are stale or missing. `encoder.restart()` ends it.
 

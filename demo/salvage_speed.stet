@@ -6,7 +6,7 @@ import crc
 import optiongrid { Encoder, Recording, Snapshot, Stretch }
 import random
 import ../coder/framing
-import ./straight
+import ../samples/straight
 
 const junk_size = 10_000_000
 const time_limit = 10s

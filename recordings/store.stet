@@ -2,7 +2,8 @@
 // to store.tests. Never write a folder again: it stands for the recordings that users have kept.
 
 import io
-import optiongrid { Encoder, Snapshot }
+import optiongrid { Snapshot }
+import ../samples/recorder { record }
 import ./drawn
 
 data Market { seed: Int, strikes: Size, count: Size }
@@ -23,12 +24,6 @@ fn Market.file_name(self) -> Text { "{@seed}.frames" }
 fn Market.snapshots(self) -> List<Snapshot> { drawn.snapshots(@seed, @strikes, @count) }
 
 fn Market.timed_snapshots(self) -> List<Snapshot> { drawn.with_times(@seed, @snapshots()) }
-
-fn record(snapshots: [Snapshot]) -> List<u8> {
-  var encoder = Encoder(), recording = List<u8>()
-  for snapshot in snapshots { recording.extend(encoder.encode(snapshot)) }
-  recording
-}
 
 fn main() -> u8 {
   [folder] = Env.args() else {

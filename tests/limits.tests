@@ -6,6 +6,8 @@ import optiongrid {
 import random
 import ../demo/market { Market }
 import ../recordings/drawn
+import ../samples/junk { with_junk_prices }
+import ./helpers { decode_all, key_positions }
 
 fn pair_at(time: Int?) -> Snapshot {
   call = Contract { expiry: 20270319, strike: 50_000, right: :call }
@@ -64,7 +66,7 @@ test "junk prices are refused, and the recording carries on as if they'd never b
 
 test "once junk has been accepted, good snapshots are refused until a restart" {
   set_time_limit(120s)
-  var market = Market(), encoder = Encoder(), decoder = Decoder()
+  var market = Market(), encoder = Encoder()
   var accepted = market.snapshots(100)
   accepted.push(with_junk_prices(market.next_snapshot()))
   var frames = accepted.map(snapshot => encoder.encode(snapshot))
@@ -80,16 +82,7 @@ test "once junk has been accepted, good snapshots are refused until a restart" {
   frames.push(encoder.encode_within(later[1], 30_000))
   accepted.push(later[1])
   expect is_key_frame(frames[101]) and frames[101].size == 9572
-  expect frames.map(frame => decoder.decode(frame)) == accepted
-}
-
-fn with_junk_prices(take snapshot: Snapshot) -> Snapshot {
-  var rng = random.new(1)
-  for edit quote in snapshot.quotes {
-    (quote.bid, quote.ask) = (Int.wrap(rng.next()), Int.wrap(rng.next()))
-  }
-
-  snapshot
+  expect decode_all(frames) == accepted
 }
 
 test "an empty snapshot needs a limit of 6" {
@@ -107,14 +100,11 @@ test "a snapshot that's out of order is refused for that, whatever the limit" {
 
 test "a limit doesn't move the key frames of a period" {
   times: List<Int?> = [-1, 0, 99, none, 100, 350, 299, 250]
-  var encoder = Encoder.with_period(100), decoder = Decoder(), key_numbers = List<Int>()
-  for i, time in times {
-    frame = encoder.encode_within(pair_at(time), 1000)
-    expect decoder.decode(frame) == pair_at(time)
-    if is_key_frame(frame) { key_numbers.push(i + 1) }
-  }
-
-  expect key_numbers == [1, 2, 5, 6, 7]
+  snapshots = times.map(time => pair_at(time))
+  var encoder = Encoder.with_period(100)
+  frames = snapshots.map(snapshot => encoder.encode_within(snapshot, 1000))
+  expect decode_all(frames) == snapshots
+  expect key_positions(frames) == [0, 1, 4, 5, 6]
 }
 
 test "a key frame that's refused is still due in its slot, and not in the old one" {

@@ -1,28 +1,22 @@
+// Saving what can be saved of a damaged recording.
+
 import crc
 import leb128
-import optiongrid { Decoder, Encoder, Recording, Snapshot, Stretch, salvage_frames }
+import optiongrid { Recording, Snapshot, Stretch, salvage_frames }
 import random
 import ../coder/framing
 import ../demo/market { Market }
-import ../demo/straight
 import ../recordings/drawn
+import ../samples/recorder { Recorder, frames_of, joined, record }
+import ../samples/straight
+import ./helpers { decode_all, start_of, thirty_frames, thirty_snapshots }
 
-fn frames_of(snapshots: [Snapshot], key_frame_period: Int) -> List<List<u8>> {
-  var encoder = Encoder(), frames = List<List<u8>>()
-  for i, snapshot in snapshots {
-    if i % key_frame_period == 0 { encoder.restart() }
-    frames.push(encoder.encode(snapshot))
-  }
-
-  frames
+// Frames with times and without begin differently, so both are tried.
+fn timed_or_not() -> (List<Snapshot>, List<List<u8>>) {
+  untimed = straight.snapshots(1, 30)
+  if each(true, false) { return (thirty_snapshots(), thirty_frames()) }
+  (untimed, frames_of(untimed, Recorder(restart_every: 10)))
 }
-
-// Its key frames are at 0, 10 and 20.
-fn thirty_frames() -> List<List<u8>> { frames_of(straight.snapshots(1, 30), 10) }
-
-fn joined(frames: [List<u8>]) -> List<u8> { frames.flat_map(frame => frame) }
-
-fn start_of(frames: [List<u8>], at: Size) -> Size { joined(frames[..at]).size }
 
 type Saved = (List<List<u8>>, List<(Int, Int)>)
 
@@ -31,67 +25,62 @@ fn saved(recording: [u8]) -> Saved {
   (salvage.frames.map(frame => copy frame), salvage.skipped.map(gap => (gap.start, gap.end)))
 }
 
-fn replayed(frames: [List<u8>]) -> List<Snapshot> {
-  var decoder = Decoder()
-  frames.map(frame => decoder.decode(frame))
-}
-
 test "a whole recording gives all its frames" {
-  frames = thirty_frames()
+  (_, frames) = timed_or_not()
   expect saved(joined(frames)) == (frames, [])
 }
 
 test "no bytes give nothing" { expect saved([]) == ([], []) }
 
 test "a recording that has lost its last byte loses only its last frame" {
-  frames = thirty_frames()
+  (_, frames) = timed_or_not()
   end = start_of(frames, 30) - 1
   expect saved(joined(frames)[..end]) == (copy frames[..29], [(start_of(frames, 29), end)])
 }
 
 test "a flipped bit in a frame's size loses the frames up to the next key frame" {
-  (frames, snapshots) = (thirty_frames(), straight.snapshots(1, 30))
+  (snapshots, frames) = timed_or_not()
   var recording = joined(frames)
   recording[start_of(frames, 13)] ^= u8(1) << each(0..8)
   (kept, skipped) = saved(recording)
   expect kept == frames[..13] + frames[20..]
   expect skipped == [(start_of(frames, 13), start_of(frames, 20))]
-  expect replayed(kept) == snapshots[..13] + snapshots[20..]
+  expect decode_all(kept) == snapshots[..13] + snapshots[20..]
 }
 
 test "a recording that has lost its first bytes starts at its second key frame" {
-  frames = thirty_frames()
+  (_, frames) = timed_or_not()
   expect saved(joined(frames)[3..]) == (copy frames[10..], [(0, start_of(frames, 10) - 3)])
 }
 
 test "a repeated frame is skipped, with all up to the next key frame" {
-  frames = thirty_frames()
+  (_, frames) = timed_or_not()
   stored = frames[..5] + frames[4..]
   expect saved(joined(stored))
     == (frames[..5] + frames[10..], [(start_of(stored, 5), start_of(stored, 11))])
 }
 
 test "a repeated or late key frame is kept" {
-  frames = thirty_frames()
+  (_, frames) = timed_or_not()
   stored = frames[10..11] + frames[10..15] + frames[..3]
   expect saved(joined(stored)) == (stored, [])
 }
 
 test "after stray bytes, even the frame that would have come next is skipped" {
-  frames = thirty_frames()
+  (_, frames) = timed_or_not()
   recording = concat([joined(frames[..5]), [0], joined(frames[5..])])
   expect saved(recording)
     == (frames[..5] + frames[10..], [(start_of(frames, 5), start_of(frames, 10) + 1)])
 }
 
 test "a zero and a repeat of the last checksum don't pass for a frame" {
-  first = thirty_frames()[0]
+  first = timed_or_not().1[0]
   recording = concat([first, [0], first.last_items(4)])
   expect saved(recording) == ([first], [(first.size, first.size + 5)])
 }
 
 test "nor does a 4 that's followed by erased bytes, though its checksum is good" {
-  first = thirty_frames()[0]
+  first = timed_or_not().1[0]
   recording = concat([first, [4], List.filled(8, u8(0xff))])
   expect optiongrid.is_key_frame(recording[first.size..])
   expect saved(recording) == ([first], [(first.size, first.size + 9)])
@@ -101,7 +90,7 @@ test "nor does a 4 that's followed by erased bytes, though its checksum is good"
 fn two_recorders(count: Size) -> (List<Snapshot>, List<List<u8>>) {
   var market = Market()
   snapshots = market.snapshots(count + 100)
-  (snapshots, frames_of(snapshots, count))
+  (snapshots, frames_of(snapshots, Recorder(restart_every: count)))
 }
 
 // The byte that's lost is the one that the second recorder begins with.
@@ -114,12 +103,12 @@ test "a recorder that's killed one byte short loses nothing that the next one ap
   (kept, skipped) = saved(recording)
   expect skipped == [stretch]
   expect kept == frames[..count - 1] + frames[count..]
-  expect replayed(kept) == snapshots[..count - 1] + snapshots[count..]
+  expect decode_all(kept) == snapshots[..count - 1] + snapshots[count..]
   expect Recording.open(recording).snapshot_count() == count + 99
 }
 
 test "two recorders in a row that are killed one byte short leave one stretch" {
-  frames = [327, 425, 1000].map(underlying => frames_of([Snapshot { underlying }], 1)[0])
+  frames = [327, 425, 1000].map(underlying => record([Snapshot { underlying }]))
   expect frames.map(frame => frame.size) == [8, 8, 8]
   expect saved(concat([frames[0][..7], frames[1][..7], frames[2]])) == ([frames[2]], [(0, 14)])
 }
@@ -202,7 +191,7 @@ test "any damage gives what the plain version does, and frames that decode to th
 ) {
   var rng = random.new(seed)
   snapshots = drawn.snapshots(seed, rng.between(1, 40), 12)
-  frames = frames_of(snapshots, rng.between(1, 5))
+  frames = frames_of(snapshots, Recorder(restart_every: rng.between(1, 5)))
   var recording = joined(frames)
   for kind in damage.first_items(6) {
     a = draw_place(edit rng, frames, recording.size)
@@ -222,7 +211,7 @@ test "any damage gives what the plain version does, and frames that decode to th
   (kept, skipped) = saved(recording)
   expect (kept, skipped) == plainly_saved(recording)
   originals = List.filled_by(frames.size, i => (frames[i], snapshots[i]))
-  for i, snapshot in replayed(kept) { expect originals.has((kept[i], snapshot)) }
+  for i, snapshot in decode_all(kept) { expect originals.has((kept[i], snapshot)) }
 }
 
 test "any bytes give what the plain version does" (bytes: List<u8>) {

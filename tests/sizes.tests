@@ -1,25 +1,48 @@
-// How many bits a quote takes, on markets that are hard to learn from.
+// How many bits a quote takes, on ordinary markets and on those that are hard to learn from.
 
-import optiongrid { Contract, Decoder, Encoder, Quote, Snapshot }
+import optiongrid { Contract, Quote, Snapshot }
 import random
 import ../demo/market { Market, Settings }
-import ../demo/straight
+import ../samples/straight
 import ../recordings/second { second_frames }
+import ./helpers { round_trip }
 
 // The bits that each quote takes after the first `skipped` snapshots. It checks that all of them
 // are restored.
 fn cost(snapshots: [Snapshot], skipped: Size) -> F64 {
-  var encoder = Encoder(), decoder = Decoder(), bits = 0, quote_count = 0
-  for i, snapshot in snapshots {
-    frame = encoder.encode(snapshot)
-    expect decoder.decode(frame) == snapshot
-    if i >= skipped {
-      bits += 8 * frame.size
-      quote_count += snapshot.quotes.size
-    }
+  bits = 8 * round_trip(snapshots)[skipped..].sum(frame => frame.size)
+  F64(bits) / F64(snapshots[skipped..].sum(snapshot => snapshot.quotes.size))
+}
+
+fn small_market(settings: Settings = Settings {}) -> List<Snapshot> {
+  var market = Market(Settings { ..settings, expiries: 4, strikes: 40 })
+  market.snapshots(80)
+}
+
+test "a busy market takes under 2.5 bits a quote, and more without its underlying price" {
+  snapshots = small_market()
+  with_underlying = cost(snapshots, skipped: 40)
+  expect with_underlying < 2.5
+  expect cost(snapshots.map(snapshot => Snapshot { quotes: snapshot.quotes }), skipped: 40)
+    > with_underlying + 0.2
+}
+
+test "a market that stands still costs little more than its frames" {
+  expect cost(small_market(Settings { price_shock: 0.0, refresh_chance: 0.0 }), skipped: 40) < 0.25
+}
+
+test "absurd quotes cost their own bits, and little more" {
+  var snapshots = small_market()
+  clean = cost(snapshots, skipped: 40)
+
+  // Each snapshot gets one, so it has to code a jump out and a jump back, of about 50 bits each.
+  for i, edit snapshot in snapshots {
+    edit quote = snapshot.quotes[i * 37 % snapshot.quotes.size]
+    (quote.bid, quote.ask) =
+      (quote.bid.map(bid => bid + 1_000_000_000), quote.ask.map(ask => ask + 1_000_000_000))
   }
 
-  F64(bits) / F64(quote_count)
+  expect cost(snapshots, skipped: 40) < clean + 150.0 / 320.0
 }
 
 test "the straight market takes at most a bit a quote, even if it moves by thousands of steps" {

@@ -1,23 +1,15 @@
 // Snapshots with times, what those cost, and key frames by the clock.
 
-import optiongrid { BadPeriod, Decoder, Encoder, OutOfOrder, Snapshot, is_key_frame }
+import optiongrid { BadPeriod, Encoder, OutOfOrder, Snapshot }
 import random
-import ../coder/framing
 import ../demo/market { Market, Settings }
-import ../demo/straight
+import ../samples/straight
 import ../recordings/drawn
+import ./helpers { key_positions, parts_of, round_trip }
 
 fn with_times(take snapshots: List<Snapshot>, times: [Int?]) -> List<Snapshot> {
   for i, edit snapshot in snapshots { snapshot.time = times[i] }
   snapshots
-}
-
-// Returns the snapshots' frames, once it has checked that they decode.
-fn round_trip(snapshots: [Snapshot], take encoder: Encoder = Encoder()) -> List<List<u8>> {
-  frames = snapshots.map(snapshot => encoder.encode(snapshot))
-  var decoder = Decoder()
-  expect frames.map(frame => decoder.decode(frame)) == snapshots
-  frames
 }
 
 fn size_of(snapshots: [Snapshot]) -> Int { round_trip(snapshots).sum(frame => frame.size) }
@@ -28,13 +20,11 @@ test "extreme, repeated and missing times come back exactly" {
   _ = round_trip(with_times(straight.snapshots(1, 7), times), encoder)
 }
 
-fn body_of(frame: [u8]) -> [u8] { (framing.read(frame) else panic("it's a whole frame")).body }
-
 test "any times come back, and change no byte of the rest" (seed: Int, times: List<Int?>) {
   snapshots = drawn.snapshots(seed, 3, times.size)
   untimed = round_trip(snapshots)
   for i, frame in round_trip(with_times(snapshots, times)) {
-    expect body_of(frame).ends_with(body_of(untimed[i]))
+    expect parts_of(frame).body.ends_with(parts_of(untimed[i]).body)
     expect (frame.size == untimed[i].size) == (times[i] is none)
   }
 }
@@ -53,18 +43,12 @@ fn eight_snapshots() -> List<Snapshot> {
   with_times(market.snapshots(8), [-1, 0, 99, none, 100, 350, 299, 250])
 }
 
-// They're counted from 1.
-fn key_frame_numbers(frames: [List<u8>]) -> List<Int> {
-  List.filled_by(frames.size, i => i + 1).filter(number => is_key_frame(frames[number - 1]))
-}
-
 test "a snapshot in another slot gets a key frame" {
-  expect key_frame_numbers(round_trip(eight_snapshots(), Encoder.with_period(100)))
-    == [1, 2, 5, 6, 7]
+  expect key_positions(round_trip(eight_snapshots(), Encoder.with_period(100))) == [0, 1, 4, 5, 6]
 }
 
 test "without a period, times make no key frames" {
-  expect key_frame_numbers(round_trip(eight_snapshots())) == [1]
+  expect key_positions(round_trip(eight_snapshots())) == [0]
 }
 
 test "a restart makes a key frame, and forgets neither the period nor the slot" {
@@ -74,7 +58,7 @@ test "a restart makes a key frame, and forgets neither the period nor the slot" 
     frames.push(encoder.encode(snapshot))
   }
 
-  expect key_frame_numbers(frames) == [1, 2, 4, 5, 6, 7]
+  expect key_positions(frames) == [0, 1, 3, 4, 5, 6]
 }
 
 test "a snapshot that's refused changes no byte, whatever its slot" {
@@ -97,7 +81,7 @@ test "a period below 1 is refused" {
 
 test "the first time makes no key frame, even after snapshots without one" {
   snapshots = with_times(straight.snapshots(1, 4), [none, 500, none, 600])
-  expect key_frame_numbers(round_trip(snapshots, Encoder.with_period(100))) == [1, 4]
+  expect key_positions(round_trip(snapshots, Encoder.with_period(100))) == [0, 3]
 }
 
 test "a key frame by the clock is just a restart, in a slot that's worked out plainly" (seed: Int) {
