@@ -1,7 +1,7 @@
 import random
-import ./coder/entropy
 import ./demo/market { Market, Settings }
-import ./recordings/second { second_frames }
+import ./recordings/first_writer { FirstWriter, first_frames }
+import ./recordings/second_writer { second_frames }
 
 fn call(strike: Int, bid: Int?, ask: Int?) -> Quote {
   Quote { contract: Contract { expiry: 20270319, strike, right: :call }, bid, ask }
@@ -15,49 +15,11 @@ fn snapshot_of(underlying: Int?, take given: List<Quote>) -> Snapshot {
   Snapshot { underlying, quotes: given }
 }
 
-// The plain version is the encoder of the first format, which codes one quote at a time.
-type SerialEncoder { model: Serial = Serial {}, underlying: Int? = none, checksum: u32? = none }
-
-fn SerialEncoder.encode(edit self, snapshot: Snapshot) -> List<u8> fails OutOfOrder {
-  var body: List<u8> = [if @checksum is none { is_key } else { 0 }]
-  if snapshot.underlying is some(price) {
-    body[0] |= has_underlying
-    leb128.put(edit body, zigzag.to_code(price, @underlying else 0))
-  }
-
-  contracts = snapshot.quotes.map(quote => quote.contract)
-  if contracts != @model.grid.contracts {
-    if listing.find_disorder(contracts) is some(position) { fail OutOfOrder { position } }
-    body[0] |= has_listing
-    listing.write(@model.grid.contracts, contracts, edit body)
-    @model.grid.relist(contracts)
-  }
-
-  var writer = entropy.Writer()
-  @model.grid.advance(track.move_between(@underlying, snapshot.underlying), (i, forecast) => {
-    prices = forecast.last.after(snapshot.quotes[i])
-    @model.odds.write(edit writer, forecast, prices)
-    prices
-  })
-
-  @underlying = snapshot.underlying
-  writer.finish(edit body)
-
-  var frame = List<u8>()
-  @checksum = framing.write(body, @checksum else 0, edit frame)
-  frame
-}
-
-fn serial_frames(snapshots: [Snapshot]) -> List<List<u8>> {
-  var encoder = SerialEncoder {}
-  snapshots.map(snapshot => encoder.encode(snapshot))
-}
-
 // Returns the snapshots' frames, once it has checked that they decode, as the older formats' do.
 fn round_trip(snapshots: [Snapshot]) -> List<List<u8>> {
   var encoder = Encoder(), decoder = Decoder()
   frames = snapshots.map(snapshot => encoder.encode(snapshot))
-  for recording in [frames, serial_frames(snapshots), second_frames(snapshots)] {
+  for recording in [frames, first_frames(snapshots), second_frames(snapshots)] {
     expect recording.map(frame => decoder.decode(frame)) == snapshots
   }
 
@@ -65,7 +27,7 @@ fn round_trip(snapshots: [Snapshot]) -> List<List<u8>> {
 }
 
 fn sample_in_each_format() -> List<List<List<u8>>> {
-  [serial_frames(sample()), second_frames(sample()), round_trip(sample())]
+  [first_frames(sample()), second_frames(sample()), round_trip(sample())]
 }
 
 // Tests of the decoder run on every format.
@@ -112,7 +74,7 @@ test "the encoder refuses just what the plain version does" (given: List<(Few, F
   listed =
     given.map(((expiry, strike, right)) => Quote { contract: Contract { expiry, strike, right } })
   snapshot = snapshot_of(1, listed.first_items(each(2, 3, 9)))
-  var fast = Encoder(), plain = SerialEncoder {}
+  var fast = Encoder(), plain = FirstWriter()
   _ = plain.encode(snapshot) catch e {
     expect (fast.encode(snapshot).size catch refusal { -1 - refusal.position }) == -1 - e.position
     return
@@ -161,7 +123,7 @@ test "a market takes about as many bytes as in the plain version" {
   settings = Settings { expiries: 5, strikes: 60, roll_period: 40, refresh_chance: each(1.0, 0.6) }
   var market = Market(settings)
   snapshots = market.snapshots(60)
-  plain_size = serial_frames(snapshots).sum(frame => frame.size)
+  plain_size = first_frames(snapshots).sum(frame => frame.size)
   expect round_trip(snapshots).sum(frame => frame.size) < plain_size * 115 / 100
 }
 
@@ -292,7 +254,7 @@ fn fingerprint(frames: [List<u8>]) -> (Int, u32?) {
 // Every detail of the forecasts is part of the format. If one of these fails, old recordings would
 // decode wrongly, so the change needs a new flag in the frame.
 test "the first format hasn't changed, and is still read" {
-  expect fingerprint(serial_frames(pinned_snapshots())) == (4978, 3_510_812_203)
+  expect fingerprint(first_frames(pinned_snapshots())) == (4978, 3_510_812_203)
   _ = round_trip(pinned_snapshots())
 }
 

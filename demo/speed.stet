@@ -16,7 +16,7 @@ const ordinary_rate = 20e6
 const patience = 20s
 
 const in_first_format: [u8] = embed "../recordings/first/391.frames"
-const in_second_format: [u8] = embed "../recordings/lanes/391.frames"
+const in_second_format: [u8] = embed "../recordings/second/391.frames"
 
 fn main() -> u8 {
   busy = snapshots_of(Settings {})

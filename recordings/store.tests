@@ -1,10 +1,11 @@
 import crc
 import optiongrid { Decoder }
-import ./second { second_frames }
+import ../samples/recorder { joined }
+import ./second_writer { second_frames }
 
 // Each folder was written by the package as it was when that format was its newest.
 const first_format = embed "first/"
-const second_format = embed "lanes/"
+const second_format = embed "second/"
 const third_format = embed "third/"
 const third_format_with_times = embed "timed/"
 
@@ -36,9 +37,7 @@ test "recordings that were stored with times are still read" {
   expect frames.map(frame => decoder.decode(frame)) == market.timed_snapshots()
 }
 
-fn record_in_second_format(snapshots: [Snapshot]) -> List<u8> {
-  second_frames(snapshots).flat_map(frame => frame)
-}
+fn record_in_second_format(snapshots: [Snapshot]) -> List<u8> { joined(second_frames(snapshots)) }
 
 test "the second format's forecasts still give the recordings that were stored in it" {
   market = each(markets)
