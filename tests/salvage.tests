@@ -9,6 +9,7 @@ import ../demo/market { Market }
 import ../recordings/drawn
 import ../samples/recorder { Recorder, frames_of, joined, record }
 import ../samples/straight
+import ./each_format { in_each_format, sample }
 import ./helpers { decode_all, start_of, thirty_frames, thirty_snapshots }
 
 // Frames with times and without begin differently, so both are tried.
@@ -28,6 +29,11 @@ fn saved(recording: [u8]) -> Saved {
 test "a whole recording gives all its frames" {
   (_, frames) = timed_or_not()
   expect saved(joined(frames)) == (frames, [])
+}
+
+test "a recording in any format can be saved, even if it changes format" {
+  frames = in_each_format(sample()).flat_map(recording => recording)
+  expect saved(concat([[0xff], joined(frames)])) == (frames, [(0, 1)])
 }
 
 test "no bytes give nothing" { expect saved([]) == ([], []) }
