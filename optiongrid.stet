@@ -1,15 +1,14 @@
 // A lossless coder for snapshots of option prices. Each snapshot becomes one frame, which builds on
-// the frames before it. A frame's body is:
+// the frames before it, back to a key frame. These are the package's calls:
 //
-//   stamp     the snapshot's time, if it has one (coder/stamps.stet)
-//   1 byte    the flags below
-//   varint    the zigzag code of the underlying price against the last one or 0, if it has one
-//   edits     to the list of contracts, if that has changed (coder/listing.stet)
-//   4 bytes   a limit on each contract's evidence, if it has to learn again (lanes/audit.stet)
-//   the rest  each contract's quote against its forecast (lanes/chain.stet)
+//   frames/encoder.stet     Encoder: new, with_period, encode, encode_within, restart
+//   frames/decoder.stet     Decoder: new, decode
+//   frames/splitting.stet   split_frames, frame_size, is_key_frame
+//   frames/salvage.stet     salvage_frames
+//   replay/recording.stet   Recording: open, snapshot_count, earliest, latest, as_of, next_in
+//                           Window: new
 //
-// The encoder writes the third format. A frame with neither format's flag is in the first, whose
-// quotes coder/serial.stet reads.
+// This file has the types that they share, and their failures.
 
 pub module
 
@@ -21,20 +20,15 @@ part proofs/limits, proofs/replay, proofs/salvage
 must not panic
 
 import cursor
-import leb128
+import ./body/flags { has_key_flag }
+import ./body/reader { BodyReader }
+import ./body/writer { BodyWriter }
 import ./coder/checksums { Checksums }
 import ./coder/framing
-import ./coder/listing
+import ./coder/listing { ordered_contracts }
 import ./coder/quotes
-import ./coder/serial { Serial }
 import ./coder/slots { Period, Slots }
 import ./coder/stamps { Stamps }
-import ./coder/track
-import ./coder/zigzag
-import ./lanes/audit { Audit }
-import ./lanes/chain { Chain, Format, Pace }
-import ./lanes/tracks
-import ./lanes/watch { Watch }
 import ./replay/timeline { Timeline }
 
 pub type Right = quotes.Right
@@ -42,23 +36,8 @@ pub type Contract = quotes.Contract
 pub type Quote = quotes.Quote
 pub type Snapshot = quotes.Snapshot
 
-const is_key: u8 = 1  // The frame builds on no other. A stamp has this flag too.
-const has_underlying: u8 = 2
-const has_listing: u8 = 4
-const in_third_format: u8 = 8
-const in_second_format: u8 = 16
-const has_evidence_limit: u8 = 16  // That's what the same bit means in the third format.
-const pace_shift = 5  // In those two formats, the top three bits hold the snapshot's Pace.
-const shared_flags = is_key | has_underlying | has_listing
-
-// The quote at this position repeats a contract, or belongs earlier.
-pub data OutOfOrder { position: Size }
-
-OutOfOrder is Shown {
-  fn text(self) -> Text {
-    "quote {@position} doesn't come after the one before it, by expiry, strike and then right"
-  }
-}
+// A snapshot's quotes aren't in order. Its `position` is that of the first one that's misplaced.
+pub type OutOfOrder = listing.OutOfOrder
 
 // The snapshot's whole frame would have taken `size` bytes, which is more than the limit.
 pub data TooLarge { size: Size, limit: Int }

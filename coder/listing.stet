@@ -9,7 +9,7 @@
 
 import cursor { Cursor }
 import leb128
-import ./quotes { Contract, is_ordered }
+import ./quotes { Contract, Snapshot, is_ordered }
 import ./zigzag
 
 type Action = stop | keep | drop | add
@@ -21,6 +21,15 @@ const has_new_gap: u8 = 8     // The change in that gap follows.
 
 pub type InvalidListing {}
 
+// The quote at this position repeats a contract, or belongs earlier.
+pub data OutOfOrder { position: Size }
+
+pub OutOfOrder is Shown {
+  fn text(self) -> Text {
+    "quote {@position} doesn't come after the one before it, by expiry, strike and then right"
+  }
+}
+
 // Returns the position of the first contract that doesn't come after the one before it.
 pub fn find_disorder(contracts: [Contract]) -> Size? {
   claim (result is none) == is_ordered(contracts)
@@ -30,6 +39,12 @@ pub fn find_disorder(contracts: [Contract]) -> Size? {
   }
 
   none
+}
+
+pub fn ordered_contracts(snapshot: Snapshot) -> List<Contract> fails OutOfOrder {
+  contracts = snapshot.quotes.map(quote => quote.contract)
+  if find_disorder(contracts) is some(position) { fail OutOfOrder { position } }
+  contracts
 }
 
 // Both lists have to be in order.

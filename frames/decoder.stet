@@ -2,22 +2,12 @@
 
 part of optiongrid
 
-// What a decoder has learned since the last key frame, in that frame's format.
-type Model = empty | serial(Serial) | lanes(Chain)
-
-spec fn Model.contract_count(self) -> Size {
-  match self {
-    :empty => 0
-    :serial(model) => model.grid.contracts.size
-    :lanes(model) => model.book.contracts.size
-  }
+pub type Decoder {
+  reader: BodyReader = BodyReader(),
+  checksum: u32? = none,  // The last frame's, or none if it needs a key frame.
 }
 
-type History { model: Model = :empty, stamps: Stamps = Stamps(), underlying: Int? = none }
-
-pub type Decoder { history: History, checksum: u32? }
-
-pub fn Decoder.new() -> Decoder { Decoder { history: History {}, checksum: none } }
+pub fn Decoder.new() -> Decoder { Decoder {} }
 
 spec fn comes_after(bytes: [u8], last: u32?) -> Bool {
   framing.read(bytes) is some(frame)
@@ -42,7 +32,7 @@ pub fn Decoder.decode(edit self, bytes: [u8]) -> Snapshot fails BadFrame {
 
   // A small frame can't make a large grid.
   claim if succeeds {
-    result.quotes.size <= (old @history.model).contract_count() + bytes.size
+    result.quotes.size <= (old @reader).contract_count() + bytes.size
   }
 
   frame = framing.read(bytes) else fail :wrong_size
@@ -50,55 +40,9 @@ pub fn Decoder.decode(edit self, bytes: [u8]) -> Snapshot fails BadFrame {
   previous = if starts_over { 0 } else { @checksum else fail :needs_key_frame }
   if not frame.follows(previous) { fail :wrong_checksum }
 
-  if starts_over { @history = History {} }
+  if starts_over { @reader = BodyReader() }
   @checksum = none
-  snapshot = @history.read_body(frame.body) catch _ { fail :malformed }
+  snapshot = @reader.read(frame.body) catch _ { fail :malformed }
   @checksum = frame.checksum
   snapshot
-}
-
-fn History.read_body(edit self, body: [u8]) -> Snapshot {
-  var input = cursor.new(body)
-  time = @stamps.read(edit input)
-  flags = input.u8()
-  var underlying: Int? = none
-  if flags & has_underlying != 0 {
-    underlying = zigzag.from_code(input.varint(), @underlying else 0)
-  }
-
-  before = replace(edit @underlying, underlying)
-  format = lanes_format(flags)
-  if @model is :empty {
-    @model = if format is some(known) { :lanes(Chain(known)) } else { :serial(Serial {}) }
-  }
-
-  if edit @model is :lanes(model) and format == model.format {
-    pace = Pace.all.get(flags >> pace_shift) else fail BadFrame.malformed
-    if flags & has_listing != 0 { model.relist(listing.read(model.book.contracts, edit input)) }
-    if format == :third and flags & has_evidence_limit != 0 { model.relearn(input.le32()) }
-    model.read(input.rest, pace, tracks.move_between(before, underlying))
-    return Snapshot { underlying, quotes: model.book.quotes, time }
-  }
-
-  if edit @model is :serial(model) and flags & ~shared_flags == 0 {
-    if flags & has_listing != 0 {
-      model.grid.relist(listing.read(model.grid.contracts, edit input))
-    }
-
-    restored = model.read_quotes(input.rest, track.move_between(before, underlying))
-    return Snapshot { underlying, quotes: restored, time }
-  }
-
-  fail BadFrame.malformed
-}
-
-// Returns none unless the flags are those of a frame in lanes.
-fn lanes_format(flags: u8) -> Format? {
-  if flags & in_third_format != 0 {
-    :third
-  } else if flags & in_second_format != 0 {
-    :second
-  } else {
-    none
-  }
 }

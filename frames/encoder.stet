@@ -3,12 +3,8 @@
 part of optiongrid
 
 pub type Encoder {
-  chain: Chain = Chain(),
-  watch: Watch = Watch(),
-  audit: Audit = Audit(),
-  stamps: Stamps = Stamps(),
-  underlying: Int? = none,
-  checksum: u32? = none,
+  writer: BodyWriter = BodyWriter(),
+  checksum: u32? = none,  // The last frame's, or none if the next is a key frame.
   slots: Slots = Slots(),
 }
 
@@ -54,39 +50,8 @@ pub fn Encoder.encode(edit self, snapshot: Snapshot) -> List<u8> fails OutOfOrde
     @restart()
   }
 
-  var body: List<u8> = [if @checksum is none { is_key } else { 0 }]
-  body[0] |= in_third_format
-  if snapshot.underlying is some(price) {
-    body[0] |= has_underlying
-    leb128.put(edit body, zigzag.to_code(price, @underlying else 0))
-  }
-
-  changes = @chain.changes_to(snapshot.quotes) else {
-    contracts = ordered_contracts(snapshot)
-    body[0] |= has_listing
-    listing.write(@chain.book.contracts, contracts, edit body)
-    @chain.relist(contracts)
-    @chain.changes_to(snapshot.quotes) else never
-  }
-
-  move = tracks.move_between(@underlying, snapshot.underlying)
-  if @audit.observe(@chain, changes, move) is some(limit) {
-    body[0] |= has_evidence_limit
-    body.put_le32(limit)
-    @chain.relearn(limit)
-  }
-
-  @watch.observe(changes, snapshot.quotes.size)
-  pace = @chain.write(snapshot.quotes, changes, move, edit body, @watch.is_wild())
-  body[0] |= u8(Int(pace)) << pace_shift
-  @underlying = snapshot.underlying
+  body = @writer.write(snapshot, is_key: @checksum is none)
   @slots.accept(snapshot.time)
-
-  if snapshot.time is some(time) {
-    var stamp = @stamps.write(time)
-    stamp[0] |= body[0] & is_key
-    body = stamp + body
-  }
 
   var frame = List<u8>()
   @checksum = framing.write(body, @checksum else 0, edit frame)
@@ -117,12 +82,6 @@ pub fn Encoder.encode_within(edit self, snapshot: Snapshot, limit: Int) -> List<
   if frame.size > limit { fail TooLarge { size: frame.size, limit } }
   self = trial
   frame
-}
-
-fn ordered_contracts(snapshot: Snapshot) -> List<Contract> fails OutOfOrder {
-  contracts = snapshot.quotes.map(quote => quote.contract)
-  if listing.find_disorder(contracts) is some(position) { fail OutOfOrder { position } }
-  contracts
 }
 
 // Makes the next frame a key frame, where decoding can start. It forgets all that was learned, so

@@ -21,5 +21,3 @@ pub fn split_frames(recording: [u8]) -> List<[u8]> fails BadFrame {
 pub fn is_key_frame(bytes: [u8]) -> Bool {
   framing.read(bytes) is some(frame) and has_key_flag(frame.body) and frame.follows(0)
 }
-
-fn has_key_flag(body: [u8]) -> Bool { body.first() is some(flags) and flags & is_key != 0 }

@@ -14,7 +14,7 @@ pub type FirstWriter { model: Serial = Serial {}, underlying: Int? = none, check
 
 pub fn FirstWriter.new() -> FirstWriter { FirstWriter {} }
 
-// optiongrid.stet describes the layout and the flags.
+// body/flags.stet describes the layout and the flags.
 pub fn FirstWriter.encode(edit self, snapshot: Snapshot) -> List<u8> fails OutOfOrder {
   var body: List<u8> = [if @checksum is none { 1 } else { 0 }]
   if snapshot.underlying is some(price) {

@@ -9,7 +9,7 @@ import ../coder/zigzag
 import ../lanes/chain { Chain }
 import ../lanes/tracks
 
-// optiongrid.stet describes the layout and the flags.
+// body/flags.stet describes the layout and the flags.
 pub fn second_frames(snapshots: [Snapshot]) -> List<List<u8>> {
   var chain = Chain(:second), underlying: Int? = none, checksum: u32 = 0, frames = List<List<u8>>()
   for snapshot in snapshots {
