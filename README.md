@@ -159,7 +159,7 @@ demo/main.stet records a made-up market and asks it both questions. To build and
 
 For speed, the list of contracts is cut into as many as 32 runs, which go through the first three steps side by side, one in each lane of a vector (lanes/layout.stet). The coder uses no floats and one core, and writes the same bytes on any processor. The frame's layout is at the top of optiongrid.stet, lanes/chain.stet and coder/framing.stet.
 
-The encoder writes the package's third format, and the decoder reads all three. The first coded one quote after another, and is read at its old speed (coder/serial.stet). The second was in lanes, but didn't learn from escapes or have the last two steps. A snapshot's time goes in front of the rest of its frame (coder/stamps.stet), and one without a time has no extra bytes. An older program refuses a newer format, or a frame with a time, as `:malformed`. So update readers before writers.
+The encoder writes the package's third format, and the decoder reads all three. The first coded one quote after another, and is read at its old speed (first_format/serial.stet). The second was in lanes, but didn't learn from escapes or have the last two steps. A snapshot's time goes in front of the rest of its frame (coder/stamps.stet), and one without a time has no extra bytes. An older program refuses a newer format, or a frame with a time, as `:malformed`. So update readers before writers.
 
 Every detail of the forecasts is part of the format. So a change to them has to be marked in the frame, where pace 7 is still free. It also needs a new folder of recordings, which recordings/store.stet writes. Never write the old folders again.
 

@@ -5,7 +5,7 @@
 //   varint    the zigzag code of the underlying price against the last one or 0, if it has one
 //   edits     to the list of contracts, if that has changed (coder/listing.stet)
 //   4 bytes   a limit on each contract's evidence, if it has to learn again (lanes/audit.stet)
-//   the rest  each quote against its forecast (lanes/chain.stet, or coder/serial.stet)
+//   the rest  each quote against its forecast (lanes/chain.stet, or first_format/serial.stet)
 //
 // From the lowest bit, the flags are `is_key`, `has_underlying`, `has_listing`, two bits for the
 // coding, and three for the pace.

@@ -3,10 +3,10 @@
 import cursor { Cursor }
 import ../coder/listing
 import ../coder/quotes { Quote, Snapshot }
-import ../coder/serial { Serial }
 import ../coder/stamps { Stamps }
-import ../coder/track
 import ../coder/zigzag
+import ../first_format/serial { Serial }
+import ../first_format/track
 import ../lanes/chain { Chain, Format, Pace }
 import ../lanes/tracks
 import ./flags { Flags }
@@ -84,5 +84,5 @@ fn BodyReader.read_first_format(
     model.grid.relist(listing.read(model.grid.contracts, edit input))
   }
 
-  model.read_quotes(input.rest, track.move_between(before, @underlying))
+  model.read_quotes(input.rest, track.serial_move(before, @underlying))
 }

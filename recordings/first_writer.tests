@@ -6,9 +6,9 @@ import optiongrid { OutOfOrder, Snapshot }
 import ../coder/entropy
 import ../coder/framing
 import ../coder/listing
-import ../coder/serial { Serial }
-import ../coder/track
 import ../coder/zigzag
+import ../first_format/serial { Serial }
+import ../first_format/track
 
 pub type FirstWriter { model: Serial = Serial {}, underlying: Int? = none, checksum: u32? = none }
 
@@ -31,7 +31,7 @@ pub fn FirstWriter.encode(edit self, snapshot: Snapshot) -> List<u8> fails OutOf
   }
 
   var writer = entropy.Writer()
-  @model.grid.advance(track.move_between(@underlying, snapshot.underlying), (i, forecast) => {
+  @model.grid.advance(track.serial_move(@underlying, snapshot.underlying), (i, forecast) => {
     prices = forecast.last.after(snapshot.quotes[i])
     @model.odds.write(edit writer, forecast, prices)
     prices

@@ -3,8 +3,8 @@
 import optiongrid { Contract, Quote, Snapshot }
 import random
 import ../demo/market { Market, Settings }
-import ../samples/straight
 import ../recordings/second_writer { second_frames }
+import ../samples/straight
 import ./helpers { round_trip }
 
 // The bits that each quote takes after the first `skipped` snapshots. It checks that all of them

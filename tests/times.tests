@@ -3,8 +3,8 @@
 import optiongrid { BadPeriod, Encoder, OutOfOrder, Snapshot }
 import random
 import ../demo/market { Market, Settings }
-import ../samples/straight
 import ../recordings/drawn
+import ../samples/straight
 import ./helpers { key_positions, parts_of, round_trip }
 
 fn with_times(take snapshots: List<Snapshot>, times: [Int?]) -> List<Snapshot> {

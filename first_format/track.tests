@@ -1,6 +1,6 @@
 import ../recordings/pins { Pin }
 
-test move_between {
+test serial_move {
   100, 97                          => -3
   none, 97                         => 0
   100, none                        => 0
@@ -11,7 +11,7 @@ test "what any track forecasts and learns hasn't changed, since it's part of the
   var pin = Pin()
   pin.add([max_move, max_error, max_sensitivity, max_evidence, max_excess])
   for _ in 0..10_000 {
-    var track = Track {
+    var track = SerialTrack {
       prices: Prices { sides: residuals.Sides.all[pin.below(4)] },
       is_new: pin.below(2) == 0,
       pending: pin.draw(20),

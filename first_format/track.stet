@@ -1,9 +1,9 @@
-// What's known about one contract, and how it learns. All of it is integer arithmetic, so every
-// machine makes the same forecasts.
+// What the first format knows about one contract, and how it learns. All of it is integer
+// arithmetic, so every machine makes the same forecasts. lanes/tracks.stet does this job now.
 //
 // The limits here only bound what's learned from a wild price. The price itself is coded exactly.
 
-import ./residuals { Context, Drift, Prices, fraction_bits, one_step }
+import ../coder/residuals { Context, Drift, Prices, fraction_bits, one_step }
 
 const max_move = 1 << 20
 const max_error = 1 << 26
@@ -31,7 +31,7 @@ type Excess = Int where -max_excess <= it <= max_excess
 type Activity = Int where 0 <= it < 256
 type Remainder = Int where -one_step <= it <= one_step
 
-pub data Track {
+pub data SerialTrack {
   prices: Prices = Prices {},
   is_new: Bool = true,  // It has never been quoted, so what's here is borrowed from another strike.
 
@@ -57,8 +57,8 @@ pub data Track {
 
 // A new contract gets this one's prices and habits. It has less evidence, so it soon learns its
 // own.
-pub fn Track.for_new_contract(self) -> Track {
-  Track {
+pub fn SerialTrack.for_new_contract(self) -> SerialTrack {
+  SerialTrack {
     ..self,
     prices: Prices { ..@prices, sides: :neither },
     is_new: true,
@@ -67,21 +67,23 @@ pub fn Track.for_new_contract(self) -> Track {
 }
 
 // There's no move unless both snapshots have an underlying price.
-pub fn move_between(before: Int?, after: Int?) -> Move {
+pub fn serial_move(before: Int?, after: Int?) -> Move {
   (some(from), some(to)) = (before, after) else return 0
   Int((i128(to) - from).clamp(-max_move, max_move))
 }
 
-pub inline fn Track.add_move(edit self, move: Move) {
+pub inline fn SerialTrack.add_move(edit self, move: Move) {
   @pending = (@pending + move).clamp(-max_move, max_move)
 }
 
 // How far the underlying alone should have moved the midpoint.
-pub inline fn Track.drift(self) -> Int { ((@sensitivity * @pending) >> extra_bits) + @remainder }
+pub inline fn SerialTrack.drift(self) -> Int {
+  ((@sensitivity * @pending) >> extra_bits) + @remainder
+}
 
 // How far the midpoint of these prices is from the one that's `drift` beyond the last. A miss far
 // beyond the usual is cut down, so that an absurd quote doesn't spoil later forecasts.
-pub inline fn Track.miss(self, prices: Prices, drift: Int, scale: ErrorSize) -> Error {
+pub inline fn SerialTrack.miss(self, prices: Prices, drift: Int, scale: ErrorSize) -> Error {
   half_steps = prices.half_steps_from(@prices)
   limit = min(4 * scale + (1 + @pending.abs()) * one_step, max_error)
   (half_steps *% (one_step / 2) -% drift).clamp(-limit, limit)
@@ -91,7 +93,7 @@ pub inline fn to_error(difference: Int) -> Error { difference.clamp(-max_error, 
 
 // Sorts the quote by what makes it likely to change: its sides and spread, its own habits, how far
 // it should have moved, and whether the quote before it changed.
-pub inline fn Track.context(self, drift: Drift, follows_change: Bool) -> Context {
+pub inline fn SerialTrack.context(self, drift: Drift, follows_change: Bool) -> Context {
   excess = ((@excess + one_step / 4) >> (fraction_bits - 1)).clamp(-2, 2)
   shape = if @prices.sides == :both {
     5 + excess
@@ -107,7 +109,7 @@ pub inline fn Track.context(self, drift: Drift, follows_change: Bool) -> Context
 
 // Takes in prices that have changed, whose midpoint was `error` from this track's own drift, and
 // `miss` from the corrected forecast.
-pub inline fn Track.learn(edit self, prices: Prices, error: Error, miss: Error) {
+pub inline fn SerialTrack.learn(edit self, prices: Prices, error: Error, miss: Error) {
   // This is least squares that slowly forgets, since a sensitivity changes with the price.
   @evidence = @evidence - @evidence / 128 + @pending * @pending
   adjustment = (error * @pending * (1 << extra_bits)) / (@evidence + 1)
@@ -125,10 +127,10 @@ pub inline fn Track.learn(edit self, prices: Prices, error: Error, miss: Error) 
 }
 
 // Takes in a quote that hasn't changed.
-pub inline fn Track.rest(edit self) { @activity = @activity * 7 / 8 }
+pub inline fn SerialTrack.rest(edit self) { @activity = @activity * 7 / 8 }
 
 // Takes in prices whose sides have changed. Their midpoint says little, so nothing is learned.
-pub inline fn Track.reopen(edit self, prices: Prices) {
+pub inline fn SerialTrack.reopen(edit self, prices: Prices) {
   @prices = prices
   if prices.sides != :neither { (@is_new, @pending, @remainder) = (false, 0, 0) }
 }

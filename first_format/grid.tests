@@ -1,5 +1,5 @@
 import random
-import ./residuals { one_step }
+import ../coder/residuals { one_step }
 
 fn call(strike: Int, expiry: Int = 1) -> Contract { Contract { expiry, strike, right: :call } }
 fn put(strike: Int, expiry: Int = 1) -> Contract { Contract { expiry, strike, right: :put } }
@@ -53,7 +53,7 @@ test "a quote that was stale or missing catches up with every move since" {
 }
 
 test "contracts that stay keep their tracks, whatever comes and goes" (
-  entries: List<(Contract, Track, Bool, Bool)>,
+  entries: List<(Contract, SerialTrack, Bool, Bool)>,
 ) {
   known = Map.of(entries.filter(entry => entry.2), entry => (entry.0, entry.1))
   before = known.keys().sorted_by(c => c.sort_key())
@@ -63,7 +63,7 @@ test "contracts that stay keep their tracks, whatever comes and goes" (
   var grid = Grid { contracts: before, tracks: before.map(contract => known[contract]) }
   grid.relist(after)
   expect grid.contracts == after
-  expect grid.tracks == after.map(contract => known.get(contract) else Track {})
+  expect grid.tracks == after.map(contract => known.get(contract) else SerialTrack {})
 }
 
 test "a jump that neighboring strikes have just made is expected, but only in their expiry" {

@@ -1,16 +1,16 @@
 // Forecasts each quote in the first format, and learns from it. That format's encoder ran this same
 // code on the same prices, so it can't change while its recordings have to be read.
 
-import ./nearest { Search, is_nearest }
-import ./neighbors { Blend, Trail, clues_from }
-import ./quotes { Contract, is_ordered }
-import ./residuals { Forecast, Prices }
-import ./track { Move, Track, to_error }
+import ../coder/nearest { Search, is_nearest }
+import ../coder/quotes { Contract, is_ordered }
+import ../coder/residuals { Forecast, Prices }
+import ./neighbors { SerialBlend, SerialTrail, clues_from }
+import ./track { Move, SerialTrack, to_error }
 
 pub type Grid {
   pub readonly contracts: List<Contract> = [],
-  tracks: List<Track> = [],
-  blends: [Blend; 2] = [Blend {}; 2],
+  tracks: List<SerialTrack> = [],
+  blends: [SerialBlend; 2] = [SerialBlend {}; 2],
 } where tracks.size == contracts.size
   claim is_ordered(@contracts)
 
@@ -29,7 +29,7 @@ pub fn Grid.relist(edit self, take contracts: List<Contract>) {
     }
   }
 
-  var tracks = List<Track>(), from: Size = 0
+  var tracks = List<SerialTrack>(), from: Size = 0
   for at, contract in contracts {
     invariant at == contracts.size
       or every was in 0..from { @contracts[was].is_before(contracts[at]) }
@@ -37,7 +37,7 @@ pub fn Grid.relist(edit self, take contracts: List<Contract>) {
     while from < @contracts.size and @contracts[from].is_before(contract) { from += 1 }
 
     is_kept = from < @contracts.size and @contracts[from] == contract
-    tracks.push(if is_kept { @tracks[from] } else { Track {} })
+    tracks.push(if is_kept { @tracks[from] } else { SerialTrack {} })
   }
 
   self = Grid { contracts, tracks, blends: @blends }
@@ -46,11 +46,11 @@ pub fn Grid.relist(edit self, take contracts: List<Contract>) {
 // Moves on by one snapshot. `observe` gets each contract's position and forecast in turn, and
 // returns its real prices.
 pub inline fn Grid.advance(edit self, move: Move, observe: fn(Size, Forecast) -> Prices) {
-  var trails = [Trail {}; 2], follows_change = false, search = Search()
+  var trails = [SerialTrail {}; 2], follows_change = false, search = Search()
   for i in 0..@tracks.size {
     invariant search.is_ready(@contracts, i, k => is_quoted(@tracks, k))
 
-    if i > 0 and @contracts[i].expiry != @contracts[i - 1].expiry { trails = [Trail {}; 2] }
+    if i > 0 and @contracts[i].expiry != @contracts[i - 1].expiry { trails = [SerialTrail {}; 2] }
     right = Int(@contracts[i].right)
     if @tracks[i].is_new { @start_from_nearest(i, move, edit search) }
     edit track = @tracks[i]
@@ -102,6 +102,6 @@ fn Grid.start_from_nearest(edit self, at: Size, move: Move, edit search: Search)
   if nearest < at { @tracks[at].add_move(-move) }
 }
 
-fn is_quoted(tracks: [Track], at: Size) -> Bool {
+fn is_quoted(tracks: [SerialTrack], at: Size) -> Bool {
   tracks.get(at) is some(track) and track.prices.sides != :neither
 }

@@ -1,10 +1,11 @@
 // Reads the quotes of the first format, which codes one contract after another. Nothing writes it
-// any more, but recordings that were made in it have to stay readable.
+// any more, but recordings that were made in it have to stay readable. This folder has all the
+// code that serves only that format.
 
-import ./entropy
+import ../coder/entropy
+import ../coder/quotes { Quote }
+import ../coder/residuals { Odds }
 import ./grid { Grid }
-import ./quotes { Quote }
-import ./residuals { Odds }
 import ./track { Move }
 
 pub type InvalidQuotes {}

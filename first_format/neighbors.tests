@@ -1,7 +1,7 @@
 import ../recordings/pins { Pin }
 
 test "the corrections through a long recording haven't changed, since they're in the first format" {
-  var pin = Pin(), blend = Blend {}, own = Trail {}, other = Trail {}
+  var pin = Pin(), blend = SerialBlend {}, own = SerialTrail {}, other = SerialTrail {}
 
   // The misses first follow one clue and then oppose it, so its weight reaches both of its limits.
   for round in 0..10_000 {
