@@ -27,7 +27,7 @@ import ./coder/checksums { Checksums }
 import ./coder/framing
 import ./coder/listing { ordered_contracts }
 import ./coder/quotes
-import ./coder/slots { Period, Slots }
+import ./coder/schedule { Period, Schedule }
 import ./coder/stamps { Stamps }
 import ./replay/timeline { Timeline }
 

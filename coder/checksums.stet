@@ -20,17 +20,19 @@ type Leap { size: Size, parts: [[u32; 256]; 4] } where size >= 1
 
 pub type Checksums {
   pub readonly bytes: [u8],
-  marks: List<u32>,
+  checkpoints: List<u32>,
   leaps: List<Leap>,  // Their sizes are 1, 2, 4 and so on.
-} where marks.size == bytes.size / block_size + 1
-  claim every i, mark in @marks { mark == crc.crc32c_of(0, @bytes[..i * block_size]) }
+} where checkpoints.size == bytes.size / block_size + 1
+  claim every i, checkpoint in @checkpoints {
+    checkpoint == crc.crc32c_of(0, @bytes[..i * block_size])
+  }
 
 pub fn Checksums.new(bytes: [u8]) -> Checksums {
   claim result.bytes == bytes
 
-  var marks: List<u32> = [0]
+  var checkpoints: List<u32> = [0]
   for i in 0..bytes.size / block_size {
-    marks.push(crc.crc32c(marks[i], bytes[i * block_size..(i + 1) * block_size]))
+    checkpoints.push(crc.crc32c(checkpoints[i], bytes[i * block_size..(i + 1) * block_size]))
   }
 
   var leaps = List<Leap>(), size = 1
@@ -41,7 +43,7 @@ pub fn Checksums.new(bytes: [u8]) -> Checksums {
     size *= 2
   }
 
-  Checksums { bytes, marks, leaps }
+  Checksums { bytes, checkpoints, leaps }
 }
 
 pub fn Checksums.between(self, previous: u32, start: Size, end: Size) -> u32 {
@@ -61,7 +63,7 @@ fn Checksums.before(self, end: Size) -> u32 {
   claim result == crc.crc32c_of(0, @bytes[..end])
 
   block = end / block_size
-  crc.crc32c(@marks[block], @bytes[block * block_size..end])
+  crc.crc32c(@checkpoints[block], @bytes[block * block_size..end])
 }
 
 // Carries a difference past `size` bytes, by the longest leaps that fit.

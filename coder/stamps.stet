@@ -13,7 +13,7 @@ import cursor { Cursor }
 import leb128
 import ./zigzag
 
-const mark: u8 = 0b110
+const stamp_tag: u8 = 0b110
 const irregular = 15
 
 // What the times since the last key frame have shown.
@@ -39,7 +39,7 @@ pub fn Stamps.write(edit self, time: Int) -> List<u8> {
 
 // Returns none, and reads nothing, unless the input begins with a stamp.
 pub fn Stamps.read(edit self, edit input: Cursor) -> Int? {
-  if (try input.rest.first()) >> 5 != mark { return none }
+  if (try input.rest.first()) >> 5 != stamp_tag { return none }
 
   count = Int((input.u8() >> 1) % 16)
   if count == irregular {
@@ -54,7 +54,7 @@ pub fn Stamps.read(edit self, edit input: Cursor) -> Int? {
 fn first_byte(count: Int) -> u8 {
   require 0 <= count <= irregular
 
-  (mark << 5) | (u8(count) << 1)
+  (stamp_tag << 5) | (u8(count) << 1)
 }
 
 fn Stamps.after_ticks(self, count: Int) -> Int { (@last else 0) +% count *% @tick }

@@ -5,20 +5,22 @@ part of optiongrid
 pub type Encoder {
   writer: BodyWriter = BodyWriter(),
   checksum: u32? = none,  // The last frame's, or none if the next is a key frame.
-  slots: Slots = Slots(),
+  schedule: Schedule = Schedule(),
 }
 
 pub fn Encoder.new() -> Encoder { Encoder {} }
 
-// This encoder also makes a key frame of each snapshot whose time is in another slot than the last
-// time that it accepted. A time's slot is the time divided by the period, rounded down.
+// This encoder also makes a key frame of each snapshot whose time is in another interval than the
+// last time that it accepted. A time's interval is the time divided by the period, rounded down.
 pub fn Encoder.with_period(period: Int) -> Encoder fails BadPeriod {
   claim fails == (period < 1)
   claim if succeeds {
-    result.checksum is none and result.slots.period == period and result.slots.last_time is none
+    result.checksum is none
+      and result.schedule.period == period
+      and result.schedule.last_time is none
   }
 
-  Encoder { slots: Slots(Period.of(period) else fail BadPeriod { period }) }
+  Encoder { schedule: Schedule(Period.of(period) else fail BadPeriod { period }) }
 }
 
 // Returns the snapshot's frame. Its quotes have to be in the order of `Contract.sort_key`, with no
@@ -27,9 +29,9 @@ pub fn Encoder.encode(edit self, snapshot: Snapshot) -> List<u8> fails OutOfOrde
   claim succeeds == quotes.is_ordered(snapshot.quotes.map(quote => quote.contract))
   claim if fails { identical(self, old self) }
 
-  // The first frame is a key frame, and so is one in a new slot. Any other's checksum runs on from
-  // the last one's.
-  spec last = if (old @slots).is_new(snapshot.time) { none } else { old @checksum }
+  // The first frame is a key frame, and so is one in a new interval. Any other's checksum runs on
+  // from the last one's.
+  spec last = if (old @schedule).is_key_due(snapshot.time) { none } else { old @checksum }
 
   claim if succeeds {
     if last is none { is_key_frame(result) } else { comes_after(result, last) }
@@ -40,18 +42,18 @@ pub fn Encoder.encode(edit self, snapshot: Snapshot) -> List<u8> fails OutOfOrde
   }
 
   claim if succeeds {
-    @slots.period == (old @slots).period
-      and @slots.last_time == (snapshot.time else (old @slots).last_time)
+    @schedule.period == (old @schedule).period
+      and @schedule.last_time == (snapshot.time else (old @schedule).last_time)
   }
 
   // A snapshot that's about to be refused mustn't restart the encoder.
-  if @slots.is_new(snapshot.time) {
+  if @schedule.is_key_due(snapshot.time) {
     _ = ordered_contracts(snapshot)
     @restart()
   }
 
   body = @writer.write(snapshot, is_key: @checksum is none)
-  @slots.accept(snapshot.time)
+  @schedule.accept(snapshot.time)
 
   var frame = List<u8>()
   @checksum = framing.write(body, @checksum else 0, edit frame)
@@ -85,9 +87,9 @@ pub fn Encoder.encode_within(edit self, snapshot: Snapshot, limit: Int) -> List<
 }
 
 // Makes the next frame a key frame, where decoding can start. It forgets all that was learned, so
-// that frame and the next few are larger. It keeps the period and the last slot.
+// that frame and the next few are larger. It keeps the period and the last time.
 pub fn Encoder.restart(edit self) {
-  claim @checksum is none and identical(@slots, old @slots)
+  claim @checksum is none and identical(@schedule, old @schedule)
 
-  self = Encoder { slots: @slots }
+  self = Encoder { schedule: @schedule }
 }

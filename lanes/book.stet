@@ -10,29 +10,29 @@ import ./rows { Group, Lane, lane_count }
 import ./tracks { Track, Tracks }
 
 // What a quote doesn't say. Only an escape changes a quote's sides, so only an escape updates this.
-data Anchor {
+data Supplement {
   prices: Prices = Prices {},  // It has the prices of the sides that are missing.
   is_new: Bool = true,         // The contract has never been quoted.
 }
 
-type Slot = (Size, Lane)  // A track's row and lane.
+type Place = (Size, Lane)  // A track's row and lane.
 
 pub type Book {
   pub readonly contracts: List<Contract> = [],
   pub readonly quotes: List<Quote> = [],
-  anchors: List<Anchor> = [],
+  supplements: List<Supplement> = [],
   pub tracks: List<Tracks> = [],
 }
   where quotes.size == contracts.size
-    and anchors.size == contracts.size
+    and supplements.size == contracts.size
     and contracts.size <= lane_count * tracks.size
   claim is_ordered(@contracts)
   claim every i in 0..@quotes.size { @quotes[i].contract == @contracts[i] }
 
 pub fn Book.new() -> Book { Book {} }
 
-spec fn Book.entry(self, at: Size) -> (Quote, Anchor, Track) {
-  (@quotes[at], @anchors[at], track_at(@tracks, at))
+spec fn Book.entry(self, at: Size) -> (Quote, Supplement, Track) {
+  (@quotes[at], @supplements[at], track_at(@tracks, at))
 }
 
 // Replaces the list of contracts.
@@ -50,13 +50,13 @@ pub fn Book.relist(edit self, take contracts: List<Contract>) {
 
   // A new one has no quote, and nothing that was learned about another.
   claim every now, contract in @contracts {
-    (old @contracts).has(contract) or @entry(now) == (Quote { contract }, Anchor {}, Track {})
+    (old @contracts).has(contract) or @entry(now) == (Quote { contract }, Supplement {}, Track {})
   }
 
-  var quotes = List<Quote>(), anchors = List<Anchor>()
+  var quotes = List<Quote>(), supplements = List<Supplement>()
   quotes.reserve_exact(contracts.size)
-  anchors.reserve_exact(contracts.size)
-  var sources = List<Slot>.filled(contracts.size, (@tracks.size, 0))
+  supplements.reserve_exact(contracts.size)
+  var sources = List<Place>.filled(contracts.size, (@tracks.size, 0))
 
   var from: Size = 0
   while quotes.size < contracts.size {
@@ -68,7 +68,7 @@ pub fn Book.relist(edit self, take contracts: List<Contract>) {
       every was in 0..@contracts.size {
         if contracts[now] == @contracts[was] {
           quotes[now] == @quotes[was]
-            and anchors[now] == @anchors[was]
+            and supplements[now] == @supplements[was]
             and is_place_of(sources[now], was, @tracks.size)
         }
       }
@@ -77,7 +77,7 @@ pub fn Book.relist(edit self, take contracts: List<Contract>) {
     invariant every now in 0..quotes.size {
       @contracts.has(contracts[now])
         or quotes[now] == Quote { contract: contracts[now] }
-          and anchors[now] == Anchor {}
+          and supplements[now] == Supplement {}
           and sources[now].0 == @tracks.size
     }
 
@@ -89,16 +89,16 @@ pub fn Book.relist(edit self, take contracts: List<Contract>) {
     kept = common_size(@quotes[from..], contracts[to..])
     if kept == 0 {
       quotes.push(Quote { contract: contracts[to] })
-      anchors.push(Anchor {})
+      supplements.push(Supplement {})
     } else {
       quotes.extend(@quotes[from..from + kept])
-      anchors.extend(@anchors[from..from + kept])
-      find_slots(from, @tracks.size, edit sources[to..to + kept])
+      supplements.extend(@supplements[from..from + kept])
+      find_places(from, @tracks.size, edit sources[to..to + kept])
       from += kept
     }
   }
 
-  self = Book { contracts, quotes, anchors, tracks: gathered(@tracks, sources) }
+  self = Book { contracts, quotes, supplements, tracks: gathered(@tracks, sources) }
 }
 
 // How many of the first quotes are for the first contracts.
@@ -116,22 +116,22 @@ fn common_size(first: [Quote], second: [Contract]) -> Size {
 }
 
 // Fills in the rows and lanes of the positions from `first` on.
-fn find_slots(first: Size, depth: Size, edit slots: [Slot]) {
+fn find_places(first: Size, depth: Size, edit places: [Place]) {
   require first < lane_count * depth
-  proved require first + slots.size <= lane_count * depth
+  proved require first + places.size <= lane_count * depth
 
-  claim every i in 0..slots.size { is_place_of(slots[i], first + i, depth) }
+  claim every i in 0..places.size { is_place_of(places[i], first + i, depth) }
 
   var (row, lane) = place_of(first, depth)
-  for edit slot in slots {
-    slot = (row, lane)
+  for edit place in places {
+    place = (row, lane)
     (row, lane) = if row + 1 < depth { (row + 1, lane) } else { (0, (lane + 1) % lane_count) }
   }
 }
 
-// Returns the tracks from these slots, and a new one for a slot beyond the last row. It goes row by
-// row, since a lane's tracks are far apart in memory.
-simd fn gathered(before: [Tracks], sources: [Slot]) -> List<Tracks> {
+// Returns the tracks from these places, and a new one for a place beyond the last row. It goes row
+// by row, since a lane's tracks are far apart in memory.
+simd fn gathered(before: [Tracks], sources: [Place]) -> List<Tracks> {
   claim sources.size <= lane_count * result.size
   claim every at in 0..sources.size { track_at(result, at) == track_in(before, sources[at]) }
 
@@ -158,15 +158,15 @@ simd fn gathered(before: [Tracks], sources: [Slot]) -> List<Tracks> {
   after
 }
 
-spec fn is_place_of(slot: Slot, position: Int, depth: Int) -> Bool {
-  slot.0 < depth and slot.1 * depth + slot.0 == position
+spec fn is_place_of(place: Place, position: Int, depth: Int) -> Bool {
+  place.0 < depth and place.1 * depth + place.0 == position
 }
 
-spec fn track_in(tracks: [Tracks], slot: Slot) -> Track {
-  if slot.0 < tracks.size { tracks[slot.0].get(slot.1) } else { Track {} }
+spec fn track_in(tracks: [Tracks], place: Place) -> Track {
+  if place.0 < tracks.size { tracks[place.0].get(place.1) } else { Track {} }
 }
 
-inline fn place_of(position: Size, depth: Size) -> Slot {
+inline fn place_of(position: Size, depth: Size) -> Place {
   require position < depth * lane_count
 
   (position % depth, position / depth)
@@ -217,7 +217,7 @@ pub inline fn Book.settle(
     invariant done == escapes.size
       or search.is_ready(@contracts, escapes[done], i => is_quoted(@quotes, i))
 
-    is_new = @anchors[at].is_new
+    is_new = @supplements[at].is_new
     (last, track) = if is_new {
       @start_for(at, edit search)
     } else {
@@ -230,7 +230,7 @@ pub inline fn Book.settle(
 
     (@quotes[at].bid, @quotes[at].ask) = (prices.quoted_bid(), prices.quoted_ask())
     has_price = prices.sides != :neither
-    @anchors[at] = Anchor { prices, is_new: is_new and not has_price }
+    @supplements[at] = Supplement { prices, is_new: is_new and not has_price }
     if not has_price { continue }
 
     // A midpoint says little when a side has just come or gone.
@@ -245,7 +245,7 @@ pub inline fn Book.settle(
 fn Book.prices_at(self, at: Size) -> Prices {
   require at < @quotes.size
 
-  @anchors[at].prices.after(@quotes[at])
+  @supplements[at].prices.after(@quotes[at])
 }
 
 // Whether these have the chosen contract's prices and habits, or if there's none, no one's.

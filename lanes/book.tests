@@ -20,8 +20,8 @@ fn Book.show(edit self, contract: Contract, bid: Int?) -> Forecast {
   forecasts[0]
 }
 
-fn Book.entries(self) -> List<(Quote, Anchor, Track)> {
-  List.filled_by(@quotes.size, i => (@quotes[i], @anchors[i], track_at(@tracks, i)))
+fn Book.entries(self) -> List<(Quote, Supplement, Track)> {
+  List.filled_by(@quotes.size, i => (@quotes[i], @supplements[i], track_at(@tracks, i)))
 }
 
 // Checks a relisting against the plain way of doing it.
@@ -30,17 +30,17 @@ fn Book.check_relist(edit self, after: List<Contract>) {
   @relist(after)
   expect @contracts == after
   expect @entries()
-    == after.map(contract => known.get(contract) else (Quote { contract }, Anchor {}, Track {}))
+    == after.map(contract => known.get(contract) else (Quote { contract }, Supplement {}, Track {}))
 }
 
 test "contracts that stay keep their quotes and tracks, whatever comes and goes" (
-  entries: List<(Quote, Anchor, Track, Bool, Bool)>,
+  entries: List<(Quote, Supplement, Track, Bool, Bool)>,
 ) {
   known = Map.of(entries.filter(entry => entry.3), entry => (entry.0.contract, entry))
   var book = book_of(known.keys().sorted_by(c => c.sort_key()))
   for i in 0..book.contracts.size {
     entry = known[book.contracts[i]]
-    (book.quotes[i], book.anchors[i]) = (entry.0, entry.1)
+    (book.quotes[i], book.supplements[i]) = (entry.0, entry.1)
     set_track(edit book.tracks, i, entry.2)
   }
 
@@ -60,15 +60,15 @@ test "tracks follow their contracts from lane to lane, as a grid grows and shrin
   ] {
     book.check_relist(List.filled_by(count, i => call(i)).filter(_ => rng.chance(chance)))
     for i in 0..book.contracts.size {
-      mark = rng.between(1, 30_000)
+      number = rng.between(1, 30_000)
       track = Track {
-        pending: i16(mark),
-        sensitivity: i32(mark),
-        evidence: u32(mark),
-        remainder: i16(mark),
-        usual_miss: u16(mark),
-        excess: i16(mark),
-        spread_miss: u16(mark),
+        pending: i16(number),
+        sensitivity: i32(number),
+        evidence: u32(number),
+        remainder: i16(number),
+        usual_miss: u16(number),
+        excess: i16(number),
+        spread_miss: u16(number),
       }
 
       set_track(edit book.tracks, i, track)

@@ -44,7 +44,7 @@ pub spec fn Codes.is_valid(self) -> Bool {
 const max_row_bytes = lane_count * 32 / 8
 
 // The reader takes a row's bits from this many bytes at once.
-const window_size = max_row_bytes + 4
+const fetch_size = max_row_bytes + 4
 
 pub data InvalidStream {}
 
@@ -184,13 +184,13 @@ pub type Reader { states: Row<u16>, position: Size, pub readonly lanes: LaneCoun
 
 // Returns the stream with enough zeros after it that any row in it can be read at once.
 pub fn padded(stream: [u8]) -> List<u8> {
-  var bytes = List.filled(stream.size + window_size, u8(0))
+  var bytes = List.filled(stream.size + fetch_size, u8(0))
   bytes[..stream.size].copy_from(stream)
   bytes
 }
 
 pub inline fn Reader.new(bytes: [u8], lanes: LaneCount) -> Reader fails InvalidStream {
-  if bytes.size < window_size or bytes[0] == 0 { fail InvalidStream {} }
+  if bytes.size < fetch_size or bytes[0] == 0 { fail InvalidStream {} }
   start = bytes[0].trailing_zeros() + 1
   states = row(k => u16.wrap(bytes.load_le32(2 * k) >> start))
   Reader {
@@ -222,8 +222,8 @@ pub inline fn Reader.advance(
   plain_counts: Row<BitCount>,
 ) -> Row<u16> fails InvalidStream {
   at = @position / 8
-  if at > bytes.size - window_size { fail InvalidStream {} }
-  window = bytes[at..at + window_size]
+  if at > bytes.size - fetch_size { fail InvalidStream {} }
+  fetched = bytes[at..at + fetch_size]
 
   kept = row(k => popped_state(@states[k], sizes[k], offsets[k]))
   refills = row(k => refill_count(kept[k]))
@@ -235,9 +235,9 @@ pub inline fn Reader.advance(
 
   // A lane's bits lie within three 16-bit words.
   indexes = row(k => starts[k] / 16)
-  first = words_at(window, 0, indexes)
-  second = words_at(window, 2, indexes)
-  third = words_at(window, 4, indexes)
+  first = words_at(fetched, 0, indexes)
+  second = words_at(fetched, 2, indexes)
+  third = words_at(fetched, 4, indexes)
   low = row(k => bits_from(first[k], second[k], starts[k] % 16))
   high = row(k => bits_from(second[k], third[k], starts[k] % 16))
 
@@ -256,11 +256,11 @@ inline fn refilled(kept: u16, count: BitCount, bits: u16) -> u16 {
   kept <<% count | low_bits(bits, count)
 }
 
-inline fn words_at(window: [u8], start: Size, indexes: Row<u16>) -> Row<u16> {
-  require start + max_row_bytes <= window.size
+inline fn words_at(fetched: [u8], start: Size, indexes: Row<u16>) -> Row<u16> {
+  require start + max_row_bytes <= fetched.size
 
   var words = [u16(0); 2 * lane_count]
-  for i in 0..2 * lane_count { words[i] = window.load_le16(start + 2 * i) }
+  for i in 0..2 * lane_count { words[i] = fetched.load_le16(start + 2 * i) }
   row(k => words[indexes[k] % (2 * lane_count)])
 }
 

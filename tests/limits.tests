@@ -107,7 +107,7 @@ test "a limit doesn't move the key frames of a period" {
   expect key_positions(frames) == [0, 1, 4, 5, 6]
 }
 
-test "a key frame that's refused is still due in its slot, and not in the old one" {
+test "a key frame that's refused is still due in its interval, and not in the old one" {
   var encoder = Encoder.with_period(100)
   _ = encoder.encode(pair_at(10))
   expect encoder.encode_within(pair_at(110), 0) fails TooLarge { .. }

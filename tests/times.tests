@@ -43,7 +43,7 @@ fn eight_snapshots() -> List<Snapshot> {
   with_times(market.snapshots(8), [-1, 0, 99, none, 100, 350, 299, 250])
 }
 
-test "a snapshot in another slot gets a key frame" {
+test "a snapshot in another interval gets a key frame" {
   expect key_positions(round_trip(eight_snapshots(), Encoder.with_period(100))) == [0, 1, 4, 5, 6]
 }
 
@@ -51,7 +51,7 @@ test "without a period, times make no key frames" {
   expect key_positions(round_trip(eight_snapshots())) == [0]
 }
 
-test "a restart makes a key frame, and forgets neither the period nor the slot" {
+test "a restart makes a key frame, and forgets neither the period nor the interval" {
   var encoder = Encoder.with_period(100), frames = List<List<u8>>()
   for i, snapshot in eight_snapshots() {
     if i == 3 { encoder.restart() }
@@ -61,7 +61,7 @@ test "a restart makes a key frame, and forgets neither the period nor the slot" 
   expect key_positions(frames) == [0, 1, 3, 4, 5, 6]
 }
 
-test "a snapshot that's refused changes no byte, whatever its slot" {
+test "a snapshot that's refused changes no byte, whatever its interval" {
   (snapshots, before) = (eight_snapshots(), each(0..8))
   quote = snapshots[0].quotes[0]
   repeated = Snapshot { quotes: [quote, quote], time: each(900, 50) }
@@ -84,7 +84,7 @@ test "the first time makes no key frame, even after snapshots without one" {
   expect key_positions(round_trip(snapshots, Encoder.with_period(100))) == [0, 3]
 }
 
-test "a key frame by the clock is just a restart, in a slot that's worked out plainly" (seed: Int) {
+test "a key frame by the clock is just a restart, in a plainly worked out interval" (seed: Int) {
   period = each(1, 7, 100, 3_000_000_000, Int.max_value())
   var clocked = Encoder.with_period(period), by_hand = Encoder(), last_start: i128? = none
   for snapshot in drawn.with_times(seed, drawn.snapshots(seed, 1, 30)) {

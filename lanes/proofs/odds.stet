@@ -37,7 +37,7 @@ spec fn start_of(bounds: [Row<u16>; symbol_count], context: Int, symbol: Int) ->
   if symbol < symbol_count { bounds[symbol][context] / 16 } else { slot_count }
 }
 
-// Whether each symbol has at least one slot, and its own mark in its bound's low bits.
+// Whether each symbol has at least one slot, and its own tag in its bound's low bits.
 spec fn share_the_slots(bounds: [Row<u16>; symbol_count], context: Int) -> Bool {
   require 0 <= context < context_count
 
