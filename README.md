@@ -128,7 +128,7 @@ fn main() {
 
 Neither question gives a snapshot that has no time. An answer's `has_gap_after` says that later quotes may have been lost: bytes were skipped after its frame, and before the next stored snapshot with a greater time, or before the end if there's none. A window doesn't show that its start was lost, so ask as of its first time, and check that mark. A question fails with `BadFrame` if it needs a `:malformed` frame, and that spoils no later question.
 
-A time's slot is the time divided by the period, rounded down. A snapshot gets a key frame when its slot differs from that of the last accepted snapshot that had a time, even if there was a restart in between. A question decodes at most from its key frame, and damage loses the frames up to the next one. But a key frame lists every contract and forgets all that was learned, so a shorter period costs size. This is demo/day.stet's 10,000 snapshots of 4,000 contracts:
+A time's slot is the time divided by the period, rounded down. A snapshot gets a key frame when its slot differs from that of the last accepted snapshot that had a time, even if there was a restart in between. A question decodes at most from its key frame, and damage loses the frames up to the next one. But a key frame lists every contract and forgets all that was learned, so a shorter period costs size. This is speed/day.stet's 10,000 snapshots of 4,000 contracts:
 
 | Snapshots in a period | MB | Bits a quote | The slowest question, in ms |
 |-|-:|-:|-:|
@@ -164,7 +164,7 @@ The encoder writes the package's third format, and the decoder reads all three. 
 Every detail of the forecasts is part of the format. So a change to them has to be marked in the frame, where pace 7 is still free. It also needs a new folder of recordings, which recordings/store.stet writes. Never write the old folders again.
 
 ## Size and speed
-These are from demo/bench.stet, as the best of seven runs on one core of an Intel Xeon server with AVX-512. A quote is a bid and an ask, and the first format's figures are in parentheses. The markets are simulated, and the coder hasn't been tried on an exchange's data.
+These are from speed/bench.stet, as the best of seven runs on one core of an Intel Xeon server with AVX-512. A quote is a bid and an ask, and the first format's figures are in parentheses. The markets are simulated, and the coder hasn't been tried on an exchange's data.
 
 | Market | Contracts | Bits a quote | Million quotes encoded a second | Decoded |
 |-|-:|-:|-:|-:|
@@ -187,7 +187,7 @@ One bad underlying price usually costs little once 100 snapshots have passed. Th
 
 Contracts that are listed but unquoted can make the others cost more bytes.
 
-demo/load.stet records 10,000 snapshots of 4,000 contracts in 0.4 s, and replays them five times in 1 s, reading every price. It peaks at 10 MB, of which the recording is 8.3 MB. `salvage_frames` and `Recording.open` each get through 10 MB of the worst bytes that were tried in under a second. Opening the day takes 6 ms. One window over all of it takes 1.2 replays, and peaks at 11 MB.
+speed/load.stet records 10,000 snapshots of 4,000 contracts in 0.4 s, and replays them five times in 1 s, reading every price. It peaks at 10 MB, of which the recording is 8.3 MB. `salvage_frames` and `Recording.open` each get through 10 MB of the worst bytes that were tried in under a second. Opening the day takes 6 ms. One window over all of it takes 1.2 replays, and peaks at 11 MB.
 
 ## What's proved
 That every quote comes back exactly is only tested, though many of its steps are proved. No proof says that the decoder returns the right snapshot, or that it doesn't call a good frame `:malformed`. Nor does any say how long a call takes.
@@ -239,7 +239,7 @@ That every quote comes back exactly is only tested, though many of its steps are
 - The whole round trip in every format, on generated snapshots, extreme prices and simulated markets, and in lanes on grids of a million contracts. That includes everything in the table's last column. The lanes' bytes and the learning of odds for escapes are compared with plain versions.
 - That stored recordings are still read. recordings/ has 14 in each format and 14 with times, with huge moves and absurd prices, which were written by the package as it was then. The second and third formats have to give the same bytes for those markets and 300 more. The forecasts and the odds are also pinned from thousands of drawn states, which reach limits that short recordings don't.
 - That damaged frames are refused, and misplaced ones unless they're key frames. Frames have a 32-bit checksum, which misses about one random change in four billion, and doesn't stop forgery.
-- That an optimized build decodes at least 2 million quotes a second, on grids of 40 to 400,000 contracts, key frames, absurd prices, 1% moves and the older formats, and 20 million on an ordinary market (test/speed.sh). It also has to encode 2 million a second with a limit on that market, and refuse absurd prices as fast. Nothing checks the speed of smaller grids, or of encoding without a limit.
+- That an optimized build decodes at least 2 million quotes a second, on grids of 40 to 400,000 contracts, key frames, absurd prices, 1% moves and the older formats, and 20 million on an ordinary market (test/decoding.sh). It also has to encode 2 million a second with a limit on that market, and refuse absurd prices as fast. Nothing checks the speed of smaller grids, or of encoding without a limit.
 - That the move, the neighbors and the pair each improve the forecast, and that an absurd quote costs little more than its own bits.
 - That contracts learn from moves of 2 to 16,384 steps, that some markets get over a bad underlying price within 100 snapshots, and that ordinary markets take at most 1% more bytes than in the second format (tests/sizes.tests).
 - That `salvage_frames` agrees with a plain version on drawn damage and overlapping frames, and that it and `Recording.open` take at most 10 seconds on 10 MB of random or hostile bytes (test/salvage.sh).

@@ -1,5 +1,5 @@
 #!/bin/sh
 # Fails if finding a window's snapshots is slower in a long recording. That needs an optimized build.
 set -e
-stet build demo/search_speed.stet -o tmp/search_speed
+stet build speed/search.stet -o tmp/search_speed
 tmp/search_speed

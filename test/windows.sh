@@ -1,5 +1,5 @@
 #!/bin/sh
 # Fails if windows are too slow, on recordings a fifth as long as those of slow/windows.sh.
 set -e
-stet build demo/window_speed.stet -o tmp/window_speed
+stet build speed/windows.stet -o tmp/window_speed
 tmp/window_speed 5

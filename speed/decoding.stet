@@ -1,9 +1,9 @@
-// Fails if a recording decodes too slowly, or if encoding with a limit is too slow. test/speed.sh
-// runs it in an optimized build.
+// Fails if a recording decodes too slowly, or if encoding with a limit is too slow.
+// test/decoding.sh runs it in an optimized build.
 
 import optiongrid { Decoder, Encoder, Snapshot, TooLarge }
 import random
-import ./market { Market, Settings }
+import ../demo/market { Market, Settings }
 
 // The spec asks for millions of quotes a second.
 const required_rate = 2e6

@@ -3,8 +3,8 @@
 // run it in an optimized build.
 
 import optiongrid { BadFrame, Encoder, Recording, Snapshot, Window }
+import ../demo/market { Market, Settings }
 import ./day { price_total }
-import ./market { Market, Settings }
 
 // The machine may be busy, so the windows are read again until they're fast enough.
 const patience = 20s

@@ -1,7 +1,7 @@
 // A day's work: 10,000 snapshots of an index's option chain, and a caller that reads every price.
 
 import optiongrid { Decoder, Snapshot }
-import ./market { Market, Settings }
+import ../demo/market { Market, Settings }
 
 pub const snapshot_count = 10_000
 

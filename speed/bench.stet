@@ -1,7 +1,7 @@
 // Prints the size and speed of recordings of several made-up markets, and checks every snapshot.
 
 import optiongrid { Decoder, Encoder }
-import ./market { Market, Settings }
+import ../demo/market { Market, Settings }
 
 fn main() {
   measure("busy", Settings {}, 2500)
