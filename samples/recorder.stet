@@ -32,3 +32,13 @@ pub fn joined(frames: [List<u8>]) -> List<u8> { frames.flat_map(frame => frame) 
 pub fn record(snapshots: [Snapshot], take recorder: Recorder = Recorder()) -> List<u8> {
   joined(frames_of(snapshots, recorder))
 }
+
+// This suits a long recording, since it holds only one snapshot at a time.
+pub fn record_by(
+  count: Size,
+  take recorder: Recorder,
+  snapshot_at: fn(Size) -> Snapshot,
+) -> List<u8> {
+  for i in 0..count { _ = recorder.add(snapshot_at(i)) }
+  recorder.bytes
+}

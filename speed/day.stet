@@ -1,7 +1,8 @@
 // A day's work: 10,000 snapshots of an index's option chain, and a caller that reads every price.
 
-import optiongrid { Decoder, Snapshot }
+import optiongrid { BadFrame, Decoder, Snapshot }
 import ../demo/market { Market, Settings }
+import ./timing { is_ratio_under, seconds_for }
 
 pub const snapshot_count = 10_000
 
@@ -21,6 +22,16 @@ pub fn replay(recording: [u8]) -> Int {
   var decoder = Decoder(), total = 0
   for frame in optiongrid.split_frames(recording) { total += price_total(decoder.decode(frame)) }
   total
+}
+
+// Whether the job takes less than this many replays of the recording.
+pub fn is_within_replays(name: Str, recording: [u8], limit: F64, job: fn() fails BadFrame) -> Bool {
+  is_ratio_under(
+    "{name}, in replays",
+    limit,
+    () => seconds_for(() => _ = replay(recording)),
+    () => seconds_for(job),
+  )
 }
 
 pub fn price_total(snapshot: Snapshot) -> Int {

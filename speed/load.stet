@@ -1,29 +1,26 @@
 // Times a day's work: an index's option chain is recorded once, and then replayed five times by a
 // caller that reads every bid and ask. Making up the market isn't timed.
 
-import optiongrid { Encoder }
+import ../samples/recorder { Recorder }
 import ./day { price_total, replay }
+import ./timing { seconds_for }
 
 const key_frame_period = 1000
 const replay_count = 5
 
 fn main() {
-  var encoder = Encoder(), recording = List<u8>(), expected = 0, encoding = 0s
-  day.each_snapshot((i, snapshot) => {
+  var recorder = Recorder(restart_every: key_frame_period), expected = 0, encoding = 0.0
+  day.each_snapshot((_, snapshot) => {
     expected += price_total(snapshot)
-
-    start = Clock.monotonic()
-    if i % key_frame_period == 0 { encoder.restart() }
-    recording.extend(encoder.encode(snapshot))
-    encoding += Clock.monotonic() - start
+    encoding += seconds_for(() => _ = recorder.add(snapshot))
   })
 
-  start = Clock.monotonic()
-  for _ in 0..replay_count {
-    if replay(recording) != expected { panic("the prices weren't restored") }
-  }
+  replaying = seconds_for(() => {
+    for _ in 0..replay_count {
+      if replay(recorder.bytes) != expected { panic("the prices weren't restored") }
+    }
+  })
 
-  replaying = Clock.monotonic() - start
-  Console.print("{recording.size.with_commas()} bytes")
-  Console.print("encoded in {encoding.ms()} ms, and replayed in {replaying.ms()} ms")
+  Console.print("{recorder.bytes.size.with_commas()} bytes")
+  Console.print("encoded in {encoding.to_fixed(3)} s, and replayed in {replaying.to_fixed(3)} s")
 }

@@ -3,10 +3,8 @@
 
 import optiongrid { Answer, BadFrame, Encoder, Recording, Snapshot, Window }
 import random
+import ../samples/recorder { Recorder }
 import ./day { price_total, snapshot_count }
-
-// The machine may be busy, so the questions are asked again until they're fast enough.
-const patience = 20s
 
 // Each clock gives each time from 0 to 9,999 to one snapshot.
 type Clockwork = steady | set_back | swapping
@@ -22,14 +20,13 @@ fn Clockwork.time_of(self, i: Size) -> Int {
 
 type Day {
   clock: Clockwork,
-  encoder: Encoder = Encoder(),
-  bytes: List<u8> = [],
+  recorder: Recorder = Recorder(),
   totals: List<Int> = List.filled(snapshot_count, 0),  // Of the prices at each time.
 }
 
 fn main() -> u8 {
   var days = [
-    Day { clock: :steady, encoder: Encoder.with_period(1000) },
+    Day { clock: :steady, recorder: Recorder(Encoder.with_period(1000)) },
     Day { clock: :steady },
     Day { clock: :set_back },
     Day { clock: :swapping },
@@ -60,12 +57,12 @@ fn main() -> u8 {
 
 fn Day.add(edit self, i: Size, snapshot: Snapshot) {
   time = @clock.time_of(i)
-  @bytes.extend(@encoder.encode(Snapshot { ..snapshot, time }))
+  _ = @recorder.add(Snapshot { ..snapshot, time })
   @totals[time] = price_total(snapshot)
 }
 
 fn Day.ask_as_of(self, times: [Int]) {
-  var recording = Recording.open(@bytes)
+  var recording = Recording.open(@recorder.bytes)
   for time in times {
     answer = recording.as_of(time) else panic("each time has a snapshot")
     if @checked_time(answer) != time { panic("an answer has the wrong time") }
@@ -73,7 +70,7 @@ fn Day.ask_as_of(self, times: [Int]) {
 }
 
 fn Day.ask_windows(self, width: Int, step: Int) {
-  var recording = Recording.open(@bytes), from = 0
+  var recording = Recording.open(@recorder.bytes), from = 0
   while from + width <= snapshot_count {
     var window = Window(from, from + width - 1), count = 0
     while recording.next_in(edit window) is some(answer) {
@@ -92,18 +89,5 @@ fn Day.checked_time(self, answer: Answer) -> Int {
 }
 
 fn is_fast(name: Str, recorded: Day, limit: F64, ask: fn() fails BadFrame) -> Bool {
-  first_start = Clock.monotonic()
-  var replaying = F64.infinity(), asking = F64.infinity()
-  loop {
-    start = Clock.monotonic()
-    _ = day.replay(recorded.bytes)
-    middle = Clock.monotonic()
-    ask()
-    replaying = min(replaying, (middle - start).float_seconds())
-    asking = min(asking, (Clock.monotonic() - middle).float_seconds())
-    if asking < limit * replaying or Clock.monotonic() - first_start > patience { break }
-  }
-
-  Console.print("{name}: {(asking / replaying).to_fixed(2)} replays, and has {limit.to_fixed(2)}")
-  asking < limit * replaying
+  day.is_within_replays(name, recorded.recorder.bytes, limit, ask)
 }

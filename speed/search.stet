@@ -2,8 +2,10 @@
 // kind of clock and window. The snapshots are empty and key frames are close, so that decoding
 // hides nothing. test/search.sh runs it in an optimized build.
 
-import optiongrid { Encoder, Recording, Snapshot, Window }
+import optiongrid { Recording, Snapshot, Window }
 import random
+import ../samples/recorder { Recorder, record_by }
+import ./timing { is_ratio_under, seconds_for }
 
 const short_length = 100_000
 const long_length = 3_200_000
@@ -12,7 +14,7 @@ const answer_count = 10_000
 // A search through the whole recording takes 32 times as long. Caches account for a few times.
 const growth_limit = 6.0
 
-// The machine may be busy, so the windows are read again until they're fast enough.
+// There are many checks, so each is given up on sooner than usual.
 const patience = 10s
 
 type Clockwork =
@@ -52,45 +54,40 @@ table Stepping | width: Size | limit: Size {
 data Recorded { bytes: List<u8>, sorted_times: List<Int> }
 
 fn record(clock: Clockwork, length: Size) -> Recorded {
-  var rng = random.new(1), encoder = Encoder(), bytes = List<u8>()
+  var rng = random.new(1)
   times = List.filled_by(length, i => clock.time_of(i, length, edit rng))
-  for i, time in times {
-    if i % 16 == 0 { encoder.restart() }
-    bytes.extend(encoder.encode(Snapshot { time }))
-  }
-
+  bytes = record_by(length, Recorder(restart_every: 16), i => Snapshot { time: times[i] })
   Recorded { bytes, sorted_times: times.sorted() }
 }
 
 fn main() -> u8 {
-  var is_fast = true
+  var results = List<Bool>()
   for clock in Clockwork.all {
     (short, long) = (record(clock, short_length), record(clock, long_length))
     (short_recording, long_recording) = (Recording.open(short.bytes), Recording.open(long.bytes))
     for stepping in Stepping.all {
-      start = Clock.monotonic()
-      var in_short = F64.infinity(), in_long = F64.infinity()
-      loop {
-        in_short = min(in_short, seconds_for(copy short_recording, short.sorted_times, stepping))
-        in_long = min(in_long, seconds_for(copy long_recording, long.sorted_times, stepping))
-        if in_long < growth_limit * in_short or Clock.monotonic() - start > patience { break }
-      }
-
-      growth = in_long / in_short
-      Console.print(
-        "{clock}, {stepping}: {growth.to_fixed(1)} times as long, and has {growth_limit}"
+      results.push(
+        is_ratio_under(
+          "{clock}, {stepping}, against a short recording",
+          growth_limit,
+          () => time_stepping(copy short_recording, short.sorted_times, stepping),
+          () => time_stepping(copy long_recording, long.sorted_times, stepping),
+          patience,
+        )
       )
-      if growth >= growth_limit { is_fast = false }
     }
   }
 
-  if is_fast { 0 } else { 1 }
+  if results.has(false) { 1 } else { 0 }
 }
 
-// Steps by windows from the middle time on, until it has enough answers. It takes a copy of the
-// recording, so that no earlier try helps it.
-fn seconds_for(take recording: Recording, sorted_times: [Int], stepping: Stepping) -> F64 {
-  start = Clock.monotonic()
+// It takes a copy of the recording, so that no earlier try helps it.
+fn time_stepping(take recording: Recording, sorted_times: [Int], stepping: Stepping) -> F64 {
+  seconds_for(() => step_through(edit recording, sorted_times, stepping))
+}
+
+// Steps by windows from the middle time on, until it has enough answers.
+fn step_through(edit recording: Recording, sorted_times: [Int], stepping: Stepping) {
   var answers = 0
   while answers < answer_count {
     first = sorted_times.size / 2 + answers
@@ -108,6 +105,4 @@ fn seconds_for(take recording: Recording, sorted_times: [Int], stepping: Steppin
     if count == 0 { panic("a window has no answers") }
     answers += count
   }
-
-  (Clock.monotonic() - start).float_seconds()
 }

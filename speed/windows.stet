@@ -4,10 +4,9 @@
 
 import optiongrid { BadFrame, Encoder, Recording, Snapshot, Window }
 import ../demo/market { Market, Settings }
-import ./day { price_total }
-
-// The machine may be busy, so the windows are read again until they're fast enough.
-const patience = 20s
+import ../samples/recorder { Recorder, record_by }
+import ./day { is_within_replays, price_total }
+import ./timing { is_ratio_under, seconds_for }
 
 const ordinary = Settings { roll_period: Int.max_value() }
 const large = Settings { ..ordinary, expiries: 500 }
@@ -34,16 +33,11 @@ fn recorded(
   length: Size,
   time_of: fn(Size) -> Int,
 ) -> List<u8> {
-  var bytes = List<u8>()
-  for i in 0..length {
-    bytes.extend(encoder.encode(Snapshot { ..market.next_snapshot(), time: time_of(i) }))
-  }
-
-  bytes
+  record_by(length, Recorder(encoder), i => Snapshot { ..market.next_snapshot(), time: time_of(i) })
 }
 
 // Each recording's times start from 0.
-fn joined(settings: Settings, count: Size, length: Size) -> List<u8> {
+fn joined_markets(settings: Settings, count: Size, length: Size) -> List<u8> {
   var bytes = List<u8>()
   for seed in 1..=count {
     bytes += recorded(Market(settings, seed), Encoder(), length, i => i)
@@ -71,7 +65,7 @@ fn read_windows(bytes: [u8], first: Int, end: Int, width: Int, step: Int) -> Tal
 }
 
 fn are_steps_fast(name: Str, settings: Settings, count: Size, length: Size, width: Int) -> Bool {
-  bytes = joined(settings, count, length)
+  bytes = joined_markets(settings, count, length)
   is_read_fast(name, bytes, count * length, 4.0, () => read_windows(bytes, 0, length, width, width))
 }
 
@@ -116,45 +110,24 @@ fn is_read_fast(
   read: fn() -> Tally fails BadFrame,
 ) -> Bool {
   expected = Tally { count, total: day.replay(bytes) }
-  is_fast(
-    "{name}, in replays",
-    limit,
-    () => _ = day.replay(bytes),
-    () => {
-      if read() != expected { panic("the answers are wrong") }
-    },
-  )
+  is_within_replays(name, bytes, limit, () => {
+    if read() != expected { panic("the answers are wrong") }
+  })
 }
 
 fn is_sliding_fast(length: Size) -> Bool {
-  (one, two) = (joined(ordinary, 1, 2 * length), joined(ordinary, 2, length))
-  name = "a sliding window on two recordings, against one"
-  is_fast(
-    name,
+  (one, two) = (joined_markets(ordinary, 1, 2 * length), joined_markets(ordinary, 2, length))
+
+  // The last 59 windows run off the end of each recording.
+  answer_count = 2 * (60 * length - 59 * 60 / 2)
+  is_ratio_under(
+    "a sliding window on two recordings, against one",
     3.0,
-    () => _ = read_windows(one, 0, 2 * length, 60, 1),
-    () => {
-      // The last 59 windows run off the end of each recording.
-      if read_windows(two, 0, length, 60, 1).count != 2 * (60 * length - 59 * 60 / 2) {
+    () => seconds_for(() => _ = read_windows(one, 0, 2 * length, 60, 1)),
+    () => seconds_for(() => {
+      if read_windows(two, 0, length, 60, 1).count != answer_count {
         panic("the answers are wrong")
       }
-    },
+    }),
   )
-}
-
-fn is_fast(name: Str, limit: F64, base: fn() fails BadFrame, read: fn() fails BadFrame) -> Bool {
-  first_start = Clock.monotonic()
-  var unit = F64.infinity(), reading = F64.infinity()
-  loop {
-    start = Clock.monotonic()
-    base()
-    middle = Clock.monotonic()
-    read()
-    unit = min(unit, (middle - start).float_seconds())
-    reading = min(reading, (Clock.monotonic() - middle).float_seconds())
-    if reading < limit * unit or Clock.monotonic() - first_start > patience { break }
-  }
-
-  Console.print("{name}: {(reading / unit).to_fixed(2)}, and has {limit.to_fixed(2)}")
-  reading < limit * unit
 }
