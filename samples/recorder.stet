@@ -6,7 +6,7 @@ import optiongrid { Encoder, Snapshot }
 pub type Recorder {
   encoder: Encoder,
   restart_every: Size?,
-  count: Size = 0,
+  pub readonly count: Size = 0,
   pub readonly bytes: List<u8> = [],
 }
 

@@ -3,25 +3,26 @@
 // full would take hours.
 
 import crc
-import optiongrid { Encoder, Recording, Snapshot, Stretch }
+import optiongrid { Recording, Salvage, Snapshot, Stretch }
 import random
 import ../coder/framing
+import ../samples/recorder { Recorder, frames_of, joined, record }
 import ../samples/straight
+import ./timing { seconds_for }
 
 const junk_size = 10_000_000
-const time_limit = 10s
+const max_seconds = 10.0
 
 fn main() -> u8 {
   var rng = random.new(1)
-  small_key_frame = record([Snapshot {}])[0]
   results = [
-    is_saved("random bytes", List.filled_by(junk_size, _ => u8.wrap(rng.next()))),
-    is_saved("zeros", repeated([0])),
-    is_saved("sizes that never end", repeated([0xff])),
-    is_saved("a key frame of 255 or 1 bytes at each byte", repeated([0xff, 1])),
-    is_saved("a key frame of up to 2 MB at each byte", repeated([0xff, 0xff, 0x7f])),
-    is_saved("a key frame of up to 4 MB at each byte", repeated([0xff, 0xff, 0xff, 1])),
-    is_saved_between(small_key_frame),
+    is_found_after("random bytes", List.filled_by(junk_size, _ => u8.wrap(rng.next()))),
+    is_found_after("zeros", repeated([0])),
+    is_found_after("sizes that never end", repeated([0xff])),
+    is_found_after("a key frame of 255 or 1 bytes at each byte", repeated([0xff, 1])),
+    is_found_after("a key frame of up to 2 MB at each byte", repeated([0xff, 0xff, 0x7f])),
+    is_found_after("a key frame of up to 4 MB at each byte", repeated([0xff, 0xff, 0xff, 1])),
+    are_key_frames_found_between_false_sizes(),
     are_small_frames_opened(edit rng),
     is_one_frame_kept("a frame of false sizes, before damage", one_large_frame()),
     is_one_frame_kept("key frames that each cut the last one short", crossing_key_frames()),
@@ -32,38 +33,31 @@ fn main() -> u8 {
 
 fn repeated(pattern: [u8]) -> List<u8> { List.filled_by(junk_size, i => pattern[i % pattern.size]) }
 
-fn record(snapshots: [Snapshot]) -> List<List<u8>> {
-  var encoder = Encoder(), frames = List<List<u8>>()
-  for i, snapshot in snapshots {
-    if i % 10 == 0 { encoder.restart() }
-    frames.push(encoder.encode(snapshot))
-  }
-
-  frames
+// Whether saving and opening are both in time, and keep `frame_count` frames that are right.
+fn is_saved(name: Str, recording: [u8], frame_count: Size, is_right: fn(Salvage) -> Bool) -> Bool {
+  var saved = Salvage { frames: [], skipped: [] }
+  is_in_time(name, () => { saved = optiongrid.salvage_frames(recording) })
+    and saved.frames.size == frame_count
+    and is_right(saved)
+    and is_opened(recording, frame_count)
 }
 
-fn is_saved(name: Str, junk: [u8]) -> Bool {
-  frames = record(straight.snapshots(1, 30))
-  recording = concat([junk, frames.flat_map(frame => frame)])
-  start = Clock.monotonic()
-  saved = optiongrid.salvage_frames(recording)
-  is_in_time(name, Clock.monotonic() - start)
-    and saved.frames.map(frame => copy frame) == frames
-    and saved.skipped == [Stretch { start: 0, end: junk_size }]
-    and is_opened(recording, frames.size)
+fn is_found_after(name: Str, junk: [u8]) -> Bool {
+  frames = frames_of(straight.snapshots(1, 30), Recorder(restart_every: 10))
+  is_saved(name, concat([junk, joined(frames)]), frames.size, saved => {
+    saved.frames.map(frame => copy frame) == frames
+      and saved.skipped == [Stretch { start: 0, end: junk_size }]
+  })
 }
 
 // Each key frame is followed by the start of a frame of 2 MB, which might have followed on from it.
-fn is_saved_between(key_frame: [u8]) -> Bool {
-  pattern = concat([key_frame, [0xff, 0xff, 0x7f, 0]])
+fn are_key_frames_found_between_false_sizes() -> Bool {
+  pattern = concat([record([Snapshot {}]), [0xff, 0xff, 0x7f, 0]])
   count = junk_size / pattern.size
   recording = copy repeated(pattern)[..count * pattern.size]
-  start = Clock.monotonic()
-  saved = optiongrid.salvage_frames(recording)
-  is_in_time("small key frames between false sizes", Clock.monotonic() - start)
-    and saved.frames.size == count
-    and saved.skipped.size == count
-    and is_opened(recording, count)
+  is_saved("small key frames between false sizes", recording, count, saved => {
+    saved.skipped.size == count
+  })
 }
 
 fn one_large_frame() -> List<u8> {
@@ -87,33 +81,27 @@ fn crossing_key_frames() -> List<u8> {
 }
 
 fn is_one_frame_kept(name: Str, recording: [u8]) -> Bool {
-  start = Clock.monotonic()
-  saved = optiongrid.salvage_frames(recording)
-  is_in_time(name, Clock.monotonic() - start)
-    and saved.frames.size == 1
-    and saved.skipped.last()?.start == recording.size - 1
-    and is_opened(recording, 1)
+  is_saved(name, recording, 1, saved => saved.skipped.last()?.start == recording.size - 1)
 }
 
 // Opening has to sort these by their times.
 fn are_small_frames_opened(edit rng: random.Rng) -> Bool {
-  var encoder = Encoder(), recording = List<u8>(), count: Size = 0
-  while recording.size < junk_size {
-    recording.extend(encoder.encode(Snapshot { time: rng.below(4000) }))
-    count += 1
-  }
+  var recorder = Recorder()
+  while recorder.bytes.size < junk_size { _ = recorder.add(Snapshot { time: rng.below(4000) }) }
 
-  Console.print("{count.with_commas()} empty snapshots with drawn times:")
-  is_opened(recording, count)
+  Console.print("{recorder.count.with_commas()} empty snapshots with drawn times:")
+  is_opened(recorder.bytes, recorder.count)
 }
 
 fn is_opened(recording: [u8], snapshot_count: Size) -> Bool {
-  start = Clock.monotonic()
-  opened = Recording.open(recording)
-  is_in_time("  opening", Clock.monotonic() - start) and opened.snapshot_count() == snapshot_count
+  var count: Size = 0
+  is_in_time("  opening", () => { count = Recording.open(recording).snapshot_count() })
+    and count == snapshot_count
 }
 
-fn is_in_time(name: Str, time: Duration) -> Bool {
-  Console.print("{name}: took {time.ms()} ms, and has {time_limit}")
-  time <= time_limit
+// The limit is far more than a busy machine needs, so there's no second try.
+fn is_in_time(name: Str, job: fn()) -> Bool {
+  seconds = seconds_for(job)
+  Console.print("{name}: took {seconds.to_fixed(2)} s, and has {max_seconds} s")
+  seconds <= max_seconds
 }
