@@ -68,7 +68,7 @@ test "quotes that match their forecasts cost almost nothing" {
   expect coded_size(List.filled(1000, (forecast, quote(150, 154)))) < 20
 }
 
-test "the bytes for any forecasts haven't changed, since they're part of both formats" {
+test "the bytes for any forecasts haven't changed, since they're part of all three formats" {
   var pin = Pin(), writer = Writer(), odds = Odds(), stream = List<u8>()
   for _ in 0..20_000 {
     last = Prices { sides: Sides.all[pin.below(4)], bid: pin.draw(63), spread: pin.draw(63) }

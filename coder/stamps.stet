@@ -7,7 +7,7 @@
 // the last time that had a varint. So a steady clock takes one byte, even if it repeats a time or
 // some snapshots have none. The arithmetic wraps, so any time can follow any other.
 //
-// In a frame's flags, those top bits would be pace 6, which no format has.
+// In a frame's flags (body/flags.stet), those top bits would be pace 6, which no format has.
 
 import cursor { Cursor }
 import leb128

@@ -1,4 +1,4 @@
-// A made-up market for the demo, the benchmark and the tests. A fund trades near $500, and its
+// A made-up market for the demo, the speed checks and the tests. A fund trades near $500, and its
 // options are priced in cents by Black-Scholes, with a volatility smile that wanders.
 
 import optiongrid { Contract, Quote, Right, Snapshot }

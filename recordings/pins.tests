@@ -1,6 +1,6 @@
 // Helpers for the tests that pin one part of a format. Those start from any state at all, so they
 // notice a change that only a very long or odd recording would. If one fails, the change needs a
-// new flag in the frame.
+// new format.
 
 import crc
 import random

@@ -3,7 +3,8 @@ import optiongrid { Decoder }
 import ../samples/recorder { joined }
 import ./second_writer { second_frames }
 
-// Each folder was written by the package as it was when that format was its newest.
+// Each folder was written by the package as it was when that format was its newest. Only the last
+// has times.
 const first_format = embed "first/"
 const second_format = embed "second/"
 const third_format = embed "third/"
@@ -15,7 +16,7 @@ fn stored(files: [(Str, [u8])], market: Market) -> List<u8> {
 }
 
 // If this fails, users' recordings would be refused or give wrong prices. Don't store these again.
-// Undo the change, or give it a new flag in the frame.
+// Undo the change, or make it a new format.
 test "recordings that were stored in any format are still read" {
   market = each(markets)
   recording = match each(1..=3) {

@@ -26,18 +26,18 @@ test "any times are picked as the plain versions do" (times: List<Int?>, from: I
   expect_plain_answers(Timeline(times), from, to, each(0, 1, 3))
 }
 
-const stretch = 256  // One stretch of this many may have no times at all.
+const batch = 256  // One batch of this many may have no times at all.
 
 test "so are many, from a clock that stalls and is set back" (seed: Int) {
   var rng = random.new(seed), clock = 0
-  timeline = Timeline(List<Int?>.filled_by(rng.between(2, 5) * stretch - rng.below(2), i => {
+  timeline = Timeline(List<Int?>.filled_by(rng.between(2, 5) * batch - rng.below(2), i => {
     clock += if rng.chance(0.004) { -rng.below(300) } else { rng.below(3) }
-    if rng.chance(0.1) or i / stretch == seed % 8 { none } else { clock }
+    if rng.chance(0.1) or i / batch == seed % 8 { none } else { clock }
   }))
 
   for _ in 0..10 {
     from = rng.between(-100, 1300)
-    expect_plain_answers(timeline, from, from + rng.between(-2, 20), rng.below(6 * stretch))
+    expect_plain_answers(timeline, from, from + rng.between(-2, 20), rng.below(6 * batch))
   }
 }
 

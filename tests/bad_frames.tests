@@ -50,7 +50,7 @@ test "a malformed frame is refused, and so is the rest until a key frame" {
   var decoder = Decoder()
   _ = decoder.decode(frames[0])
 
-  // These have an unknown flag, a stream that's too long, and no stream.
+  // These are in the first format, and have a pace, a stream that's too long, and no stream.
   expect decoder.decode(sealed(each([is_key | 32, 0], [is_key, 0, 0], [is_key]))) fails :malformed
   expect decoder.decode(frames[1]) fails :needs_key_frame
   expect decoder.decode(frames[0]) == sample()[0]

@@ -32,7 +32,7 @@ fn fingerprint(frames: [List<u8>]) -> (Int, u32?) {
 }
 
 // Every detail of the forecasts is part of the format. If one of these fails, old recordings would
-// decode wrongly, so the change needs a new flag in the frame.
+// decode wrongly, so the change needs a new format.
 test "the first format hasn't changed, and is still read" {
   expect fingerprint(first_frames(pinned_snapshots())) == (4978, 3_510_812_203)
   expect_restored(pinned_snapshots())

@@ -59,7 +59,7 @@ test "a snapshot that's out of order is refused, and the recording carries on" {
   }
 }
 
-test "a market takes about as many bytes as in the plain version" {
+test "a market takes about as many bytes as in the first format" {
   settings = Settings { expiries: 5, strikes: 60, roll_period: 40, refresh_chance: each(1.0, 0.6) }
   var market = Market(settings)
   snapshots = market.snapshots(60)

@@ -141,7 +141,7 @@ fn drawn_market(edit rng: random.Rng, count: Size) -> List<Snapshot> {
   market.snapshots(count)
 }
 
-test "a bad price is got over even if the contracts that the encoder samples aren't quoted" {
+test "a bad price of 0 is got over even if the contracts that the encoder samples aren't quoted" {
   var clean = straight.snapshots(1)
   for edit snapshot in clean {
     for i, edit quote in snapshot.quotes {
@@ -152,7 +152,8 @@ test "a bad price is got over even if the contracts that the encoder samples are
   expect cost(with_bad_price(clean, 1, 0), skipped: 100) <= 1.15 * cost(clean, skipped: 100)
 }
 
-test "any one bad underlying price costs little once 100 snapshots have passed" {
+// That isn't promised of every market, and can take far longer if snapshots repeat.
+test "in these 60 markets, one bad underlying price costs at most 15% more after 100 snapshots" {
   set_time_limit(120s)
   var rng = random.new(each(0..60))
   clean = drawn_market(edit rng, 220)
