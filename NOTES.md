@@ -8,8 +8,8 @@
 5. No bytes, prices, times, limits or questions crash my program, and a small frame can't fill its memory.
 6. A snapshot that's out of order is refused for that, whatever limit I gave. Any other gets just the frame that it would without a limit, if that whole frame fits. If it doesn't, even as a key frame, it's refused with that frame's exact size and the limit. After either refusal, later frames are the same as if I'd never offered it.
 7. In a native build, decoding delivers millions of quotes a second. So does encoding the demo's market with a limit.
-8. Saving and opening keep the same frames and skip the same stretches, which together make up the recording, each byte once. They never fail, take seconds at most on 10 MB of anything, and keep an undamaged recording whole, whatever its frames contain. Unless a frame was forged, a new decoder turns the kept frames into the snapshots that they were made from.
-9. Unless a frame was forged, each answer is just what I'd get by decoding every kept frame in order and picking by the question's rule, whatever I asked before. It's marked just if bytes were skipped after its frame, and before the next stored snapshot with a greater time, or before the end if there's none. A question that needs a frame that can't be decoded fails as decoding does, and spoils no later question.
+8. Saving (`salvage_frames`) and opening keep the same frames and skip the same stretches, which together make up the recording, each byte once. They never fail, take seconds at most on 10 MB of anything, and keep an undamaged recording whole, whatever its frames contain. Unless a frame was forged, a new decoder turns the kept frames into the snapshots that they were made from.
+9. Unless a frame was forged, each answer is just what I'd get by decoding every kept frame in order and picking by the question's rule, whatever I asked before. Its `has_gap_after` is true just if bytes were skipped after its frame, and before the next stored snapshot with a greater time, or before the end if there's none. A question that needs a frame that can't be decoded fails as decoding does, and spoils no later question.
 10. A time affects no price or listing, and a snapshot without one takes no bytes for it. On a steady clock a time takes at most 3 bytes a frame on average, though a key frame's and the next one may take more.
 11. With a period, a snapshot gets a key frame when its time is in another interval than the last accepted time. A time's interval is the time divided by the period, rounded down. Restarting forgets neither the period nor that time.
 12. Opening decodes no quotes, and a question decodes nothing before its key frame. Stepping by rising times costs about one replay in all, where the clock is seldom set back or recordings are joined, and stepping by windows costs about one decoding for each answer. That takes a decoder for each place that I follow, and one more if windows overlap. A recording keeps at most 32, which hold at most 250,000 quotes unless there are just two. If that's too few, or times run backward or are shuffled throughout, each question may decode from its key frame. Apart from that, the time that windows take grows about in step with the recording's length, whatever its times are.
@@ -24,4 +24,4 @@
 - When a window's next snapshot can't be decoded, asking again goes on to the one after it.
 - A decoder refuses a frame with flags that it doesn't know, and a change of format anywhere but at a key frame.
 - Saving skips a frame whose body is empty or begins with four bytes of 0xff, even if its size and checksum are good. No encoder writes one, and repeated or erased bytes can make one by accident, which would break rule 8.
-- In saving, a frame gives way to a key frame that crosses its end only if no good frame comes directly after it. It stays if one does, even if that one then gives way itself. A key frame that's given way to can give way in turn, as when two recorders in a row are killed, and all that's skipped is then one stretch.
+- In saving, a frame that a key frame crosses is kept if a good frame directly follows it, even if that one is then skipped as cut short. The key frame that cuts one short can be cut short in turn, as when two recorders in a row are killed, and all that's skipped is then one stretch.

@@ -1,65 +1,112 @@
 # optiongrid
-A lossless coder for snapshots of option prices. It turns each snapshot into a small frame, and replays frames at hundreds of millions of quotes a second. Every quote comes back exactly, even if it's missing, crossed or absurd.
+This package records snapshots of option prices, and replays them from any moment. It's for developers who keep whole grids of quotes, as for a backtest. A quote is a bid and an ask, and in a busy market it takes about 2 bits. Every quote comes back exactly, even if it's missing, crossed or absurd.
 
 Add it to a program with `stet add DIR market/optiongrid`, where DIR is this folder.
 
+## Record and replay
+This program records four snapshots, asks for the prices as of one time, and then replays those between two times.
+
 ```stet
-import market/optiongrid { Contract, Decoder, Encoder, Quote, Snapshot }
+import market/optiongrid { Contract, Encoder, Quote, Recording, Snapshot, Window }
 
 fn main() {
   call = Contract { expiry: 20270319, strike: 50_000, right: :call }
-  put = Contract { ..call, right: :put }
 
-  var encoder = Encoder(), recording = List<u8>()
-  for move in [0, 10, 4] {
-    quotes: List<Quote> = [
-      Quote { contract: call, bid: 750 + move / 2, ask: 754 + move / 2 },
-      Quote { contract: put, bid: none, ask: 760 - move / 2 },
-    ]
-
-    recording.extend(encoder.encode(Snapshot { underlying: 50_000 + move, quotes }))
+  // These times are in seconds, so a replay can start afresh at each minute.
+  var encoder = Encoder.with_period(60), bytes = List<u8>()
+  for (time, bid) in [(30, 750), (50, 755), (70, 752), (90, 749)] {
+    quotes: List<Quote> = [Quote { contract: call, bid, ask: bid + 4 }]
+    bytes.extend(encoder.encode(Snapshot { time, underlying: 48_500 + 2 * bid, quotes }))
   }
 
-  var decoder = Decoder()
-  for frame in optiongrid.split_frames(recording) {
-    snapshot = decoder.decode(frame)
-    if snapshot.quotes[0].bid is some(bid) { Console.print("{bid}") }  // 750, 755, 752
+  var recording = Recording.open(bytes)
+  if recording.as_of(65) is some(answer) {
+    if answer.snapshot.quotes[0].bid is some(bid) { Console.print("as of 65: {bid}") }
+    if answer.has_gap_after { Console.print("later quotes may have been lost") }
+  }
+
+  var window = Window(from: 50, to: 70)
+  while recording.next_in(edit window) is some(answer) {
+    if answer.snapshot.quotes[0].bid is some(bid) { Console.print("from 50 to 70: {bid}") }
   }
 }
 ```
+```output
+as of 65: 755
+from 50 to 70: 755
+from 50 to 70: 752
+```
 
-A snapshot has a quote for every listed contract. To list or expire a contract, just add it or leave it out. Prices are Ints in whole price steps, so if the step is 5 cents, $1.25 is 25. The quotes have to be in order of expiry, then strike, then call before put, which `quotes.sort_by(quote => quote.contract.sort_key())` does.
+demo/main.stet does the same with a made-up market. Run it with `stet run demo/main.stet`.
+
+## Recording snapshots
+A snapshot has a quote for every listed contract, so to list or expire a contract, just add it or leave it out. The quotes have to be in order of expiry, then strike, then call before put, which `quotes.sort_by(quote => quote.contract.sort_key())` does. Prices are Ints in whole price steps, so if the step is 5 cents, $1.25 is 25.
+
+A snapshot may have the underlying's price, in any steps, and the quotes take less room if it does. It may also have a time, which is any Int in a unit of your choice. Times may repeat, go backward or be missing.
+
+Each snapshot becomes a *frame* of bytes, and a recording is those frames end to end. Most frames build on the one before. A *key frame* builds on none, so decoding can start there, but it's larger. An encoder's first frame is a key frame, so you can join recordings by appending one to another.
 
 | Call | What it does |
 |-|-|
-| `encoder.encode(snapshot)` | Returns a frame. It fails with `OutOfOrder` if a contract is out of order or repeated. |
-| `encoder.encode_within(snapshot, limit)` | Does the same, but fails with `TooLarge` if the frame would take more than `limit` bytes. |
-| `decoder.decode(frame)` | Returns the snapshot. Each frame builds on the last, so it fails with `BadFrame` if one is damaged, skipped or repeated. But a sound key frame is always accepted, even if it's a repeat, comes late or follows a gap. |
-| `Encoder.with_period(period)` | Makes an encoder that also writes key frames by the clock. It fails with `BadPeriod` if the period is below 1. |
-| `encoder.restart()` | Makes the next frame a key frame, as the first one is. Decoding can start at any key frame, to seek or to recover from damage. |
-| `is_key_frame(frame)` | Says whether decoding can start there. |
-| `split_frames(recording)` | Splits frames that were stored end to end. It fails with `BadFrame`, and returns none of them, unless their sizes add up to the whole recording. |
-| `salvage_frames(recording)` | Saves what it can of a recording that's cut short or damaged. It returns the frames that it keeps and the stretches of bytes that it skipped, and never fails. |
-| `frame_size(bytes)` | Says where a stream's next frame ends, once all of it has come. A damaged size can look like a frame that hasn't all come, so limit how much of a stream you'll buffer. |
+| `Encoder()` | It makes an encoder that writes no more key frames unless it's restarted. |
+| `Encoder.with_period(period)` | It makes one that also writes a key frame whenever the time divided by the period, rounded down, differs from that of the last accepted time. It fails with `BadPeriod` if the period is below 1. |
+| `encoder.encode(snapshot)` | It returns the frame. If a contract is out of order or repeated, it fails with `OutOfOrder`, and you can carry on with the next snapshot. |
+| `encoder.encode_within(snapshot, limit)` | It does the same, but fails with `TooLarge` if the frame would take more than `limit` bytes. |
+| `encoder.restart()` | It makes the next frame a key frame. |
 
-A recorder that's killed leaves part of a frame, which `split_frames` refuses. To replay what's left:
+## Asking by time
+An opened recording answers two questions: what the prices were as of a time, and what they were throughout a `Window` of times. An answer has a `snapshot`, and a warning called `has_gap_after`.
+
+| Call | What it does |
+|-|-|
+| `Recording.open(bytes)` | It borrows any bytes, without decoding their quotes, and never fails. |
+| `recording.as_of(time)` | It returns the snapshot with the greatest time that isn't after this one, or none. In a tie it's the one stored last. |
+| `recording.next_in(edit window)` | It returns the next snapshot, in stored order, whose time is in the window, or none at the end. Both of the window's times are included. You can stop early, or ask other questions in between. |
+| `recording.earliest()`, `.latest()` | They return its least and greatest times, or none if no snapshot has one. |
+| `recording.snapshot_count()` | It counts the snapshots, including those with no time, which neither question gives. |
+| `recording.skipped` | It lists the stretches of damaged bytes that were passed over. Each goes from `start` up to `end`, which isn't included. |
+
+The warning says that later quotes may have been lost. It's true if bytes were skipped after its frame, and before the next stored snapshot with a greater time, or before the end if there's none. A window doesn't show that its start was lost, so ask as of its first time, and check that warning.
+
+## Decoding frames in order
+A `Decoder` suits frames that arrive one at a time, or that have no times.
 
 ```stet
-saved = optiongrid.salvage_frames(recording)
-for stretch in saved.skipped { Log.line("lost bytes {stretch.start} up to {stretch.end}") }
+import market/optiongrid { Decoder, Encoder, Snapshot }
 
-var decoder = Decoder()
-for frame in saved.frames { Console.print("{decoder.decode(frame).quotes.size} quotes") }
+fn main() {
+  var encoder = Encoder(), bytes = List<u8>()
+  for underlying in [50_000, 50_010] { bytes.extend(encoder.encode(Snapshot { underlying })) }
+
+  var decoder = Decoder()
+  for frame in optiongrid.split_frames(bytes) {
+    if decoder.decode(frame).underlying is some(price) { Console.print("{price}") }
+  }
+}
+```
+```output
+50000
+50010
 ```
 
-It keeps each key frame whose size and checksum are good, and the frames that follow on from it. At anything else it skips to the next such key frame, so call `restart` often enough that you can afford to lose the frames in between. A frame that's stored twice loses them too, unless it's a key frame, so drop repeated messages before you store them.
+| Call | What it does |
+|-|-|
+| `decoder.decode(frame)` | It returns the snapshot, or fails with `BadFrame` if the frame is damaged, repeated or not the next one. But an undamaged key frame is always accepted, even if it's a repeat, comes late or follows a gap. |
+| `split_frames(bytes)` | It returns a recording's frames, or fails with `BadFrame` unless their sizes add up to the whole of it. |
+| `salvage_frames(bytes)` | It returns the `frames` that can be saved and the stretches that were `skipped`, and never fails. `Recording.open` keeps the same frames. |
+| `frame_size(bytes)` | It says where a stream's next frame ends, once all of it has come. A damaged size can look like a frame that hasn't all come, so limit how much you'll buffer. |
+| `is_key_frame(frame)` | It says whether decoding can start there. |
 
-A frame that was cut short can look whole, if the next recorder begins with the bytes that it lost. So if a frame is directly followed by bytes that would be skipped, and a good key frame begins inside it and ends after it, the first such key frame is kept, and the earlier frame is skipped up to there.
+## Damaged recordings
+Opening and salvaging keep each undamaged key frame and the frames that follow on from it. At anything else they skip to the next undamaged key frame, so write key frames often enough that you can afford to lose what's in between.
 
-A stretch's `end` is the first byte after it. Whole frames that are missing just before a key frame, or at the end, leave no stretch. And a checksum has only 32 bits, so random bytes pass for a key frame about once in 10 GB. The decoder will almost certainly call that one `:malformed`, and can carry on with the next.
+- A frame that's stored twice counts as damage, unless it's a key frame. So drop repeated messages before you store them.
+- Whole frames that are missing just before a key frame, or at the end, aren't noticed.
+- A recorder that's killed can leave a frame that looks whole, because the next recorder began with the bytes that it lost. So a frame is skipped if nothing good directly follows it, and an undamaged key frame begins inside it and ends after it. The first such key frame is kept.
+- The checksum has 32 bits, and doesn't stop forgery. It misses about one random change in four billion, and random bytes pass for a key frame about once in 10 GB. Such a frame will almost certainly fail as `:malformed`. A decoder then waits for a key frame. A question fails only if it needs that frame, which spoils no later question.
 
 ## Limiting a frame's size
-If each frame has to fit in a message, give a limit with each snapshot. It's any Int, and counts the whole frame, with its size, time and checksum.
+If each frame has to fit in a message, give a limit with each snapshot. It's any Int, and counts the whole frame.
 
 ```stet
 import market/optiongrid { Contract, Encoder, Quote, Snapshot, TooLarge }
@@ -73,177 +120,75 @@ fn main() {
   for (bid, ask) in [(750, 754), (Int.max_value() / 3, Int.min_value() / 5), (752, 756)] {
     snapshot = Snapshot { quotes: [Quote { contract: call, bid, ask }] }
     frame = encoder.encode_within(snapshot, message_size) catch TooLarge(refusal) {
-      Log.line("left out a snapshot of {refusal.size} bytes, which is over {refusal.limit}")
+      Console.print("left out {refusal.size} bytes")
       continue
     }
 
-    Console.print("sending {frame.size} bytes")  // The first and the third are sent.
+    Console.print("sending {frame.size} bytes")
   }
 }
 ```
-
-A frame that fits is just the one that `encode` would give, and you can mix the two calls. A snapshot that's out of order fails with `OutOfOrder`, whatever the limit. Either refusal leaves the encoder as it was, so carry on with the next snapshot, or offer the same one with a larger limit.
-
-- Leave room for a key frame, which takes about 9,600 bytes for demo/market.stet's 4,000 contracts. One that's refused is still due, so a limit that's too small for it goes on refusing snapshots.
-- A frame builds on the last one that was accepted. If that had junk prices, good snapshots take as many bytes as junk, and may all be refused. A lasting jump in the underlying can do the same. So after repeated refusals for size, call `encoder.restart()`, and the next takes only what a key frame does.
-
-Each call works on a copy of the encoder, so it needs memory for a second one. On that market it runs at about 70% of the speed of `encode`.
-
-## Times, and replaying from any moment
-A snapshot may have a time, which is any Int in a unit of your choice. Times may repeat, go backward or be missing.
-
-```stet
-import market/optiongrid { Contract, Encoder, Quote, Recording, Snapshot, Window }
-
-fn main() {
-  call = Contract { expiry: 20270319, strike: 50_000, right: :call }
-
-  // These times are in seconds, so each new minute begins with a key frame.
-  var encoder = Encoder.with_period(60), bytes = List<u8>()
-  for (time, bid) in [(30, 750), (50, 755), (70, 752), (90, 749)] {
-    quotes: List<Quote> = [Quote { contract: call, bid, ask: bid + 4 }]
-    bytes.extend(encoder.encode(Snapshot { time, quotes }))
-  }
-
-  var recording = Recording.open(bytes)
-  if recording.as_of(65) is some(answer) {
-    if answer.snapshot.quotes[0].bid is some(bid) { Console.print("{bid}") }  // 755
-    if answer.has_gap_after { Log.line("later quotes may have been lost") }
-  }
-
-  var window = Window(from: 50, to: 70)
-  while recording.next_in(edit window) is some(answer) {
-    if answer.snapshot.quotes[0].bid is some(bid) { Console.print("{bid}") }  // 755, 752
-  }
-}
+```output
+sending 24 bytes
+left out 29 bytes
+sending 9 bytes
 ```
 
-| Call | What it does |
-|-|-|
-| `Recording.open(bytes)` | Opens any bytes without decoding their quotes, and never fails. It borrows them, and has the frames that `salvage_frames` keeps. |
-| `recording.snapshot_count()`, `.skipped` | Say how many snapshots it has, with or without times, and which stretches were skipped. |
-| `recording.earliest()`, `.latest()` | Return its least and greatest times, or none if no snapshot has one. |
-| `recording.as_of(time)` | Returns the snapshot with the greatest time that isn't after this one, or none. In a tie it's the one stored last. |
-| `recording.next_in(edit window)` | Returns the next snapshot, in stored order, whose time is in the window, or none at the end. Both of the window's times are included. You can stop early, or ask other questions in between. |
+You can mix this call with `encode`. A refusal leaves the encoder as it was, so carry on with the next snapshot, or offer the same one with a larger limit. Unlike `encode`, it works on a copy of the encoder, so it needs memory for a second one, and runs at about 70% of the speed.
 
-Neither question gives a snapshot that has no time. An answer's `has_gap_after` says that later quotes may have been lost: bytes were skipped after its frame, and before the next stored snapshot with a greater time, or before the end if there's none. A window doesn't show that its start was lost, so ask as of its first time, and check that mark. A question fails with `BadFrame` if it needs a `:malformed` frame, and that spoils no later question.
+- Leave room for a key frame, which takes about 9,600 bytes for 4,000 contracts. One that's refused is still due, so a limit that's too small for it goes on refusing snapshots.
+- After junk prices have been accepted, or a lasting jump in the underlying, good snapshots may all be too large. So after repeated refusals, call `encoder.restart()`, and the next takes only what a key frame does.
 
-A time's slot is the time divided by the period, rounded down. A snapshot gets a key frame when its slot differs from that of the last accepted snapshot that had a time, even if there was a restart in between. A question decodes at most from its key frame, and damage loses the frames up to the next one. But a key frame lists every contract and forgets all that was learned, so a shorter period costs size. This is speed/day.stet's 10,000 snapshots of 4,000 contracts:
-
-| Snapshots in a period | MB | Bits a quote | The slowest question, in ms |
-|-|-:|-:|-:|
-| No period | 8.0 | 1.6 | 150 |
-| 1,000 | 8.3 | 1.7 | 15 |
-| 100 | 10.5 | 2.1 | 2 |
-| 10 | 24 | 4.8 | 0.5 |
-| 1 | 96 | 19 | 0.5 |
-
-On a steady clock a time takes 1 byte, and with up to a million units of jitter it takes about 4. A key frame's time and the next one take up to 11 each. So times in nanoseconds that are a second apart average under 3 bytes, if there are at least 8 snapshots to a key frame.
-
-A recording carries on from where earlier questions got to, so stepping through that day by rising times takes about 1.2 replays, even with no period. It takes 1.5 if the clock was set back to the start halfway through. Stepping by windows costs about one decoding for each answer, and one more for each frame if they overlap. Finding each answer takes little longer in a long recording than in a short one, whatever its times are.
-
-For that it keeps up to 32 decoders, which hold at most 250,000 quotes in all unless there are just two. It needs one for each place that it follows, such as each of the joined recordings that have the same times, and one more if windows overlap. If it has too few, or times run backward or are shuffled throughout, each question may decode from its key frame. A large grid has as few as two, so following more places than that is slow, even on a steady clock.
-
-A question's time depends on the quotes that it decodes and not on their bytes, so a small recording of a huge grid can take long to answer.
-
-demo/main.stet records a made-up market and asks it both questions. To build and run it: `stet build demo/main.stet -o tmp/demo && tmp/demo`.
-
-## How it works
-1. A frame begins with the underlying's move. Each contract multiplies that by the sensitivity that it has learned (lanes/tracks.stet).
-2. That forecast is corrected by the errors just seen at lower strikes and in the paired contract.
-3. The difference from the forecast becomes one symbol (lanes/changes.stet), which is entropy coded with odds that adapt (lanes/odds.stet and lanes/streams.stet).
-4. A change that has no symbol, such as a side that comes or goes or an absurd price, escapes. It's coded by itself afterward (coder/residuals.stet). A contract that escapes by missing a large move learns its sensitivity from that.
-5. A new contract starts from the prices and sensitivity of its nearest quoted strike (lanes/book.stet and coder/nearest.stet).
-6. While most quotes keep moving a long way, the contracts forget sooner and follow their neighbors more closely (lanes/watch.stet).
-7. If the sensitivities are stuck on wrong values, as after a bad underlying price, the encoder has both ends learn them again (lanes/audit.stet).
-
-For speed, the list of contracts is cut into as many as 32 runs, which go through the first three steps side by side, one in each lane of a vector (lanes/layout.stet). The coder uses no floats and one core, and writes the same bytes on any processor. The frame's layout is at the top of optiongrid.stet, lanes/chain.stet and coder/framing.stet.
-
-The encoder writes the package's third format, and the decoder reads all three. The first coded one quote after another, and is read at its old speed (first_format/serial.stet). The second was in lanes, but didn't learn from escapes or have the last two steps. A snapshot's time goes in front of the rest of its frame (coder/stamps.stet), and one without a time has no extra bytes. An older program refuses a newer format, or a frame with a time, as `:malformed`. So update readers before writers.
-
-Every detail of the forecasts is part of the format. So a change to them has to be marked in the frame, where pace 7 is still free. It also needs a new folder of recordings, which recordings/store.stet writes. Never write the old folders again.
-
-## Size and speed
-These are from speed/bench.stet, as the best of seven runs on one core of an Intel Xeon server with AVX-512. A quote is a bid and an ask, and the first format's figures are in parentheses. The markets are simulated, and the coder hasn't been tried on an exchange's data.
+## Size, speed and their limits
+These figures are from native builds, on one core of a Xeon server with AVX-512. With only AVX2, the first market decodes at 86 million quotes a second, and the small grid at 7 million. The markets are simulated, and the package hasn't been tried on an exchange's data.
 
 | Market | Contracts | Bits a quote | Million quotes encoded a second | Decoded |
 |-|-:|-:|-:|-:|
-| Every quote is refreshed each time | 4,000 | 1.8 (1.8) | 126 (17) | 225 (17) |
-| Six in ten are | 4,000 | 2.1 (2.4) | 126 (20) | 217 (20) |
-| A tenth are | 4,000 | 0.8 (0.7) | 135 (34) | 236 (45) |
-| Large moves and noisy quotes | 4,000 | 4.2 (4.0) | 85 (16) | 137 (16) |
-| Moves of 1%, as from day to day, for 300 snapshots | 4,000 | 4.4 (3.9) | 47 (15) | 66 (14) |
-| Just the first ten snapshots | 1,000,000 | 5.1 (4.1) | 20 (12) | 35 (12) |
-| A small grid | 40 | 4.1 (4.0) | 16 (18) | 26 (16) |
-| One pair | 2 | 41 (40) | 5 (12) | 8 (13) |
+| Every quote is refreshed each time | 4,000 | 1.8 | 126 | 225 |
+| Six in ten are | 4,000 | 2.1 | 126 | 217 |
+| A tenth are | 4,000 | 0.8 | 135 | 236 |
+| Large moves and noisy quotes | 4,000 | 4.2 | 85 | 137 |
+| Moves of 1%, as from day to day | 4,000 | 4.4 | 47 | 66 |
+| Just the first ten snapshots | 1,000,000 | 5.1 | 20 | 35 |
+| A small grid | 40 | 4.1 | 16 | 26 |
+| One pair | 2 | 41 | 5 | 8 |
 
-With only AVX2, the first market decodes at 86 million a second, and the small grid at 7 million. All the speeds on this page are those of native builds.
+A question decodes at most from its key frame, so a shorter period gives quicker answers and a larger recording. This is for 10,000 snapshots of 4,000 contracts:
 
-The first four markets take within 0.2% of the bytes that they did in the second format, and the one with 1% moves takes 38% fewer. Some 30 other simulated markets took from 27% fewer to 6% more. The worst had stale quotes and a jump in every 50 snapshots, or prices that were nothing but noise.
+| Snapshots in a period | MB | The slowest question, in ms |
+|-|-:|-:|
+| No period | 8.0 | 150 |
+| 1,000 | 8.3 | 15 |
+| 100 | 10.5 | 2 |
+| 10 | 24 | 0.5 |
+| 1 | 96 | 0.5 |
 
-A market that follows its underlying exactly (samples/straight.stet) takes under 0.4 bits a quote once it's been learned, whether the underlying moves by 100 steps at a time or by 30,000. The forecasts can't see a move of more than 32,767 steps, so give prices in their real steps, and not in a finer unit.
-
-One bad underlying price usually costs little once 100 snapshots have passed. That exact market is back under 0.4 bits a quote. In 2,000 drawn markets, the snapshots from then on took 1% more bytes on average, and 19% more at worst. But that isn't promised, and it can take many hundreds if snapshots repeat or quotes are stale or missing. `encoder.restart()` ends it.
-
-Contracts that are listed but unquoted can make the others cost more bytes.
-
-speed/load.stet records 10,000 snapshots of 4,000 contracts in 0.4 s, and replays them five times in 1 s, reading every price. It peaks at 10 MB, of which the recording is 8.3 MB. `salvage_frames` and `Recording.open` each get through 10 MB of the worst bytes that were tried in under a second. Opening the day takes 6 ms. One window over all of it takes 1.2 replays, and peaks at 11 MB.
+- **Stepping through.** A recording carries on from where earlier questions got to. So asking as of each time in turn costs little more than decoding it once. Windows cost about one decoding for each answer, and one more for each frame if they overlap.
+- **Following several places.** That takes a decoder for each place, such as each of the joined recordings that have the same times, and one more if windows overlap. A recording keeps up to 32, which hold at most 250,000 quotes in all unless there are just two. If that's too few, or times run backward or are shuffled throughout, each question may decode from its key frame. So overlapping windows are slow on 32 joined recordings, or on two of a large grid.
+- **Price steps.** The coder can't make use of an underlying's move of more than 32,767 steps, so give prices in their real steps, and not in a finer unit. Contracts that are listed but unquoted can also make the others cost more bytes.
+- **A bad underlying price** is stored as it was given, and makes later frames larger. That's usually over within 100 snapshots, but it isn't promised, and can take many hundreds if snapshots repeat or quotes are stale or missing. `encoder.restart()` ends it.
+- **Times** take 1 byte each on a steady clock, and about 4 with up to a million units of jitter. A key frame's time and the next one take up to 11 each.
+- **Recordings from strangers.** A frame of 1 MB can take over 120 MB to decode, and a small recording of a huge grid can take long to answer. Opening 10 MB of the worst bytes that were tried takes under two seconds.
+- **Upgrades.** Recordings in the package's two older formats are still read, though the first is slower. An older program refuses a newer format, or a frame with a time, as `:malformed`, so update readers before writers. The bytes are the same on any processor.
 
 ## What's proved
-That every quote comes back exactly is only tested, though many of its steps are proved. No proof says that the decoder returns the right snapshot, or that it doesn't call a good frame `:malformed`. Nor does any say how long a call takes.
+These hold for every input. Here a frame is *good* if its size and checksum are right, apart from two kinds that no encoder writes (NOTES.md).
 
-**Bad input**
-- No bytes, prices, times, limits or questions make the package panic, short of running out of memory.
-- A frame adds at most one contract to the grid for each of its bytes. Memory itself is only measured: a frame of 1 MB can take over 120 MB to decode.
-- `encode` accepts just the snapshots that are in order, and one that it refuses leaves it as it was.
-- The decoder reads a frame only if it's a key frame with a good checksum, or its checksum runs on from the last frame's. The encoder's frames pass that test, in the order that they were written. How much damage the checksum notices is only tested.
-- A frame that's refused leaves the decoder as it was, unless it's `:malformed`. Then the decoder waits for a key frame.
-
-**Limits**
-- No frame is larger than its limit. If the frame that `encode` would give fits, `encode_within` gives it, and leaves the encoder as `encode` would.
-- Otherwise it fails with that frame's size and the limit. A snapshot that's out of order is refused at the same position as by `encode`, whatever the limit.
-- Either refusal leaves the encoder as it was.
-
-**Saving a damaged recording.** A frame is *sound* if its size and checksum are good, apart from two kinds that no encoder writes (NOTES.md).
-- `salvage_frames` returns for any bytes. Its stretches are in order, and are never empty or touching, and its frames are all the other bytes, in order.
-- Each frame that it keeps is a sound key frame, or follows on from the one before it, by the test that the decoder uses. That they then decode to the right snapshots is only tested.
-- It keeps no frame that was *cut*, which means that nothing sound comes directly after it, and a sound key frame begins inside it and ends after it.
-- A sound key frame that begins in a skipped stretch was cut, or lies wholly inside a frame there that was. The same goes for a sound frame that begins a stretch and follows on. A stretch ends only at a sound key frame, or at the end.
-
-**Times and replay**
-- The encoder writes a key frame just when it's new or restarted, or the snapshot's slot differs from that of the last accepted time. Restarting keeps the period and that time. Just the periods below 1 are refused.
-- An opened recording has the frames and the stretches that `salvage_frames` gives.
-- Given the times that opening found, the earliest and latest are right, and each question picks just the frames that its rule says. That those are the times that the frames decode to is only tested.
-- Given those times, and which frames have a stretch directly after them, `has_gap_after` is just what its rule says. Finding those frames is only tested.
-- An answer's snapshot is what a new decoder gives for that frame, starting from its key frame, whatever was asked before. The question fails just if that decoder would. That decoding from the start of the recording gives the same is only tested.
-
-**Listing and expiry, in every format**
-- The contracts that the encoder and the decoder hold are always in order. That's because each of them checks every new list as it runs, and refuses one that isn't.
-- The step that replaces the list keeps the prices of each contract that stays, and all that was learned about it. In the second and third formats, a new one gets nothing from a contract that has expired. That the code around that step loses nothing, and that the decoder reads the list that the encoder wrote, is only tested.
-- A new contract's starting prices are those of the nearest quoted strike with its expiry and right, and of the lower in a tie. If the encoder and the decoder hold the same quotes, they make the same choice. It's only tested which strikes count as quoted (NOTES.md has the rule), that the two do hold the same quotes, and that the forecast then uses those prices.
-
-**Pieces of the round trip.** Each of these is about one step, and none is about a whole frame. The two *ends* are the encoder and the decoder.
-
-| The step | What's proved | Where it stops |
-|-|-|-|
-| Quotes to changes (lanes/layout.stet) | Each quote's change is in its own row and lane, and either asks to escape or turns the old quote into the new one. Applying a row's changes moves its own quotes and no others. | That the decoder applies each row just once |
-| Changes to symbols (lanes/proofs/changes.stet) | Whatever the forecast, a symbol and its plain bits give back any change that doesn't escape. One that asks to escape does. | That both ends make the same forecast |
-| Symbols to slots (lanes/proofs/odds.stet) | Whatever has been learned, each symbol has slots of its own, and the decoder finds the symbol from any of them. | That both ends have learned the same odds |
-| Slots to states (lanes/proofs/streams.stet) | For every code that the encoder makes, one step of the decoder's arithmetic lands on the symbol's slots, asks for as many bits as were shed, and with them gets the old state back. | Packing those bits into bytes, and reading them out |
-| Escapes (lanes/escapes.stet) | The escapes that were noted all come out, once each and in order, and no others do. | That both ends note the same ones |
-| Escaped quotes, and the first format | A difference's code gives the number back, the prices that are kept give the quote back, and one step of the entropy decoder undoes the encoder's. | The order of a quote's symbols, and whole streams |
-| Times (coder/stamps.stet) | A reader that knows what the writer did gets any time back, and then agrees with the writer again. | That both ends start afresh at the same frames, and that a frame without a time isn't taken for one with |
-| Frames (coder/framing.stet) | A frame gives its body back. | Splitting a recording into frames |
+- **Bad input.** No bytes, prices, times, limits or questions make the package panic, short of running out of memory. A frame adds at most one contract for each of its bytes.
+- **Encoding.** `encode` accepts just the snapshots that are in order. It writes a key frame just when the encoder is new or restarted, or its period calls for one, and restarting keeps the period and the last time. Just the periods below 1 are refused.
+- **Limits.** `encode_within` does just what `encode` would, unless that frame is over the limit. Then it fails with that frame's size and the limit. A snapshot that either call refuses leaves the encoder as it was.
+- **Decoding.** The decoder reads a frame only if it's a key frame with the right checksum, or its checksum runs on from the last frame's. The encoder's frames pass that test, in the order that they were written. A frame that's refused leaves the decoder as it was, unless it's `:malformed`.
+- **Salvaging** returns for any bytes. Its stretches are in order and never empty or touching, and its frames are all the other bytes, each of which passes the decoder's test. A stretch ends only at a good key frame, or at the end. A good key frame, or a good frame that follows on, is skipped only if it was cut short in the way that's described above, or lies inside one that was. No frame that was cut short in that way is kept. An opened recording has the same frames and stretches.
+- **Questions.** Given the times and gaps that opening found, the earliest and latest are right, and each question picks and warns just as its rule says. Its snapshot is what a new decoder gives from the key frame, whatever was asked before, and it fails just if that decoder would.
+- **Listing and expiry.** The step that replaces the list of contracts keeps the prices of each one that stays, and all that was learned about it. In the two newer formats, a new contract gets nothing from one that has expired. That the list is in order is checked each time that it changes.
+- **New contracts** get their starting prices from the nearest quoted strike with their expiry and right, and from the lower in a tie. An encoder and a decoder that hold the same quotes make the same choice.
 
 ## What's only tested
-- The whole round trip in every format, on generated snapshots, extreme prices and simulated markets, and in lanes on grids of a million contracts. That includes everything in the table's last column. The lanes' bytes and the learning of odds for escapes are compared with plain versions.
-- That stored recordings are still read. recordings/ has 14 in each format and 14 with times, with huge moves and absurd prices, which were written by the package as it was then. The second and third formats have to give the same bytes for those markets and 300 more. The forecasts and the odds are also pinned from thousands of drawn states, which reach limits that short recordings don't.
-- That damaged frames are refused, and misplaced ones unless they're key frames. Frames have a 32-bit checksum, which misses about one random change in four billion, and doesn't stop forgery.
-- That an optimized build decodes at least 2 million quotes a second, on grids of 40 to 400,000 contracts, key frames, absurd prices, 1% moves and the older formats, and 20 million on an ordinary market (test/decoding.sh). It also has to encode 2 million a second with a limit on that market, and refuse absurd prices as fast. Nothing checks the speed of smaller grids, or of encoding without a limit.
-- That the move, the neighbors and the pair each improve the forecast, and that an absurd quote costs little more than its own bits.
-- That contracts learn from moves of 2 to 16,384 steps, that some markets get over a bad underlying price within 100 snapshots, and that ordinary markets take at most 1% more bytes than in the second format (tests/sizes.tests).
-- That `salvage_frames` agrees with a plain version on drawn damage and overlapping frames, and that it and `Recording.open` take at most 10 seconds on 10 MB of random or hostile bytes (test/salvage.sh).
-- That a time changes no other byte of its frame's body, and what it costs (tests/times.tests).
-- That drawn questions about joined and damaged recordings get the answers and marks that decoding every frame gives (tests/replay.tests), and how long questions take (test/replay.sh, and test/windows.sh, which slow/windows.sh repeats at full length). The number of decoders that a recording keeps is tested, and so is the number of frames that windows decode on joined recordings (replay/bookmarks.tests), but its memory is only measured.
-- That a window's answers take under 6 times as long in a recording that's 32 times as long, on eight kinds of clock (test/search.sh).
-- That a program which adds the package can be released, for this page's three programs and for each call by itself (slow/release.sh). The gate doesn't run the scripts in slow/, so run that one after changing a claim.
+- **That every quote comes back exactly is only tested,** though many of its steps are proved. No proof says that the decoder returns the right snapshot, or that it doesn't call a good frame `:malformed`. The tests use generated snapshots, extreme prices, simulated markets, grids of a million contracts, and 56 recordings that earlier versions stored.
+- It's only tested that the checksum notices damage, and that salvaged frames decode to the right snapshots.
+- It's only tested that opening finds the right times and gaps, and that answers agree with decoding the whole recording from its start.
+- It's only tested which strikes count as quoted, that the encoder and the decoder do hold the same contracts and quotes, and that the code around those two steps uses their results and loses nothing.
+- Sizes and speeds are only tested. Decoding has to reach 2 million quotes a second on grids of 40 to 400,000 contracts, and 20 million on an ordinary market. Encoding with a limit, salvaging, opening and questions are timed too. Nothing checks the speed of smaller grids, or of encoding without a limit. The number of decoders is tested, but memory is only measured.
+- It's only tested that this page's programs print what's shown, and that a program which adds the package can be released.
+
+[MAINTAINING.md](MAINTAINING.md) says how the coder works, where its code is, and which steps of the round trip are proved.

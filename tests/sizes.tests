@@ -55,7 +55,7 @@ test "the demo's market takes at most 5 bits a quote when it moves by 1% a snaps
   expect cost(market.snapshots(300), skipped: 0) <= 5.0
 }
 
-// These are the first four markets in README.md's table, through one change of expiry.
+// These are the first four markets in README.md's table of markets, through one change of expiry.
 test "an ordinary market takes no more than 1% more bytes than in the second format" {
   set_time_limit(120s)
   var market = Market(
