@@ -36,7 +36,7 @@ proof fn carried_by_bytes(difference: u32, size: Int) {
   // The difference is made of its four bytes, and each of those is carried by itself.
   prove difference == a ^ b ^ c ^ d by bits
   crc.shift_bits_xor(a, b, polynomial, 8 * size)
-  crc.shift_bits_xor(a ^ b, c, polynomial, 8 * size)
+  crc.shift_bits_xor(a ^ b, c, polynomial, 8 * size)  // This adds the third byte to the first two.
   crc.shift_bits_xor(a ^ b ^ c, d, polynomial, 8 * size)
 }
 
